@@ -1,0 +1,150 @@
+// These tests measure the samples themselves, as a microphone in each ear would.
+import ./bearing { Side }
+import ./clues { Clues }
+
+data Recording { left: List<F64> = [], right: List<F64> = [] }
+
+fn record(edit synth: Synth, milliseconds: Int) -> Recording {
+  var recording = Recording {}
+  var block = List.filled(96, F32(0.0))
+  for _ in 0..milliseconds {
+    synth.fill(edit block)
+    for frame in block.chunks(2) {
+      recording.left.push(F64(frame[0]))
+      recording.right.push(F64(frame[1]))
+    }
+  }
+
+  recording
+}
+
+// Plays a mix, waits until it has settled, and records what follows.
+fn listen(edit synth: Synth, mix: Mix, milliseconds: Int = 100) -> Recording {
+  synth.play(mix)
+  _ = record(edit synth, 450)
+  record(edit synth, milliseconds)
+}
+
+fn hum_at(place: Place, flute: Flute = :low, note: Note = :g, round: Int = 0) -> Mix {
+  Mix { hum: Hum { round, flute, note, place }, volume: 100 }
+}
+
+fn peak(samples: [F64]) -> F64 { samples.map(sample => sample.abs()).max() else 0.0 }
+
+// How many decibels louder the right ear is.
+fn Recording.gap(self) -> F64 {
+  10.0 * (math.dot(@right, @right) / math.dot(@left, @left)).log10()
+}
+
+// How many samples ahead the right ear is, which is the shift at which the two match best. A head
+// allows up to 32, and a wider search would also find the next repeat of a high flute's wave.
+fn Recording.lead(self) -> Int {
+  end = @right.size - 32
+  var best = (0, 0.0)
+  for shift in -32..=32 {
+    shifted = @left[32 + shift..end + shift]
+    likeness = math.dot(@right[32..end], shifted) / math.dot(shifted, shifted).sqrt()
+    if likeness > best.1 { best = (shift, likeness) }
+  }
+
+  best.0
+}
+
+// At 60°, the lead is 488 microseconds, or 23.4 samples.
+test "a kite on the right is sooner and louder in the right ear" {
+  var synth = Synth()
+  heard = listen(edit synth, hum_at(:sky(Clues.at(60)), flute: each(Flute.all)))
+  expect heard.lead() == 23
+  expect heard.gap().is_near(11.16, 0.1)
+}
+
+test "timing and loudness can point opposite ways" {
+  var synth = Synth()
+  heard =
+    listen(edit synth, hum_at(:sky(Clues { timing: -60, loudness: 30 }), flute: each(Flute.all)))
+  expect heard.lead() == -23
+  expect heard.gap().is_near(5.97, 0.1)
+}
+
+test "timing alone makes neither ear louder" {
+  var synth = Synth()
+  heard = listen(
+    edit synth,
+    hum_at(:sky(Clues { timing: each(-90, 7, 45), loudness: 0 }), flute: :high, note: :c),
+  )
+  expect heard.gap().is_near(0.0, 0.05)
+}
+
+test "a hum for one ear leaves the other silent, even straight after wind and the other ear" {
+  var synth = Synth()
+  _ = listen(edit synth, Mix { ..hum_at(:one_ear(:right)), has_wind: true })
+  heard = listen(edit synth, hum_at(:one_ear(:left), round: 1))
+  expect peak(heard.left) > 0.05 and peak(heard.right) == 0.0
+
+  other = listen(edit synth, hum_at(:one_ear(:right), round: 2))
+  expect peak(other.left) == 0.0 and peak(other.right) > 0.05
+}
+
+test "a drifting kite moves without a break or a click" {
+  var synth = Synth()
+  _ = listen(edit synth, hum_at(:sky(Clues.at(-60))))
+  synth.play(hum_at(:sky(Clues.at(60))))
+  moving = record(edit synth, 300)
+  expect moving.left.chunks(480).all(part => peak(part) > 0.01)
+  for i in 1..moving.left.size { expect (moving.left[i] - moving.left[i - 1]).abs() < 0.01 }
+  expect record(edit synth, 100).lead() == 23
+}
+
+test "a new round starts after a pause, already in its place" {
+  var synth = Synth()
+  _ = listen(edit synth, hum_at(:sky(Clues.at(-60))))
+  synth.play(hum_at(:sky(Clues.at(60)), round: 1))
+  expect record(edit synth, 105).gap() < -11.0
+  expect peak(record(edit synth, 90).left) == 0.0
+  expect record(edit synth, 60).gap() > 11.0
+}
+
+test "the loudest mixes stay short of the ceiling, so the limit never distorts them" {
+  var synth = Synth()
+  mix = hum_at(:sky(Clues.at(90)), note: each(Note.all))
+  heard = listen(edit synth, Mix { ..mix, has_wind: true }, milliseconds: 2000)
+  expect 0.12 < peak(heard.right) < 0.24
+}
+
+test "half the volume is a quarter of the level, and none is silence" {
+  var (full, half) = (Synth(), Synth())
+  mix = Mix { ..hum_at(:sky(Clues.at(0))), has_wind: true }
+  loud = peak(listen(edit full, mix).left)
+  expect peak(listen(edit half, Mix { ..mix, volume: 50 }).left).is_near(loud / 4.0, 0.0001)
+  expect peak(listen(edit full, Mix { ..mix, volume: 0 }).left) == 0.0
+}
+
+test "the limit holds for any number" {
+  expect limited(9.0) == 0.25 and limited(-F64.infinity()) == -0.25 and limited(F64.nan()) == 0.0
+  expect limited(-0.125) == -0.125
+}
+
+// How strongly the samples hold one pitch. The window keeps other pitches from leaking in.
+fn strength(samples: [F64], hertz: F64) -> F64 {
+  var (real, imaginary) = (0.0, 0.0)
+  for i, sample in samples {
+    weighted = sample * (1.0 - (tau * F64(i) / F64(samples.size)).cos())
+    real += weighted * (tau * hertz * F64(i) / 48_000.0).cos()
+    imaginary += weighted * (tau * hertz * F64(i) / 48_000.0).sin()
+  }
+
+  real.hypot(imaginary)
+}
+
+test "low flutes sound below 1,400 Hz, and high flutes above it" {
+  var synth = Synth()
+  low = listen(edit synth, hum_at(:sky(Clues.at(0)), flute: :low, note: :c)).left
+  high = listen(edit synth, hum_at(:sky(Clues.at(0)), flute: :high, note: :g)).left
+  for hertz in 1400..5000 by 50 {
+    expect strength(low, F64(hertz)) < strength(low, 261.6) / 300.0
+  }
+
+  for hertz in 50..1400 by 50 {
+    expect strength(high, F64(hertz)) < strength(high, 1568.0) / 300.0
+  }
+}
