@@ -1,0 +1,117 @@
+// The scored set: eight kites, each to be found, followed and then shown by its lanterns.
+import random { Rng }
+import ./bearing { Bearing, Side, side_of }
+import ./clues { Clues }
+import ./flute { Flute }
+import ./headphones { Pass }
+import ./kite { Kite, launch }
+import ./score { Attempt }
+import ./synth { Hum }
+
+pub const kite_count = 8
+pub const top_score = kite_count * 2 * score.points_per_skill
+
+pub type Stage = finding | following | revealed | finished
+
+spec fn starting(kites: [Kite], flute: Flute, side: Side) -> Int {
+  kites.count(kite => kite.flute == flute and side_of(kite.start) == side)
+}
+
+// Each flute starts twice on the left and twice on the right, and those are all of the kites.
+spec fn is_even_handed(kites: [Kite]) -> Bool {
+  kites.size == 8
+    and starting(kites, :low, :left) == 2
+    and starting(kites, :low, :right) == 2
+    and starting(kites, :high, :left) == 2
+    and starting(kites, :high, :right) == 2
+}
+
+// `round` counts from 0. The kite that's flying has an attempt once it has been found.
+pub type Flight {
+  pass: Pass,
+  kites: List<Kite>,
+  pub readonly attempts: List<Attempt> = [],
+  pub readonly round: Size = 0,
+}
+  claim is_even_handed(@kites)
+  claim @round <= @attempts.size <= @round + 1 and @attempts.size <= 8
+  // No kite is skipped or tried twice, so the attempts are as even-handed as the kites.
+  claim every i, attempt in @attempts { attempt.kite == @kites[i] }
+  claim every i in 0..@round { @attempts[i].is_complete() }
+
+pub fn Flight.new(pass: Pass, edit rng: Rng) -> Flight {
+  var kites = launch_four(edit rng, :low) + launch_four(edit rng, :high)
+  prove is_even_handed(kites)
+  rng.shuffle(edit kites)
+  Flight { pass, kites }
+}
+
+fn launch_four(edit rng: Rng, flute: Flute) -> List<Kite> {
+  claim result.size == 4 and result.all(kite => kite.flute == flute)
+  claim starting(result, flute, :left) == 2 and starting(result, flute, :right) == 2
+
+  [
+    launch(edit rng, flute, :left, :near),
+    launch(edit rng, flute, :left, :far),
+    launch(edit rng, flute, :right, :near),
+    launch(edit rng, flute, :right, :far),
+  ]
+}
+
+// The attempt on the kite that's flying.
+pub fn Flight.attempt(self) -> Attempt? { @attempts.get(@round) }
+
+pub fn Flight.stage(self) -> Stage {
+  claim (result == :finished) == (@round == 8)
+
+  if @round == kite_count { return :finished }
+  attempt = @attempts.get(@round) else return :finding
+  if attempt.is_complete() { :revealed } else { :following }
+}
+
+// Each of these three steps does nothing unless it's the one that the stage is waiting for.
+pub fn Flight.point(edit self, aim: Bearing) {
+  claim if old @stage() == :finding {
+    @stage() == :following and @attempts[@round].found == aim
+  } else {
+    identical(self, old self)
+  }
+
+  if @stage() == :finding { @attempts.push(Attempt { kite: @kites[@round], found: aim }) }
+}
+
+pub fn Flight.follow(edit self, aim: Bearing) {
+  claim if old @stage() != :following { identical(self, old self) }
+
+  if @stage() == :following { @attempts[@round].trace.push(aim) }
+}
+
+pub fn Flight.next(edit self) {
+  claim if old @stage() == :revealed { @round == old @round + 1 } else { identical(self, old self) }
+
+  if @stage() == :revealed { @round += 1 }
+}
+
+// The kite that's flying counts only once it's revealed, or the score would give its place away.
+pub fn Flight.points(self) -> Int {
+  @attempts.sum(attempt => if attempt.is_complete() { attempt.points() } else { 0 })
+}
+
+pub fn Flight.hum(self) -> Hum? {
+  kite = try @kites.get(@round)
+  tick = @attempts.get(@round)?.trace.size else 0
+  place = Clues.at(kite.bearing_at(tick))
+  Hum { round: @round, flute: kite.flute, note: kite.note, place: :sky(place) }
+}
+
+// How many degrees off the listener was, on average.
+pub data Misses { finding: Int, following: Int }
+
+pub fn Flight.misses(self, flute: Flute) -> Misses? {
+  done = @attempts.filter(attempt => attempt.is_complete() and attempt.kite.flute == flute)
+  if done.is_empty() { return none }
+  Misses {
+    finding: (done.sum(attempt => attempt.finding_miss()) + done.size / 2) / done.size,
+    following: (done.sum(attempt => attempt.following_miss()) + done.size / 2) / done.size,
+  }
+}
