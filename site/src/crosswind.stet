@@ -1,0 +1,104 @@
+// The unscored set: sixteen kites whose timing and loudness point to opposite sides.
+import random { Rng }
+import ./bearing { Bearing, Side, side_of }
+import ./clues { Clues }
+import ./flute { Flute, Note }
+import ./headphones { Pass }
+import ./kite { any_note }
+import ./lean { Answer, Conflict }
+import ./synth { Hum }
+
+pub const round_count = 16
+
+data Round { flute: Flute, note: Note, clues: Conflict }
+
+// The two clues are always on opposite sides, so counting one of them counts both.
+spec fn timed(rounds: [Round], flute: Flute, side: Side) -> Int {
+  rounds.count(round => round.flute == flute and side_of(round.clues.timing) == side)
+}
+
+spec fn is_even_handed(rounds: [Round]) -> Bool {
+  rounds.size == 16
+    and timed(rounds, :low, :left) == 4
+    and timed(rounds, :low, :right) == 4
+    and timed(rounds, :high, :left) == 4
+    and timed(rounds, :high, :right) == 4
+}
+
+// `round` counts from 0. Its lanterns are lit from its answer until the next one begins.
+pub type Crosswind {
+  pass: Pass,
+  rounds: List<Round>,
+  pub readonly answers: List<Answer> = [],
+  pub readonly round: Size = 0,
+}
+  claim is_even_handed(@rounds)
+  claim @round <= @answers.size <= @round + 1 and @answers.size <= 16
+  // No round is skipped or answered twice, and each answer is filed under what was played.
+  claim every i, answer in @answers {
+    answer.flute == @rounds[i].flute and answer.clues == @rounds[i].clues
+  }
+
+pub fn Crosswind.new(pass: Pass, edit rng: Rng) -> Crosswind {
+  var rounds = rounds_for(edit rng, :low) + rounds_for(edit rng, :high)
+  prove is_even_handed(rounds)
+  rng.shuffle(edit rounds)
+  prove is_even_handed(rounds)
+  Crosswind { pass, rounds }
+}
+
+// Both flutes get the same conflicts, so that they can be compared.
+fn rounds_for(edit rng: Rng, flute: Flute) -> List<Round> {
+  claim result.size == 8 and result.all(round => round.flute == flute)
+  claim timed(result, flute, :left) == 4 and timed(result, flute, :right) == 4
+
+  both_ways(edit rng, flute, -30, 30)
+    + both_ways(edit rng, flute, -45, 45)
+    + both_ways(edit rng, flute, -30, 60)
+    + both_ways(edit rng, flute, -60, 30)
+}
+
+// Each clue takes each of the two places once, so that a liking for either place cancels out.
+fn both_ways(edit rng: Rng, flute: Flute, left: Bearing, right: Bearing) -> List<Round> {
+  require left < 0 < right
+  claim result.size == 2 and result.all(round => round.flute == flute)
+  claim timed(result, flute, :left) == 1 and timed(result, flute, :right) == 1
+
+  note = any_note(edit rng)
+  [
+    Round { flute, note, clues: Clues { timing: left, loudness: right } },
+    Round { flute, note, clues: Clues { timing: right, loudness: left } },
+  ]
+}
+
+pub fn Crosswind.is_finished(self) -> Bool { @round == round_count }
+
+// The answer whose lanterns are lit.
+pub fn Crosswind.revealed(self) -> Answer? { @answers.get(@round) }
+
+// Any direction at all is accepted, and kept just as it was given.
+pub fn Crosswind.point(edit self, aim: Bearing) {
+  claim if old @answers.size == old @round and old @round < 16 {
+    @answers.size == old @answers.size + 1 and @answers[@round].pointed == aim
+  } else {
+    identical(self, old self)
+  }
+
+  claim every i, answer in old @answers { @answers[i] == answer }
+
+  if @is_finished() or @answers.size > @round { return }
+  round = @rounds[@round]
+  @answers.push(Answer { flute: round.flute, clues: round.clues, pointed: aim })
+}
+
+// Going on never depends on what the answer was.
+pub fn Crosswind.next(edit self) {
+  claim @answers == old @answers and @round == @answers.size
+
+  @round = @answers.size
+}
+
+pub fn Crosswind.hum(self) -> Hum? {
+  round = try @rounds.get(@round)
+  Hum { round: @round, flute: round.flute, note: round.note, place: :sky(round.clues) }
+}

@@ -1,0 +1,64 @@
+// What answers to conflicting clues say about a listener. Nothing here is right or wrong.
+import ./bearing { Bearing }
+import ./clues { Clues }
+import ./flute { Flute }
+
+// Timing puts the kite on one side, and loudness on the other.
+pub type Conflict = Clues where it.timing < 0 < it.loudness or it.loudness < 0 < it.timing
+
+pub data Answer { flute: Flute, clues: Conflict, pointed: Bearing }
+
+// How far an answer went from the loudness clue toward the timing clue, as a percentage.
+pub type Lean = Int where 0 <= it <= 100
+
+// Pointing beyond a clue counts as pointing at it.
+pub fn Answer.lean(self) -> Lean {
+  claim if @pointed == @clues.timing { result == 100 }
+  claim if @pointed == @clues.loudness { result == 0 }
+
+  span = (@clues.timing - @clues.loudness).abs()
+  along = if @clues.timing > 0 { @pointed - @clues.loudness } else { @clues.loudness - @pointed }
+  (100 * along.clamp(0, span) + span / 2) / span
+}
+
+// Favoring one side isn't mistaken for favoring a clue. Someone who points at the same spot when
+// the two clues change places leans evenly, apart from rounding.
+pub proof fn a_favorite_spot_is_no_lean(one: Answer, other: Answer) {
+  require one.pointed == other.pointed
+  require one.clues.timing == other.clues.loudness and one.clues.loudness == other.clues.timing
+  claim 99 <= one.lean() + other.lean() <= 101
+}
+
+pub fn leans(answers: [Answer], flute: Flute) -> List<Lean> {
+  answers.filter(answer => answer.flute == flute).map(answer => answer.lean())
+}
+
+pub fn average_lean(answers: [Answer], flute: Flute) -> Lean? {
+  all = leans(answers, flute)
+  if all.is_empty() { return none }
+  (all.sum(lean => Int(lean)) + all.size / 2) / all.size
+}
+
+pub table Trust | phrase: Str {
+  loudness      | "loudness"
+  both          | "both clues about equally"
+  timing        | "timing"
+}
+
+// Eight answers can't tell a slight lean from chance, so the middle is wide.
+pub table trust(lean: Lean) -> Trust {
+  0..=39  => :loudness
+  40..=60 => :both
+  else    => :timing
+}
+
+// The chart's finding in a sentence, or none if either flute has no answers.
+pub fn finding(answers: [Answer]) -> Text? {
+  low = trust(try average_lean(answers, :low))
+  high = trust(try average_lean(answers, :high))
+  if low == high {
+    return "You trust {low.phrase} for low and high flutes alike."
+  }
+
+  "You trust {low.phrase} for low flutes, and {high.phrase} for high ones."
+}
