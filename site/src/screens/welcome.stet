@@ -1,0 +1,20 @@
+import ../art/listener { Listener }
+import ../art/lit_kite { LitKite }
+
+pub view Welcome() {
+  <section class="sky centered">
+    <div class="flying first"><LitKite flute={:low}/></div>
+    <div class="flying second"><LitKite flute={:high}/></div>
+    <div class="flying third"><LitKite flute={:high}/></div>
+    <h1>"Find the Kite " <em>"by Ear"</em></h1>
+    <p>
+      "Flute kites carry pipes that hum in the wind. Tonight they fly unseen above the rice fields."
+    </p>
+    <Listener aim={-60}/>
+  </section>
+  <section class="ground">
+    <p>
+      "Point to each one in the dark, follow it as it drifts, and learn which clue your ears trust."
+    </p>
+  </section>
+}
