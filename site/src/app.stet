@@ -1,9 +1,17 @@
 import ./art/scenery { Scenery }
+import ./game
+import ./screens/volume { VolumeScreen }
 import ./screens/welcome { Welcome }
+import ./speaker { Speaker, WebAudio }
+
+with Speaker = WebAudio {}
 
 view Page() {
   <main class="night dark">
     <Scenery/>
-    <Welcome/>
+    match game.scene {
+      :welcome => <Welcome/>
+      :volume => <VolumeScreen/>
+    }
   </main>
 }

@@ -1,5 +1,4 @@
 // These tests measure the samples themselves, as a microphone in each ear would.
-import ./bearing { Side }
 import ./clues { Clues }
 
 data Recording { left: List<F64> = [], right: List<F64> = [] }

@@ -1,5 +1,7 @@
+import icons { Icon }
 import ../art/listener { Listener }
 import ../art/lit_kite { LitKite }
+import ../game
 
 pub view Welcome() {
   <section class="sky centered">
@@ -16,5 +18,13 @@ pub view Welcome() {
     <p>
       "Point to each one in the dark, follow it as it drifts, and learn which clue your ears trust."
     </p>
+    <button class="primary" autofocus on.click={game.begin()}>
+      <Icon name={icons.headphones}/>"My headphones are on"
+    </button>
+    if game.has_no_sound {
+      <p role="alert">
+        "This browser won't play the flutes. Try a recent one, at an address that begins with https."
+      </p>
+    }
   </section>
 }

@@ -1,0 +1,71 @@
+// Runs the synth on the browser's audio thread. This is the only file that reaches Web Audio.
+import browser
+import sound
+import ./flute { sample_rate }
+import ./synth { Mix, Synth }
+
+// This is a port so that page tests can hear what the page plays.
+pub port Speaker {
+  // A browser allows sound only after a click or a key press, so call this from such a handler.
+  start() within 10s -> started | unavailable
+  play(mix: Mix)
+}
+
+pub data WebAudio {}
+
+pub WebAudio is Speaker {
+  fn start(self) -> Speaker.start {
+    if await start_synth() { :started } else { :unavailable }
+  }
+
+  fn play(self, mix: Mix) { request(mix) }
+}
+
+type Status = off | loading | playing
+
+var status = Status.off
+var context: AudioContext? = none
+var requested = Mix {}
+
+fn request(mix: Mix) { @requested = mix }
+
+fn start_synth() -> Bool {
+  if not window.supports("AudioContext") { return false }
+  if @context is none { @context = AudioContext(sample_rate: sample_rate) }
+  wake()
+  if @status == :off { @status = :loading }
+  await until @status != :loading
+  @status == :playing
+}
+
+action wake() {
+  overlap if running
+
+  if @context is some(audio) and audio.state != :running {
+    // If the browser refuses, the next click or key tries again.
+    await audio.resume() catch _ {}
+  }
+}
+
+task run_synth {
+  run while @status != :off
+
+  audio = @context else return
+  var (node, synth) = await sound.keep(audio, () => Synth(), Synth.fill, channels: 2) else {
+    @status = :off
+    return
+  }
+
+  node.connect(audio.destination)
+  @status = :playing
+
+  // A phone suspends a page's sound for a call or an alarm, and leaves it so.
+  document.on_pointerup(_ => wake())
+  document.on_keydown(_ => wake())
+
+  loop {
+    mix = copy @requested
+    await synth.run((edit it) => it.play(mix))
+    await until @requested != mix
+  }
+}
