@@ -1,22 +1,32 @@
 // What the player is doing, and what they should hear.
+import random { Rng }
 import ./clues { Clues }
+import ./headphones { Check, Heard, Pass }
 import ./speaker { Speaker }
 import ./synth { Hum, Mix, Volume }
 
-pub type Scene = welcome | volume
+pub type Scene = welcome | volume | check(Check) | menu
 
 pub var scene = Scene.welcome
 pub var volume: Volume = 50
 pub var has_no_sound = false
 
+// This is never saved, since the headphones may be on differently next time.
+var pass: Pass? = none
 var is_visible = true
 
 live hum: Hum? = match @scene {
-  :welcome => none
+  :welcome | :menu => none
   :volume => Hum { flute: :low, note: :a, place: :sky(Clues.at(0)) }
+  :check(check) => check.hum()
 }
 
-live mix = if @is_visible { Mix { hum: @hum, volume: @volume } } else { Mix {} }
+// There's no wind during the check, where one ear has to be silent.
+live mix = if @is_visible {
+  Mix { hum: @hum, has_wind: @pass is not none, volume: @volume }
+} else {
+  Mix {}
+}
 
 task play_mix {
   restart on @mix
@@ -32,11 +42,42 @@ task watch_visibility {
   }
 }
 
+// Answers are ignored for a moment after each step, so that a double click can't answer a hum that
+// hasn't been heard yet.
+pub action settle() {
+  restart if running
+
+  await sleep(500ms)
+}
+
+fn enter(next: Scene) {
+  @scene = next
+  settle()
+}
+
+fn fresh_rng() -> Rng { random.new(Random.below(Int.max_value())) }
+
 pub action begin() {
   skip if running
 
   @has_no_sound = await Speaker.start() is not :started
-  if not @has_no_sound { @scene = :volume }
+  if not @has_no_sound { enter(:volume) }
 }
 
 pub fn set_volume(percent: Volume) { @volume = percent }
+
+pub fn start_check() {
+  if settle.running { return }
+  var rng = fresh_rng()
+  @pass = none
+  enter(:check(Check(edit rng)))
+}
+
+pub fn answer_check(heard: Heard) {
+  if settle.running { return }
+  if edit @scene is :check(check) {
+    check.answer(heard)
+    @pass = check.pass()
+    if @pass is none { settle() } else { enter(:menu) }
+  }
+}

@@ -1,5 +1,6 @@
 // The check that each ear hears its own side: six hums, each played in just one ear.
 import random { Rng }
+import ./synth { Hum }
 import ./bearing { Side }
 
 pub const hum_count = 6
@@ -21,6 +22,10 @@ pub fn Check.new(edit rng: Rng) -> Check {
 
 // The ear that's being asked about, or none once every hum has been answered.
 pub fn Check.playing(self) -> Side? { @sides.get(@answers.size) }
+
+pub fn Check.hum(self) -> Hum? {
+  Hum { round: @answers.size, flute: :low, note: :c, place: :one_ear(try @playing()) }
+}
 
 pub fn Check.answer(edit self, heard: Heard) {
   claim @sides == old @sides

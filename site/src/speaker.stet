@@ -24,6 +24,7 @@ pub WebAudio is Speaker {
 type Status = off | loading | playing
 
 var status = Status.off
+var starts = 0
 var context: AudioContext? = none
 var requested = Mix {}
 
@@ -33,7 +34,8 @@ fn start_synth() -> Bool {
   if not window.supports("AudioContext") { return false }
   if @context is none { @context = AudioContext(sample_rate: sample_rate) }
   wake()
-  if @status == :off { @status = :loading }
+  @status = :loading
+  @starts += 1
   await until @status != :loading
   @status == :playing
 }
@@ -48,7 +50,7 @@ action wake() {
 }
 
 task run_synth {
-  run while @status != :off
+  restart on @starts
 
   audio = @context else return
   var (node, synth) = await sound.keep(audio, () => Synth(), Synth.fill, channels: 2) else {

@@ -14,6 +14,7 @@ pub view VolumeScreen() {
   </section>
   <section class="ground">
     <VolumeSlider/>
+    <button class="primary" autofocus on.click={game.start_check()}>"That's comfortable"</button>
   </section>
 }
 
@@ -27,6 +28,8 @@ pub view VolumeSlider() {
       max="100"
       value={game.volume}
       on.input={game.set_volume(value)}
+      // The arrow keys are the slider's while it has the focus, and shouldn't also answer or point.
+      on.keydown={event.stop_propagation()}
     />
   </div>
 }

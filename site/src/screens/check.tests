@@ -1,0 +1,67 @@
+import test_tabs { css, role, wait }
+import ../player { Ears, at_check, choose, heard, humming_ear, pass_check, reload_to_check }
+import ../speaker { Speaker }
+
+with test_tabs, Speaker = Ears {}
+
+const passed = "Your headphones passed: left is left, and right is right."
+
+test "the check plays three hums in each ear with no wind, and naming them passes" {
+  tab = at_check()
+  var lefts = 0
+  for i in 0..6 {
+    expect tab.texts(role(:status)) == ["Headphone check: hum {i + 1} of 6"]
+    expect tab.count(css(".lit")) == i and not heard().has_wind
+    if humming_ear() == :left { lefts += 1 }
+    wait(600ms)
+    tab.press(humming_ear().name)
+  }
+
+  expect lefts == 3 and tab.is_visible(passed)
+  expect heard().hum is none and heard().has_wind
+}
+
+test "headphones that are on backward are named as such, and pass once they're turned" {
+  tab = at_check()
+  for _ in 0..6 {
+    choose(tab, if humming_ear() == :left { "Right" } else { "Left" })
+  }
+
+  expect tab.texts(role(:alert)) == ["Your headphones are on backward"]
+  expect not tab.is_visible(passed) and heard().hum is none
+  choose(tab, "Check again")
+  pass_check(tab)
+  expect tab.is_visible(passed)
+}
+
+test "one answer throughout doesn't pass" {
+  tab = at_check()
+  label = each("Left", "Right", "Both, or neither")
+  for _ in 0..6 { choose(tab, label) }
+  expect tab.texts(role(:alert)) == ["Left and right weren't clear"]
+}
+
+test "a double click or a held key answers just one hum" {
+  tab = at_check()
+  wait(600ms)
+  tab.double_click("Left")
+  wait(600ms)
+  tab.key_down("right")
+  wait(600ms)
+  tab.key_repeat("right")
+  expect tab.texts(role(:status)) == ["Headphone check: hum 3 of 6"]
+}
+
+test "the arrow keys don't answer while they're setting the volume" {
+  tab = at_check()
+  wait(600ms)
+  tab.press_in("Volume", "left")
+  expect tab.texts(role(:status)) == ["Headphone check: hum 1 of 6"]
+}
+
+test "a pass doesn't outlast a reload" {
+  tab = at_check()
+  pass_check(tab)
+  reload_to_check(tab)
+  expect tab.is_visible("Which ear is humming?")
+}
