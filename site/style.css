@@ -1,6 +1,6 @@
 @import "stet/look";
 
-@palette { color: #ffc46b; gray: cool }
+@palette { color: #6f86ff }
 
 :root {
   --font-heading: "Iowan Old Style", "Palatino Linotype", Palatino, Georgia, serif;
@@ -26,6 +26,7 @@
   min-height: 100dvh;
   overflow: clip;
   color: var(--ink);
+  --ring: var(--lantern);
 }
 
 .sky {
@@ -58,11 +59,13 @@
 
 h1, h2, h3 {
   margin: 0;
+  font-family: var(--font-heading);
   font-weight: 500;
+  line-height: 1.15;
   text-wrap: balance;
 }
 
-h2 { font-size: clamp(1.3rem, 3vw, 1.7rem) }
+h2 { font-size: clamp(1.5rem, 3.4vw, 2.1rem) }
 
 p {
   max-width: 40rem;
@@ -75,6 +78,13 @@ button {
   min-height: 2.75rem;
   padding-inline: 1.3rem;
   border-radius: 2rem;
+}
+
+button:not(.primary, .ghost, .plain, .danger, .segmented *) {
+  border: 1px solid var(--edge);
+  background: rgb(52 68 128 / 0.55);
+
+  &:hover { background: rgb(72 92 164 / 0.7) }
 }
 
 button.primary {
@@ -95,4 +105,8 @@ button.primary {
     animation: none !important;
     transition: none !important;
   }
+}
+
+@keyframes kindle {
+  from { opacity: 0 }
 }

@@ -1,9 +1,12 @@
+import icons { Icon }
 import ./art/scenery { Scenery }
+import ./bearing { Side }
 import ./game
 import ./screens/check { CheckScreen }
 import ./screens/menu { Menu }
 import ./screens/volume { VolumeScreen, VolumeSlider }
 import ./screens/welcome { Welcome }
+import ./screens/practice { PracticeScreen }
 import ./speaker { Speaker, WebAudio }
 
 with Speaker = WebAudio {}
@@ -17,22 +20,37 @@ view Page() {
       :volume => <VolumeScreen/>
       :check(check) => <CheckScreen check={check}/>
       :menu => <Menu/>
+      :practice(practice) => <PracticeScreen practice={practice}/>
     }
   </main>
 }
 
 view Bar() {
   <header class="bar">
-    <h1>"Find the Kite by Ear"</h1>
+    if game.scene is :check(_) | :menu {
+      <h1>"Find the Kite by Ear"</h1>
+    } else {
+      <button class="ghost" on.click={game.leave()}><Icon name={icons.chevron_left}/>"Menu"</button>
+    }
     <VolumeSlider/>
   </header>
 }
 
+const degrees_per_key: i8 = 2
+
 fn press(event: KeyEvent) {
-  if event.alt or event.ctrl or event.meta or event.repeat { return }
-  match event.key {
-    "ArrowLeft" => game.answer_check(:only(:left))
-    "ArrowRight" => game.answer_check(:only(:right))
-    else => {}
+  if event.alt or event.ctrl or event.meta { return }
+  side: Side = match event.key {
+    "ArrowLeft" => :left
+    "ArrowRight" => :right
+    else => return
+  }
+
+  if game.can_aim {
+    event.prevent_default()
+    Window.focus("horizon")
+    game.turn(if side == :left { -degrees_per_key } else { degrees_per_key })
+  } else if not event.repeat {
+    game.answer_check(:only(side))
   }
 }

@@ -1,13 +1,16 @@
 // What the player is doing, and what they should hear.
 import random { Rng }
+import ./bearing { Bearing, turned }
+import ./practice { Practice }
 import ./clues { Clues }
 import ./headphones { Check, Heard, Pass }
 import ./speaker { Speaker }
 import ./synth { Hum, Mix, Volume }
 
-pub type Scene = welcome | volume | check(Check) | menu
+pub type Scene = welcome | volume | check(Check) | menu | practice(Practice)
 
 pub var scene = Scene.welcome
+pub var aim: Bearing = 0
 pub var volume: Volume = 50
 pub var has_no_sound = false
 
@@ -15,10 +18,13 @@ pub var has_no_sound = false
 var pass: Pass? = none
 var is_visible = true
 
+pub live can_aim = @scene is :practice(_)
+
 live hum: Hum? = match @scene {
   :welcome | :menu => none
   :volume => Hum { flute: :low, note: :a, place: :sky(Clues.at(0)) }
   :check(check) => check.hum()
+  :practice(chosen) => chosen.hum(@aim)
 }
 
 // There's no wind during the check, where one ear has to be silent.
@@ -52,6 +58,7 @@ pub action settle() {
 
 fn enter(next: Scene) {
   @scene = next
+  @aim = 0
   settle()
 }
 
@@ -81,3 +88,13 @@ pub fn answer_check(heard: Heard) {
     if @pass is none { settle() } else { enter(:menu) }
   }
 }
+
+pub fn aim_at(bearing: Bearing) {
+  if @can_aim { @aim = bearing }
+}
+
+pub fn turn(degrees: i8) { aim_at(turned(@aim, degrees)) }
+
+pub fn practice(chosen: Practice) { @scene = :practice(chosen) }
+
+pub fn leave() { enter(:menu) }

@@ -1,5 +1,6 @@
 // A player for page tests, who knows only what the page shows and what it plays.
-import test_tabs { BrowserTab, open_tab, wait }
+import test_tabs { BrowserTab, css, open_tab, wait }
+import ./clues { Clues }
 import ./speaker { Speaker }
 import ./bearing { Side }
 import ./synth { Mix }
@@ -45,4 +46,33 @@ pub fn reload_to_check(tab: BrowserTab) {
   tab.show()
   tab.click("My headphones are on")
   choose(tab, "That's comfortable")
+}
+
+pub fn at_menu() -> BrowserTab {
+  tab = at_check()
+  pass_check(tab)
+  tab
+}
+
+pub fn heard_clues() -> Clues {
+  some(:sky(clues)) = heard().hum?.place else panic("no kite is humming")
+  clues
+}
+
+pub const horizon = "Where you're pointing"
+
+// Turns the beam with the arrow keys, each of which goes 2°.
+pub fn steer(tab: BrowserTab, bearing: Int) {
+  from = tab.attribute(horizon, "aria-valuenow")?.to_int() else panic("the beam has no bearing")
+  for _ in 0..(bearing - from).abs() / 2 {
+    tab.press(if bearing < from { "left" } else { "right" })
+  }
+}
+
+// The bearing at which something is drawn, worked back from a style such as "left: 25%".
+pub fn drawn_at(tab: BrowserTab, selector: Str) -> Int {
+  style = tab.attribute(css(selector), "style") else panic("{selector} has no style")
+  (_, some(rest)) = style.cut_text("left:") else panic("{selector} has no left")
+  percent = rest.cut('%').0.trim().to_float() else panic("{selector}'s left isn't a percentage")
+  ((percent - 50.0) * 1.96).round().to_int_clamped(-999, 999)
 }

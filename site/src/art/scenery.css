@@ -1,6 +1,7 @@
 .heavens {
   grid-area: bar / bar / sky / sky;
   position: relative;
+  overflow: hidden;
   background:
     radial-gradient(70% 45% at 50% 100%, rgb(122 104 160 / 0.45), transparent),
     linear-gradient(#060a1c, #0e1740 55%, #24346b);
@@ -9,7 +10,7 @@
 svg { position: absolute }
 
 .stars {
-  width: 100%;
+  width: max(100%, 70rem);
   height: 100%;
   fill: #dfe6ff;
   opacity: 0.65;

@@ -1,0 +1,62 @@
+.choices {
+  display: flex;
+  justify-content: center;
+  gap: 1rem;
+  width: min(100%, 58rem);
+}
+
+.choice {
+  flex: 1;
+  display: grid;
+  grid-template-rows: auto auto 1fr auto;
+  justify-items: center;
+  align-items: start;
+  gap: 0.5rem;
+  padding: 1.5rem 1.3rem;
+  border: 1px solid var(--edge);
+  border-radius: 1.2rem;
+  background: rgb(8 13 34 / 0.45);
+  color: var(--lantern);
+  text-align: center;
+  white-space: normal;
+  transition: border-color 0.2s, translate 0.2s;
+}
+
+.choice:hover {
+  border-color: currentColor;
+  translate: 0 -0.25rem;
+}
+
+.choice.practice { color: var(--firefly) }
+
+strong {
+  font: 500 1.6rem var(--font-heading);
+  color: var(--ink);
+}
+
+span { color: var(--soft-ink) }
+
+small {
+  color: inherit;
+  font-size: 0.9rem;
+}
+
+@media (max-width: 40rem) {
+  .choices { flex-direction: column; gap: 0.6rem }
+
+  .choice {
+    grid-template: auto auto auto / auto 1fr;
+    justify-items: start;
+    gap: 0.1rem 1rem;
+    padding: 0.8rem 1rem;
+    text-align: start;
+    font-size: 0.9rem;
+  }
+
+  .choice :global(.kite) {
+    grid-row: span 3;
+    align-self: center;
+  }
+
+  strong { font-size: 1.3rem }
+}

@@ -1,0 +1,25 @@
+.readings {
+  font-size: clamp(1rem, 2.4vw, 1.15rem);
+  font-variant-numeric: tabular-nums;
+}
+
+.timing { color: var(--timing) }
+.loudness { color: var(--loudness) }
+
+.segmented {
+  border-radius: 2rem;
+  background: #1b2550;
+}
+
+.segmented button {
+  min-height: 2.3rem;
+  padding-inline: clamp(0.45rem, 2vw, 1rem);
+  border-radius: 2rem;
+  color: var(--soft-ink);
+  font-size: clamp(0.75rem, 3.3vw, 0.95rem);
+}
+
+.segmented button[aria-pressed="true"] {
+  background: var(--ink);
+  color: #0b1230;
+}
