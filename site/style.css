@@ -110,3 +110,17 @@ button.primary {
 @keyframes kindle {
   from { opacity: 0 }
 }
+
+.progress {
+  font-size: 0.8rem;
+  letter-spacing: 0.08em;
+  text-transform: uppercase;
+}
+
+.prompt {
+  display: grid;
+  justify-items: center;
+  gap: 0.4rem;
+}
+
+.prompt p { max-width: 48rem }

@@ -1,4 +1,5 @@
 import icons { Icon }
+import widgets/dialog
 import ./art/scenery { Scenery }
 import ./bearing { Side }
 import ./game
@@ -7,6 +8,7 @@ import ./screens/menu { Menu }
 import ./screens/volume { VolumeScreen, VolumeSlider }
 import ./screens/welcome { Welcome }
 import ./screens/practice { PracticeScreen }
+import ./screens/flight { FlightScreen }
 import ./speaker { Speaker, WebAudio }
 
 with Speaker = WebAudio {}
@@ -20,8 +22,10 @@ view Page() {
       :volume => <VolumeScreen/>
       :check(check) => <CheckScreen check={check}/>
       :menu => <Menu/>
+      :flight(flight) => <FlightScreen flight={flight}/>
       :practice(practice) => <PracticeScreen practice={practice}/>
     }
+    <dialog.ConfirmDialog/>
   </main>
 }
 

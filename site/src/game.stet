@@ -1,13 +1,16 @@
 // What the player is doing, and what they should hear.
 import random { Rng }
+import widgets/dialog
 import ./bearing { Bearing, turned }
 import ./practice { Practice }
+import ./flight { Flight }
+import ./kite { tick_milliseconds }
 import ./clues { Clues }
 import ./headphones { Check, Heard, Pass }
 import ./speaker { Speaker }
 import ./synth { Hum, Mix, Volume }
 
-pub type Scene = welcome | volume | check(Check) | menu | practice(Practice)
+pub type Scene = welcome | volume | check(Check) | menu | practice(Practice) | flight(Flight)
 
 pub var scene = Scene.welcome
 pub var aim: Bearing = 0
@@ -18,13 +21,26 @@ pub var has_no_sound = false
 var pass: Pass? = none
 var is_visible = true
 
-pub live can_aim = @scene is :practice(_)
+pub live can_aim = match @scene {
+  :practice(_) => true
+  :flight(flight) => flight.stage() is :finding | :following
+  else => false
+}
+
+live is_drifting = @scene is :flight(flight) and flight.stage() == :following
+
+// Whether leaving now would throw answers away.
+live is_midway = match @scene {
+  :flight(flight) => not flight.attempts.is_empty() and flight.stage() != :finished
+  else => false
+}
 
 live hum: Hum? = match @scene {
   :welcome | :menu => none
   :volume => Hum { flute: :low, note: :a, place: :sky(Clues.at(0)) }
   :check(check) => check.hum()
   :practice(chosen) => chosen.hum(@aim)
+  :flight(flight) => flight.hum()
 }
 
 // There's no wind during the check, where one ear has to be silent.
@@ -97,4 +113,60 @@ pub fn turn(degrees: i8) { aim_at(turned(@aim, degrees)) }
 
 pub fn practice(chosen: Practice) { @scene = :practice(chosen) }
 
-pub fn leave() { enter(:menu) }
+pub fn start_flight() {
+  var rng = fresh_rng()
+  if @pass is some(pass) { enter(:flight(Flight(pass, edit rng))) }
+}
+
+// Answers with the direction that the beam is pointing in.
+pub fn point() {
+  if settle.running or not @can_aim or @is_drifting { return }
+  match edit @scene {
+    :flight(flight) => flight.point(@aim)
+    else => return
+  }
+
+  settle()
+}
+
+pub fn next_round() {
+  if settle.running or @can_aim { return }
+  match edit @scene {
+    :flight(flight) => flight.next()
+    else => return
+  }
+
+  @aim = 0
+  settle()
+}
+
+// The drift goes by frames and not by a timer, so it waits while the tab is hidden.
+task drift {
+  run while @is_drifting and not settle.running and not leave.running
+
+  tick = F64(tick_milliseconds)
+  var last_frame = await Window.next_frame(), owed = 0.0
+  loop {
+    now = await Window.next_frame()
+    owed += min(now - last_frame, 4.0 * tick)
+    last_frame = now
+    while owed >= tick {
+      owed -= tick
+      if edit @scene is :flight(flight) { flight.follow(@aim) }
+    }
+  }
+}
+
+pub action leave() {
+  skip if running
+
+  if not @is_midway
+      or await dialog.confirm(
+        "Leave this set?",
+        detail: "A set only counts once it's finished.",
+        accept: "Leave",
+        decline: "Stay",
+      ) {
+    enter(:menu)
+  }
+}

@@ -21,6 +21,12 @@ pub view Horizon(children: view()) {
     autofocus={game.can_aim}
     on.pointerdown={aim(event)}
     on.pointermove={aim(event)}
+    // A finger hides what it's on, so lifting it isn't an answer. It has a button for that.
+    on.pointerup={if not event.touch and event.button == 0 { game.point() }}
+    on.keydown.enter.prevent={
+      if event.repeat { return }
+      if game.can_aim { game.point() } else { game.next_round() }
+    }
   >
     <Ruler/>
     if game.can_aim { <div class="beam" style.left="{across(game.aim)}%"></div> }

@@ -15,6 +15,9 @@ pub view Menu() {
       >
         "Steer a lit kite, and learn how each direction sounds."
       </Choice>
+      <Choice title="Night flight" note="Eight kites, scored" on.click={game.start_flight()}>
+        "Find each kite in the dark, and then follow it as it drifts."
+      </Choice>
     </div>
     <Listener aim={none}/>
   </section>

@@ -1,0 +1,136 @@
+import test_tabs { BrowserTab, css, open_blank_tab, role, wait }
+import ../player { Ears, at_menu, choose, drawn_at, heard, heard_clues, horizon, steer }
+import ../speaker { Speaker }
+
+with test_tabs, Speaker = Ears {}
+
+fn at_flight() -> BrowserTab {
+  tab = at_menu()
+  tab.set_frame_rate(10)
+  choose(tab, "Night flight")
+  wait(600ms)
+  tab
+}
+
+fn headline(tab: BrowserTab) -> Text { tab.texts(css("h2")).join("") }
+
+const finding = "Where is it humming?"
+const drifting = "It's drifting. Stay with it!"
+
+// Each bearing on a line in the sky, from the bottom up.
+fn line(tab: BrowserTab, selector: Str) -> List<Int> {
+  points = tab.attribute(css(selector), "points") else panic("{selector} has no points")
+  points.split(' ').list().map(point => {
+    percent = point.cut(',').0.to_float() else panic("a point is two numbers")
+    ((percent - 50.0) * 1.96).round().to_int_clamped(-999, 999)
+  })
+}
+
+test "a kite stays dark until it's been followed, and then its lanterns show what was heard" {
+  tab = at_flight()
+  start = heard_clues().timing
+  expect headline(tab) == finding and tab.count(css(".kite, .lantern, .flown")) == 0
+  steer(tab, 20)
+  tab.press("enter")
+  steer(tab, -10)
+  wait(7s)
+  expect headline(tab) == drifting and tab.count(css(".kite, .lantern, .flown")) == 0
+  wait(1s)
+
+  flown = line(tab, ".flown")
+  expect flown.size == 141 and flown[0] == start and flown[140] == heard_clues().timing
+  expect drawn_at(tab, ".lantern.first") == start and drawn_at(tab, ".revealed") == flown[140]
+  expect line(tab, ".pointed") == [20] + List.filled(140, -10) and drawn_at(tab, ".found") == 20
+
+  found = (20 - start).abs()
+  followed =
+    (F64(flown[1..].sum(bearing => (bearing + 10).abs())) / 140.0).round().to_int_clamped(0, 180)
+  (first, second) = (max(50 - found, 0), max(50 - followed, 0))
+  side = if start < 0 { "left" } else { "right" }
+  expect headline(tab) == "{first + second} points"
+  expect tab.texts(css(".prompt p")) == [
+    "It began {start.abs()}° {side}. You found it {found}° off (+{first}), "
+      + "and followed it {followed}° off on average (+{second}).",
+  ]
+  expect tab.texts(css(".progress"))[0].ends_with("Score {first + second}")
+}
+
+test "following by ear scores almost everything" {
+  tab = at_flight()
+  steer(tab, heard_clues().timing)
+  tab.press("enter")
+  while headline(tab) == drifting {
+    wait(100ms)
+    steer(tab, heard_clues().timing)
+  }
+
+  expect (headline(tab).strip_suffix(" points")?.to_int() else 0) >= 96
+}
+
+test "the drift waits while the tab is hidden, or the question about leaving is open" {
+  tab = at_flight()
+  tab.press("enter")
+  wait(2s)
+  ticks = line(tab, ".pointed").size
+  tab.hide()
+  wait(20s)
+  tab.show()
+  tab.click("Menu")
+  wait(20s)
+  tab.click("Stay")
+  expect headline(tab) == drifting and line(tab, ".pointed").size <= ticks + 4
+  wait(7s)
+  expect tab.is_visible("Next kite")
+}
+
+test "leaving midway asks first, and the next flight starts afresh" {
+  tab = at_flight()
+  tab.click("Menu")
+  choose(tab, "Night flight")
+  wait(600ms)
+  tab.press("enter")
+  tab.click("Menu")
+  tab.click("Leave")
+  expect heard().hum is none
+  choose(tab, "Night flight")
+  expect headline(tab) == finding and tab.count(css(".pointed")) == 0
+}
+
+test "pressing Enter twice doesn't answer the next kite unheard" {
+  tab = at_flight()
+  steer(tab, 20)
+  tab.press("enter")
+  wait(9s)
+  tab.press("enter")
+  tab.press("enter")
+  expect headline(tab) == finding and tab.texts(css(".progress"))[0].starts_with("Kite 2 of 8")
+  expect tab.attribute(horizon, "aria-valuenow") == "0" and tab.is_focused(horizon)
+}
+
+test "a mouse answers by clicking the sky" {
+  tab = at_flight()
+  tab.point_at(horizon, 960.0, 200.0)
+  tab.right_click(horizon)
+  expect headline(tab) == finding
+  tab.point_at(horizon, 960.0, 200.0)
+  tab.pointer_down()
+  tab.pointer_up()
+  expect headline(tab) == drifting and drawn_at(tab, ".found") == 49
+}
+
+test "a finger slides the beam, and answers by the button" {
+  tab = open_blank_tab()
+  tab.add_touch_screen()
+  tab.visit("/")
+  tab.click("My headphones are on")
+  choose(tab, "That's comfortable")
+  player.pass_check(tab)
+  choose(tab, "Night flight")
+  wait(600ms)
+  tab.finger_down(horizon, 900.0, 200.0)
+  tab.finger_move(horizon, 320.0, 200.0)
+  tab.finger_up()
+  expect headline(tab) == finding
+  tab.tap("It's there")
+  expect headline(tab) == drifting and drawn_at(tab, ".found") == -49
+}

@@ -1,0 +1,7 @@
+@media (any-pointer: coarse) {
+  .without-touch { display: none }
+}
+
+@media not (any-pointer: coarse) {
+  .with-touch { display: none }
+}

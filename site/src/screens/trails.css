@@ -1,0 +1,52 @@
+.lines {
+  position: absolute;
+  inset: 0;
+  width: 100%;
+  height: 100%;
+  pointer-events: none;
+}
+
+polyline {
+  fill: none;
+  stroke-linejoin: round;
+  vector-effect: non-scaling-stroke;
+}
+
+.pointed {
+  stroke: var(--firefly);
+  stroke-width: 2.5;
+}
+
+.flown {
+  stroke: var(--lantern);
+  opacity: 0.6;
+  animation: kindle 0.9s both;
+}
+
+.gap {
+  fill: rgb(255 255 255 / 0.07);
+  animation: kindle 0.9s both;
+}
+
+i {
+  display: block;
+  width: 0.65rem;
+  height: 0.65rem;
+  border-radius: 45%;
+  background: currentColor;
+  box-shadow: 0 0 0.9rem 0.15rem currentColor;
+}
+
+.firefly { color: var(--firefly) }
+.found i { scale: 1.5 }
+
+.lantern { animation: kindle 0.35s both }
+
+.lantern i {
+  height: 0.9rem;
+  background: radial-gradient(white 10%, currentColor 70%);
+}
+
+.lantern.first i { scale: 1.7 }
+
+.revealed { animation: kindle 0.6s 0.55s both }

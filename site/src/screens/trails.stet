@@ -1,0 +1,51 @@
+// A drift, drawn with time running up the sky: the player's trail, and at the end the kite's own.
+import ../art/lit_kite { LitKite }
+import ../art/sky_map { across }
+import ../bearing { Bearing }
+import ../kite { drift_ticks }
+import ../score { Attempt }
+import ./horizon { Aloft }
+
+const ticks_between_lanterns = 10
+
+pub view Trails(attempt: Attempt) {
+  live pointed: List<Bearing> = [attempt.found] + attempt.trace
+
+  <svg class="lines" viewBox="0 0 100 100" preserveAspectRatio="none">
+    if attempt.is_complete() {
+      flown = points(attempt.kite.path())
+      <polygon class="gap" points={(flown + points(@pointed).reversed()).join(" ")}/>
+      <polyline class="flown" points={flown.join(" ")}/>
+    }
+    <polyline class="pointed" points={points(@pointed).join(" ")}/>
+  </svg>
+  <Aloft bearing={attempt.found} height={height_at(0)} class="firefly found"><i></i></Aloft>
+  if @pointed.last() is some(latest) {
+    <Aloft bearing={latest} height={height_at(attempt.trace.size)} class="firefly"><i></i></Aloft>
+  }
+  if attempt.is_complete() { <Lanterns attempt={attempt}/> }
+}
+
+view Lanterns(attempt: Attempt) {
+  for i in 0..drift_ticks / ticks_between_lanterns {
+    tick = i * ticks_between_lanterns
+    <Aloft
+      bearing={attempt.kite.bearing_at(tick)}
+      height={height_at(tick)}
+      class="lantern"
+      class.first={i == 0}
+      style.animation-delay="{45 * i}ms"
+    >
+      <i></i>
+    </Aloft>
+  }
+  <Aloft bearing={attempt.kite.end} height={height_at(drift_ticks)} class="revealed">
+    <LitKite flute={attempt.kite.flute}/>
+  </Aloft>
+}
+
+fn height_at(tick: Int) -> F64 { 20.0 + 0.47 * F64(tick) }
+
+fn points(path: [Bearing]) -> List<Text> {
+  List.filled_by(path.size, tick => "{across(path[tick])},{(100.0 - height_at(tick)).to_fixed(2)}")
+}
