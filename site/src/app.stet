@@ -9,6 +9,7 @@ import ./screens/volume { VolumeScreen, VolumeSlider }
 import ./screens/welcome { Welcome }
 import ./screens/practice { PracticeScreen }
 import ./screens/flight { FlightScreen }
+import ./screens/flight_summary { FlightSummary }
 import ./speaker { Speaker, WebAudio }
 
 with Speaker = WebAudio {}
@@ -22,6 +23,7 @@ view Page() {
       :volume => <VolumeScreen/>
       :check(check) => <CheckScreen check={check}/>
       :menu => <Menu/>
+      :flight(flight) if flight.stage() == :finished => <FlightSummary flight={flight}/>
       :flight(flight) => <FlightScreen flight={flight}/>
       :practice(practice) => <PracticeScreen practice={practice}/>
     }

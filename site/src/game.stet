@@ -114,6 +114,7 @@ pub fn turn(degrees: i8) { aim_at(turned(@aim, degrees)) }
 pub fn practice(chosen: Practice) { @scene = :practice(chosen) }
 
 pub fn start_flight() {
+  if settle.running { return }
   var rng = fresh_rng()
   if @pass is some(pass) { enter(:flight(Flight(pass, edit rng))) }
 }

@@ -134,3 +134,47 @@ test "a finger slides the beam, and answers by the button" {
   tab.tap("It's there")
   expect headline(tab) == drifting and drawn_at(tab, ".found") == -49
 }
+
+data Tally { kites: Int = 0, finding: Int = 0, following: Int = 0 }
+
+test "a whole flight is even on both sides, and its summary adds up what was played" {
+  set_time_limit(120s)
+  tab = at_flight()
+  var tallies = Map<Text, Tally>(), kites = List<(Int, Int)>()
+  for round in 1..=8 {
+    start = heard_clues().timing
+    flute = (heard().hum else panic("a kite is humming")).flute
+    so_far = kites.sum(kite => kite.1)
+    expect tab.texts(css(".progress")) == ["Kite {round} of 8 · {flute.label} · Score {so_far}"]
+    steer(tab, 10)
+    tab.press("enter")
+    wait(8s)
+
+    found = (start - 10).abs()
+    followed = (line(tab, ".flown")[1..].sum(bearing => (bearing - 10).abs()) + 70) / 140
+    kites.push((start, max(50 - found, 0) + max(50 - followed, 0)))
+    edit tally = tallies.get_or_insert(flute.name, Tally {})
+    tally.kites += 1
+    tally.finding += found
+    tally.following += followed
+    tab.click(if round < 8 { "Next kite" } else { "Light them all" })
+    wait(600ms)
+  }
+
+  expect kites.count(kite => kite.0 < 0) == 4 and kites.count(kite => kite.0 > 0) == 4
+  expect headline(tab) == "{kites.sum(kite => kite.1)} of 800 points" and heard().hum is none
+  kites.sort_by(kite => kite.0)
+  expect tab.texts(css(".found b")) == kites.map(kite => "{kite.1}")
+  expect drawn_at(tab, ".found:last-child") == kites[7].0
+  expect tab.count(css(".string circle[cx='55.1%']")) == 8
+  for (name, label) in [("low", "Low"), ("high", "High")] {
+    tally = tallies.get(name) else panic("no {name} flute flew")
+    expect tally.kites == 4
+    expect tab.is_visible(
+      "{label} flutes found {(tally.finding + 2) / 4}° off, and followed {(tally.following + 2) / 4}° off"
+    )
+  }
+
+  tab.click("Fly again")
+  expect headline(tab) == finding
+}
