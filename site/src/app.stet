@@ -10,6 +10,7 @@ import ./screens/welcome { Welcome }
 import ./screens/practice { PracticeScreen }
 import ./screens/flight { FlightScreen }
 import ./screens/flight_summary { FlightSummary }
+import ./screens/crosswind { CrosswindScreen }
 import ./speaker { Speaker, WebAudio }
 
 with Speaker = WebAudio {}
@@ -23,6 +24,7 @@ view Page() {
       :volume => <VolumeScreen/>
       :check(check) => <CheckScreen check={check}/>
       :menu => <Menu/>
+      :crosswind(crosswind) => <CrosswindScreen crosswind={crosswind}/>
       :flight(flight) if flight.stage() == :finished => <FlightSummary flight={flight}/>
       :flight(flight) => <FlightScreen flight={flight}/>
       :practice(practice) => <PracticeScreen practice={practice}/>

@@ -5,12 +5,20 @@ import ./bearing { Bearing, turned }
 import ./practice { Practice }
 import ./flight { Flight }
 import ./kite { tick_milliseconds }
+import ./crosswind { Crosswind }
 import ./clues { Clues }
 import ./headphones { Check, Heard, Pass }
 import ./speaker { Speaker }
 import ./synth { Hum, Mix, Volume }
 
-pub type Scene = welcome | volume | check(Check) | menu | practice(Practice) | flight(Flight)
+pub type Scene =
+  | welcome
+  | volume
+  | check(Check)
+  | menu
+  | practice(Practice)
+  | flight(Flight)
+  | crosswind(Crosswind)
 
 pub var scene = Scene.welcome
 pub var aim: Bearing = 0
@@ -24,6 +32,7 @@ var is_visible = true
 pub live can_aim = match @scene {
   :practice(_) => true
   :flight(flight) => flight.stage() is :finding | :following
+  :crosswind(crosswind) => not crosswind.is_finished() and crosswind.revealed() is none
   else => false
 }
 
@@ -32,6 +41,7 @@ live is_drifting = @scene is :flight(flight) and flight.stage() == :following
 // Whether leaving now would throw answers away.
 live is_midway = match @scene {
   :flight(flight) => not flight.attempts.is_empty() and flight.stage() != :finished
+  :crosswind(crosswind) => not crosswind.answers.is_empty() and not crosswind.is_finished()
   else => false
 }
 
@@ -41,6 +51,7 @@ live hum: Hum? = match @scene {
   :check(check) => check.hum()
   :practice(chosen) => chosen.hum(@aim)
   :flight(flight) => flight.hum()
+  :crosswind(crosswind) => crosswind.hum()
 }
 
 // There's no wind during the check, where one ear has to be silent.
@@ -119,11 +130,18 @@ pub fn start_flight() {
   if @pass is some(pass) { enter(:flight(Flight(pass, edit rng))) }
 }
 
+pub fn start_crosswind() {
+  if settle.running { return }
+  var rng = fresh_rng()
+  if @pass is some(pass) { enter(:crosswind(Crosswind(pass, edit rng))) }
+}
+
 // Answers with the direction that the beam is pointing in.
 pub fn point() {
   if settle.running or not @can_aim or @is_drifting { return }
   match edit @scene {
     :flight(flight) => flight.point(@aim)
+    :crosswind(crosswind) => crosswind.point(@aim)
     else => return
   }
 
@@ -134,6 +152,7 @@ pub fn next_round() {
   if settle.running or @can_aim { return }
   match edit @scene {
     :flight(flight) => flight.next()
+    :crosswind(crosswind) => crosswind.next()
     else => return
   }
 

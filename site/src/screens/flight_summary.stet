@@ -34,6 +34,9 @@ pub view FlightSummary(flight: Flight) {
     </div>
     <div class="buttons">
       <button on.click={game.start_flight()}>"Fly again"</button>
+      <button class="primary" autofocus on.click={game.start_crosswind()}>
+        "Try the crosswind"
+      </button>
     </div>
   </section>
 }

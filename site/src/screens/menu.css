@@ -28,6 +28,7 @@
 }
 
 .choice.practice { color: var(--firefly) }
+.choice.crosswind { color: var(--timing) }
 
 strong {
   font: 500 1.6rem var(--font-heading);

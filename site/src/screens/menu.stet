@@ -18,6 +18,14 @@ pub view Menu() {
       <Choice title="Night flight" note="Eight kites, scored" on.click={game.start_flight()}>
         "Find each kite in the dark, and then follow it as it drifts."
       </Choice>
+      <Choice
+        title="Crosswind"
+        note="Sixteen kites, no wrong answers"
+        class="crosswind"
+        on.click={game.start_crosswind()}
+      >
+        "Timing says one side, and loudness the other. Which do you trust?"
+      </Choice>
     </div>
     <Listener aim={none}/>
   </section>

@@ -1,0 +1,8 @@
+.pointed {
+  position: absolute;
+  inset-block: 18% 0;
+  translate: -50%;
+  background: linear-gradient(var(--firefly), var(--firefly)) bottom / 2px calc(100% - 1.6rem) no-repeat;
+  color: var(--firefly);
+  font-size: 0.9rem;
+}

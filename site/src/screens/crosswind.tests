@@ -1,0 +1,54 @@
+import test_tabs { BrowserTab, css, role, wait }
+import ../bearing { describe }
+import ../player { Ears, at_menu, choose, drawn_at, heard, heard_clues, steer }
+import ../speaker { Speaker }
+
+with test_tabs, Speaker = Ears {}
+
+fn at_crosswind() -> BrowserTab {
+  tab = at_menu()
+  choose(tab, "Crosswind")
+  wait(600ms)
+  tab
+}
+
+test "wherever the player points, the page shows both clues and passes no judgment" {
+  tab = at_crosswind()
+  clues = heard_clues()
+  flute = (heard().hum else panic("a kite is humming")).flute
+  expect tab.count(css(".clue")) == 0
+  aim = each(-90, -30, 0, 30, 60)
+  steer(tab, aim)
+  tab.press("enter")
+  expect tab.texts(css(".ground p, .ground h2, .ground button")) == [
+    "Kite 1 of 16 · {flute.label} · No score",
+    "You heard it {describe(aim)}",
+    "Timing put it {describe(clues.timing)}, and loudness put it {describe(clues.loudness)}. "
+      + "Any answer is a true one.",
+    "Next kite",
+  ]
+  expect drawn_at(tab, ".clue.timing") == clues.timing and drawn_at(tab, ".pointed") == aim
+  expect drawn_at(tab, ".clue.loudness") == clues.loudness and heard_clues() == clues
+}
+
+test "a double press neither skips the lanterns nor changes the answer" {
+  tab = at_crosswind()
+  steer(tab, 10)
+  tab.press("enter")
+  tab.press("enter")
+  tab.press("left")
+  expect tab.texts(css("h2")) == ["You heard it 10° right"]
+  wait(600ms)
+  tab.press("enter")
+  tab.press("enter")
+  expect tab.texts(css("h2")) == ["Where does it seem to be?"]
+}
+
+test "leaving after an answer asks first" {
+  tab = at_crosswind()
+  tab.press("enter")
+  tab.click("Menu")
+  expect tab.has_text(css("dialog"), "Leave this set?")
+  tab.click("Stay")
+  expect tab.texts(css("h2")) == ["You heard it straight ahead"]
+}
