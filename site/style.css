@@ -67,6 +67,9 @@ h1, h2, h3 {
 
 h2 { font-size: clamp(1.5rem, 3.4vw, 2.1rem) }
 
+/* A result takes the focus so that it's read out, and so that one more Enter can't dismiss it. */
+h2:focus { outline: none }
+
 p {
   max-width: 40rem;
   margin: 0;

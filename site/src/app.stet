@@ -11,6 +11,7 @@ import ./screens/practice { PracticeScreen }
 import ./screens/flight { FlightScreen }
 import ./screens/flight_summary { FlightSummary }
 import ./screens/crosswind { CrosswindScreen }
+import ./screens/chart { ChartScreen }
 import ./speaker { Speaker, WebAudio }
 
 with Speaker = WebAudio {}
@@ -24,6 +25,7 @@ view Page() {
       :volume => <VolumeScreen/>
       :check(check) => <CheckScreen check={check}/>
       :menu => <Menu/>
+      :crosswind(crosswind) if crosswind.is_finished() => <ChartScreen answers={crosswind.answers}/>
       :crosswind(crosswind) => <CrosswindScreen crosswind={crosswind}/>
       :flight(flight) if flight.stage() == :finished => <FlightSummary flight={flight}/>
       :flight(flight) => <FlightScreen flight={flight}/>

@@ -1,5 +1,6 @@
 // A player for page tests, who knows only what the page shows and what it plays.
 import test_tabs { BrowserTab, css, open_tab, wait }
+import ./flute { Flute }
 import ./clues { Clues }
 import ./speaker { Speaker }
 import ./bearing { Side }
@@ -75,4 +76,15 @@ pub fn drawn_at(tab: BrowserTab, selector: Str) -> Int {
   (_, some(rest)) = style.cut_text("left:") else panic("{selector} has no left")
   percent = rest.cut('%').0.trim().to_float() else panic("{selector}'s left isn't a percentage")
   ((percent - 50.0) * 1.96).round().to_int_clamped(-999, 999)
+}
+
+// Answers all sixteen kites of a crosswind, with an even bearing for each.
+pub fn play_crosswind(tab: BrowserTab, listener: fn(Flute, Clues) -> Int) {
+  for round in 1..=16 {
+    wait(600ms)
+    hum = heard().hum else panic("no kite is humming")
+    steer(tab, listener(hum.flute, heard_clues()))
+    tab.press("enter")
+    choose(tab, if round < 16 { "Next kite" } else { "See my chart" })
+  }
 }

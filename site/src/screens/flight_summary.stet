@@ -20,7 +20,7 @@ pub view FlightSummary(flight: Flight) {
     }
   </section>
   <section class="ground">
-    <h2 role="status">"{flight.points()} of {top_score} points"</h2>
+    <h2 tabindex="-1" autofocus>"{flight.points()} of {top_score} points"</h2>
     <div class="misses">
       <p>"Each string leads to where you pointed. On average:"</p>
       for flute in Flute.all {
@@ -34,9 +34,7 @@ pub view FlightSummary(flight: Flight) {
     </div>
     <div class="buttons">
       <button on.click={game.start_flight()}>"Fly again"</button>
-      <button class="primary" autofocus on.click={game.start_crosswind()}>
-        "Try the crosswind"
-      </button>
+      <button class="primary" on.click={game.start_crosswind()}>"Try the crosswind"</button>
     </div>
   </section>
 }

@@ -15,7 +15,8 @@
   padding: 1.5rem 1.3rem;
   border: 1px solid var(--edge);
   border-radius: 1.2rem;
-  background: rgb(8 13 34 / 0.45);
+  background: var(--glass);
+  backdrop-filter: blur(6px);
   color: var(--lantern);
   text-align: center;
   white-space: normal;
@@ -46,6 +47,7 @@ small {
   .choices { flex-direction: column; gap: 0.6rem }
 
   .choice {
+    flex: none;
     grid-template: auto auto auto / auto 1fr;
     justify-items: start;
     gap: 0.1rem 1rem;

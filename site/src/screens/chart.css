@@ -1,0 +1,79 @@
+.sky { padding-block: 0 1rem }
+
+figure {
+  display: grid;
+  gap: 0.8rem;
+  width: min(100%, 48rem);
+  margin: 0;
+  padding: clamp(1.1rem, 3vw, 1.6rem) clamp(1.3rem, 4vw, 2.5rem);
+  border: 1px solid var(--edge);
+  border-radius: 1.2rem;
+  background: var(--glass);
+  backdrop-filter: blur(6px);
+  animation: kindle 0.6s;
+}
+
+h2 { font-size: clamp(1.3rem, 3vw, 1.8rem) }
+
+.axis {
+  display: grid;
+  grid-template-columns: 1fr auto 1fr;
+  margin-top: -0.5rem;
+  color: var(--soft-ink);
+}
+
+b {
+  color: var(--ink);
+  font-weight: 600;
+}
+
+.loudness { color: var(--loudness); text-align: left }
+.timing { color: var(--timing); text-align: right }
+
+.flute p {
+  display: flex;
+  justify-content: space-between;
+  max-width: none;
+  margin-bottom: 0.3rem;
+  font-size: clamp(0.8rem, 3.4vw, 0.95rem);
+}
+
+/* The paler band in the middle is the range that counts as trusting both. */
+.track {
+  position: relative;
+  height: clamp(4.2rem, 11vh, 5.6rem);
+  border-radius: 0.4rem;
+  background:
+    linear-gradient(rgb(255 255 255 / 0.06) 0 0) center / 20% 100% no-repeat,
+    linear-gradient(90deg, rgb(255 155 181 / 0.3), rgb(255 255 255 / 0.02), rgb(127 208 255 / 0.3));
+}
+
+.track > * {
+  position: absolute;
+  translate: -50% -50%;
+}
+
+i {
+  width: 0.6rem;
+  height: 0.6rem;
+  border: 1px solid #0b1230;
+  border-radius: 50%;
+  background: var(--firefly);
+}
+
+.average {
+  --kite-width: clamp(3.4rem, 8vw, 5rem);
+
+  top: 50%;
+  color: var(--lantern);
+  animation: drift-from-middle 1.2s ease-out;
+}
+
+@keyframes drift-from-middle {
+  from { left: 50% }
+}
+
+figcaption {
+  color: var(--soft-ink);
+  font-size: 0.85rem;
+}

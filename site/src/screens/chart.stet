@@ -1,0 +1,58 @@
+// Which clue the listener trusts: a row for each flute, and a dot for each answer.
+import ../art/lit_kite { LitKite }
+import ../flute { Flute }
+import ../game
+import ../lean { Answer, Lean, average_lean, finding, leans }
+
+pub view ChartScreen(answers: [Answer]) {
+  <section class="sky centered">
+    <figure>
+      <h2 tabindex="-1" autofocus>
+        {finding(answers) else "There aren't enough answers for a chart."}
+      </h2>
+      for flute in [Flute.high, Flute.low] {
+        if average_lean(answers, flute) is some(average) {
+          <Row flute={flute} leans={leans(answers, flute)} average={average}/>
+        }
+      }
+      <div class="axis" aria-hidden="true">
+        <b class="loudness">"← Loudness"</b>
+        <span>"Both"</span>
+        <b class="timing">"Timing →"</b>
+      </div>
+      <figcaption>
+        "Each dot is where you pointed, between the two clues. The kite is their average."
+      </figcaption>
+    </figure>
+  </section>
+  <section class="ground">
+    <p>
+      "Most ears lean on timing for low notes and on loudness for high ones, whose waves come too "
+      "fast to time. Lord Rayleigh worked that out in 1907, with tuning forks. Your headphones "
+      "shape this chart too, so it's no hearing test."
+    </p>
+    <div class="buttons">
+      <button on.click={game.start_crosswind()}>"Measure again"</button>
+    </div>
+  </section>
+}
+
+view Row(flute: Flute, leans: [Lean], average: Lean) {
+  <div class="flute {flute.name}">
+    <p>
+      <b>"{flute.label}s"</b>
+      <span>" {100 - average}% loudness, {average}% timing"</span>
+    </p>
+    <div
+      class="track"
+      role="img"
+      aria-label="Each answer's lean toward timing: {leans.map(lean => "{lean}%").join(", ")}"
+    >
+      <div class="average" style.left="{average}%"><LitKite flute={flute}/></div>
+      // Each dot has a height of its own, so that equal answers don't hide each other.
+      for i, lean in leans key i {
+        <i style.left="{lean}%" style.top="{14 + 72 * i / max(leans.size - 1, 1)}%"></i>
+      }
+    </div>
+  </div>
+}

@@ -1,0 +1,44 @@
+import test_tabs { BrowserTab, css }
+import ../clues { Clues }
+import ../player { Ears, at_menu, choose, heard, play_crosswind }
+import ../speaker { Speaker }
+
+with test_tabs, Speaker = Ears {}
+
+// How far across its track a mark is drawn, as a percentage.
+fn left_of(tab: BrowserTab, selector: Str) -> Int {
+  style = tab.attribute(css(selector), "style") else panic("{selector} has no style")
+  style.cut(':').1?.cut('%').0.trim().to_int() else panic("{selector}'s style begins otherwise")
+}
+
+fn dots(tab: BrowserTab, flute: Str) -> List<Int> {
+  List.filled_by(8, i => left_of(tab, ".flute.{flute} i:nth-of-type({i + 1})")).sorted()
+}
+
+// This listener points 20° toward timing for low flutes, and 30° toward loudness for high ones.
+// With timing at 30, 45, 60 and 30, and loudness at -30, -45, -30 and -60, that's 50/60, 65/90,
+// 50/90 and 80/90 of the way to timing for the low, and 0, 15/90, 0 and 30/90 for the high.
+test "the chart shows each answer and each average, as worked out by hand" {
+  set_time_limit(120s)
+  tab = at_menu()
+  choose(tab, "Crosswind")
+  var played = List<Clues>()
+  play_crosswind(tab, (flute, clues) => {
+    played.push(clues)
+    toward_timing = if clues.timing > 0 { 1 } else { -1 }
+    toward_timing * (if flute == :low { 20 } else { -30 })
+  })
+
+  expect played.count(clues => clues.timing < 0 < clues.loudness) == 8
+  expect played.count(clues => clues.loudness < 0 < clues.timing) == 8
+  expect tab.texts(css("h2")) == ["You trust timing for low flutes, and loudness for high ones."]
+  expect tab.texts(css(".flute p"))
+    == ["High flutes 87% loudness, 13% timing", "Low flutes 25% loudness, 75% timing"]
+  expect dots(tab, "low") == [56, 56, 72, 72, 83, 83, 89, 89]
+  expect dots(tab, "high") == [0, 0, 0, 0, 17, 17, 33, 33]
+  expect left_of(tab, ".flute.low .average") == 75 and left_of(tab, ".flute.high .average") == 13
+  expect heard().hum is none
+
+  choose(tab, "Measure again")
+  expect tab.texts(css(".progress"))[0].starts_with("Kite 1 of 16")
+}
