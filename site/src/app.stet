@@ -25,6 +25,7 @@ view Page() {
       :volume => <VolumeScreen/>
       :check(check) => <CheckScreen check={check}/>
       :menu => <Menu/>
+      :saved_chart => <ChartScreen answers={game.logbook.chart}/>
       :crosswind(crosswind) if crosswind.is_finished() => <ChartScreen answers={crosswind.answers}/>
       :crosswind(crosswind) => <CrosswindScreen crosswind={crosswind}/>
       :flight(flight) if flight.stage() == :finished => <FlightSummary flight={flight}/>

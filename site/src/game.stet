@@ -1,11 +1,13 @@
 // What the player is doing, and what they should hear.
 import random { Rng }
+import storage
 import widgets/dialog
 import ./bearing { Bearing, turned }
 import ./practice { Practice }
 import ./flight { Flight }
 import ./kite { tick_milliseconds }
 import ./crosswind { Crosswind }
+import ./logbook { Logbook }
 import ./clues { Clues }
 import ./headphones { Check, Heard, Pass }
 import ./speaker { Speaker }
@@ -19,6 +21,7 @@ pub type Scene =
   | practice(Practice)
   | flight(Flight)
   | crosswind(Crosswind)
+  | saved_chart
 
 pub var scene = Scene.welcome
 pub var aim: Bearing = 0
@@ -28,6 +31,9 @@ pub var has_no_sound = false
 // This is never saved, since the headphones may be on differently next time.
 var pass: Pass? = none
 var is_visible = true
+
+live saved = storage.slot("logbook", Logbook {})
+pub live logbook = @saved.value
 
 pub live can_aim = match @scene {
   :practice(_) => true
@@ -46,7 +52,7 @@ live is_midway = match @scene {
 }
 
 live hum: Hum? = match @scene {
-  :welcome | :menu => none
+  :welcome | :menu | :saved_chart => none
   :volume => Hum { flute: :low, note: :a, place: :sky(Clues.at(0)) }
   :check(check) => check.hum()
   :practice(chosen) => chosen.hum(@aim)
@@ -158,7 +164,19 @@ pub fn next_round() {
 
   @aim = 0
   settle()
+  save_if_finished()
 }
+
+fn save_if_finished() {
+  match copy @scene {
+    :flight(flight) if flight.stage() == :finished => @saved.change(it => it.add_flight(flight))
+    :crosswind(crosswind) if crosswind.is_finished() =>
+      @saved.change(it => it.add_crosswind(crosswind))
+    else => {}
+  }
+}
+
+pub fn show_saved_chart() { enter(:saved_chart) }
 
 // The drift goes by frames and not by a timer, so it waits while the tab is hidden.
 task drift {

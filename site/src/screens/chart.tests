@@ -1,6 +1,6 @@
-import test_tabs { BrowserTab, css }
+import test_tabs { BrowserTab, css, wait }
 import ../clues { Clues }
-import ../player { Ears, at_menu, choose, heard, play_crosswind }
+import ../player { Ears, at_menu, choose, heard, pass_check, play_crosswind, reload_to_check }
 import ../speaker { Speaker }
 
 with test_tabs, Speaker = Ears {}
@@ -41,4 +41,36 @@ test "the chart shows each answer and each average, as worked out by hand" {
 
   choose(tab, "Measure again")
   expect tab.texts(css(".progress"))[0].starts_with("Kite 1 of 16")
+}
+
+test "the last chart outlasts a reload and an abandoned set, and leaves the best score alone" {
+  set_time_limit(120s)
+  tab = at_menu()
+  tab.store(:local, "logbook", `{"best_points": 512}`)
+  expect not tab.is_visible("See my last chart")
+  choose(tab, "Crosswind")
+  play_crosswind(tab, (_, _) => 0)
+  choose(tab, "Measure again")
+  wait(600ms)
+  tab.press("enter")
+  reload_to_check(tab)
+  pass_check(tab)
+  expect tab.is_visible("Your best is 512 of 800")
+  tab.click("See my last chart")
+  expect tab.texts(css("h2"))
+    == ["You trust both clues about equally for low and high flutes alike."]
+  expect dots(tab, "low") == [33, 33, 50, 50, 50, 50, 67, 67]
+}
+
+test "a saved answer whose clues don't conflict is set aside, and not charted" {
+  tab = at_menu()
+  answer = `{"flute": "low", "clues": {"timing": 30, "loudness": -30}, "pointed": 0}`
+  tab.store(:local, "logbook", "\{\"chart\": [{answer}]}")
+  tab.click("See my last chart")
+  expect tab.texts(css("h2")) == ["There aren't enough answers for a chart."]
+  tab.click("Menu")
+  tab.store(:local, "logbook", "\{\"chart\": [{answer.replace("-30", "30")}]}")
+  reload_to_check(tab)
+  pass_check(tab)
+  expect not tab.is_visible("See my last chart")
 }

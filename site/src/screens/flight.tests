@@ -91,7 +91,7 @@ test "leaving midway asks first, and the next flight starts afresh" {
   tab.press("enter")
   tab.click("Menu")
   tab.click("Leave")
-  expect heard().hum is none
+  expect heard().hum is none and tab.is_visible("Eight kites, scored")
   choose(tab, "Night flight")
   expect headline(tab) == finding and tab.count(css(".pointed")) == 0
 }
@@ -177,4 +177,6 @@ test "a whole flight is even on both sides, and its summary adds up what was pla
 
   tab.click("Fly again")
   expect headline(tab) == finding
+  tab.click("Menu")
+  expect tab.is_visible("Your best is {kites.sum(kite => kite.1)} of 800")
 }

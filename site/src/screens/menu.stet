@@ -1,9 +1,16 @@
 import ../art/listener { Listener }
 import ../art/lit_kite { LitKite }
+import ../flight { top_score }
 import ../game
 import ../practice { Practice }
 
 pub view Menu() {
+  live flight_note = if game.logbook.best_points is some(best) {
+    "Your best is {best} of {top_score}"
+  } else {
+    "Eight kites, scored"
+  }
+
   <section class="sky centered">
     <div class="choices">
       <Choice
@@ -15,7 +22,7 @@ pub view Menu() {
       >
         "Steer a lit kite, and learn how each direction sounds."
       </Choice>
-      <Choice title="Night flight" note="Eight kites, scored" on.click={game.start_flight()}>
+      <Choice title="Night flight" note={@flight_note} on.click={game.start_flight()}>
         "Find each kite in the dark, and then follow it as it drifts."
       </Choice>
       <Choice
@@ -31,7 +38,12 @@ pub view Menu() {
   </section>
   <section class="ground">
     <p role="status">"Your headphones passed: left is left, and right is right."</p>
-    <button class="ghost" on.click={game.start_check()}>"Check again"</button>
+    <div class="buttons">
+      if not game.logbook.chart.is_empty() {
+        <button on.click={game.show_saved_chart()}>"See my last chart"</button>
+      }
+      <button on.click={game.start_check()}>"Check again"</button>
+    </div>
   </section>
 }
 

@@ -1,0 +1,26 @@
+// What the browser remembers between visits: the best flight, and the latest chart.
+import json { Json }
+import ./crosswind { Crosswind }
+import ./flight { Flight }
+import ./lean { Answer }
+
+pub data Logbook { best_points: Int? = none, chart: List<Answer> = [] }
+pub Logbook is Json
+
+pub fn Logbook.add_flight(edit self, flight: Flight) {
+  // Half a set may not be even on both sides, so it doesn't count.
+  claim if flight.stage() != :finished { identical(self, old self) }
+  claim if old @best_points is some(best) { @best_points is some(now) and now >= best }
+  claim @chart == old @chart
+
+  if flight.stage() == :finished { @best_points = max(flight.points(), @best_points else 0) }
+}
+
+pub fn Logbook.add_crosswind(edit self, crosswind: Crosswind) {
+  claim @chart == if crosswind.is_finished() { crosswind.answers } else { old @chart }
+
+  // No answer to conflicting clues can win or lose a point.
+  claim @best_points == old @best_points
+
+  if crosswind.is_finished() { @chart = crosswind.answers }
+}
