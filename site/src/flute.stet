@@ -1,6 +1,6 @@
 // A kite's flute: a bundle of pipes that the wind blows, each swelling and fading by itself.
 import math { tau }
-import random { Rng }
+import ./noise { Noise }
 
 // Samples in each second, for each ear.
 pub const sample_rate = 48_000
@@ -22,7 +22,7 @@ pub table Note | hertz: F64 {
 // Each pipe's pitch as a multiple of the note, and its share of the sound.
 const chord = [(1.0, 0.45), (1.5, 0.25), (2.0, 0.22), (3.0, 0.08)]
 
-type Pipe { hertz: F64, share: F64, swell_hertz: F64, breath: Rumble = Rumble {} }
+type Pipe { hertz: F64, share: F64, swell_hertz: F64, breath: Noise }
 
 pub type Pipes { pipes: List<Pipe>, samples_played: Int = 0 }
 
@@ -33,6 +33,7 @@ pub fn Pipes.new(flute: Flute, note: Note) -> Pipes {
       hertz: note.hertz * multiple * 2.0.powi(flute.octaves),
       share: share * flute.level,
       swell_hertz: 0.9 + 0.67 * F64(i),
+      breath: Noise(u8(i)),
     })
   }
 
@@ -41,26 +42,16 @@ pub fn Pipes.new(flute: Flute, note: Note) -> Pipes {
 
 // The next sample, which is between -1 and 1. The breath only shakes each pipe's strength. A hiss
 // of its own would add low sound to a high flute, and so give its timing away.
-pub fn Pipes.next(edit self, edit noise: Rng) -> F64 {
+pub fn Pipes.next(edit self) -> F64 {
   seconds = F64(@samples_played) / F64(sample_rate)
   @samples_played += 1
 
   var sample = 0.0
   for edit pipe in @pipes {
     swell = 0.2 * (tau * pipe.swell_hertz * seconds).sin()
-    breath = (4.0 * pipe.breath.next(edit noise, 0.004)).clamp(-0.2, 0.2)
+    breath = (4.0 * pipe.breath.next(0.004)).clamp(-0.2, 0.2)
     sample += pipe.share * (0.6 + swell + breath) * (tau * pipe.hertz * seconds).sin()
   }
 
   sample
-}
-
-// Noise with its high notes smoothed away, which serves for both breath and wind.
-pub data Rumble { rough: F64 = 0.0, smooth: F64 = 0.0 }
-
-// `brightness` is from 0 to 1, and the less it is, the deeper and quieter the noise.
-pub fn Rumble.next(edit self, edit noise: Rng, brightness: F64) -> F64 {
-  @rough += brightness * (2.0 * noise.float() - 1.0 - @rough)
-  @smooth += brightness * (@rough - @smooth)
-  @smooth
 }

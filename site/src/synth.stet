@@ -1,7 +1,7 @@
 // Makes all of the page's sound, a sample at a time, and keeps it under the ceiling.
 import math { tau }
-import random { Rng }
-import ./flute { Flute, Note, Pipes, Rumble, sample_rate }
+import ./noise { Noise }
+import ./flute { Flute, Note, Pipes, sample_rate }
 import ./head { Head, Place }
 
 // No sample is ever further than this from silence. It's 12 dB below the most a device can play.
@@ -33,18 +33,18 @@ fn Voice.new(hum: Hum) -> Voice {
   Voice { hum, pipes: Pipes(hum.flute, hum.note), head: Head(hum.place) }
 }
 
-fn Voice.next(edit self, edit noise: Rng) -> (F64, F64) {
+fn Voice.next(edit self) -> (F64, F64) {
   @fade = if @is_ending { @fade - fade_step } else { min(@fade + fade_step, 1.0) }
-  @head.hear(max(@fade, 0.0) * @pipes.next(edit noise))
+  @head.hear(max(@fade, 0.0) * @pipes.next())
 }
 
 // Each ear has wind of its own, so that it comes from no direction.
-type Wind { left: Rumble = Rumble {}, right: Rumble = Rumble {}, phase: F64 = 0.0 }
+type Wind { left: Noise = Noise(10), right: Noise = Noise(11), phase: F64 = 0.0 }
 
-fn Wind.next(edit self, edit noise: Rng) -> (F64, F64) {
+fn Wind.next(edit self) -> (F64, F64) {
   @phase = (@phase + tau * 0.11 / F64(sample_rate)).floor_mod(tau)
   brightness = 0.035 + 0.015 * @phase.sin()
-  (@left.next(edit noise, brightness), @right.next(edit noise, brightness))
+  (@left.next(brightness), @right.next(brightness))
 }
 
 const flute_level = 0.85
@@ -56,7 +56,6 @@ pub type Synth {
   wind: Wind = Wind {},
   wind_gain: F64 = 0.0,
   gain: F64 = 0.0,
-  noise: Rng = random.new(1),
 }
 
 pub fn Synth.new() -> Synth { Synth {} }
@@ -95,13 +94,8 @@ fn Synth.next(edit self) -> (F64, F64) {
   @gain = toward(@gain, F64(ceiling) * (F64(@mix.volume) / 100.0).powi(2))
   @wind_gain = toward(@wind_gain, if @mix.has_wind { wind_level } else { 0.0 })
 
-  (hum_left, hum_right) = if edit @voice is some(voice) {
-    voice.next(edit @noise)
-  } else {
-    (0.0, 0.0)
-  }
-
-  (wind_left, wind_right) = @wind.next(edit @noise)
+  (hum_left, hum_right) = if edit @voice is some(voice) { voice.next() } else { (0.0, 0.0) }
+  (wind_left, wind_right) = @wind.next()
   (
     @gain * (flute_level * hum_left + @wind_gain * wind_left),
     @gain * (flute_level * hum_right + @wind_gain * wind_right),

@@ -147,3 +147,13 @@ test "low flutes sound below 1,400 Hz, and high flutes above it" {
     expect strength(high, F64(hertz)) < strength(high, 1568.0) / 300.0
   }
 }
+
+test "the wind favors neither ear, and is much softer than a flute" {
+  var synth = Synth()
+  wind = listen(edit synth, Mix { has_wind: true, volume: 100 }, milliseconds: 2000)
+  power = math.dot(wind.left, wind.left)
+  expect wind.gap().abs() < 0.5 and math.dot(wind.left, wind.right).abs() < power / 10.0
+
+  flute = listen(edit synth, hum_at(:sky(Clues.at(0)), flute: :high), milliseconds: 2000).left
+  expect 0.0 < power < math.dot(flute, flute) / 5.0
+}
