@@ -3,15 +3,15 @@ import widgets/dialog
 import ./art/scenery { Scenery }
 import ./bearing { Side }
 import ./game
+import ./screens/chart { ChartScreen }
 import ./screens/check { CheckScreen }
-import ./screens/menu { Menu }
-import ./screens/volume { VolumeScreen, VolumeSlider }
-import ./screens/welcome { Welcome }
-import ./screens/practice { PracticeScreen }
+import ./screens/crosswind { CrosswindScreen }
 import ./screens/flight { FlightScreen }
 import ./screens/flight_summary { FlightSummary }
-import ./screens/crosswind { CrosswindScreen }
-import ./screens/chart { ChartScreen }
+import ./screens/menu { Menu }
+import ./screens/practice { PracticeScreen }
+import ./screens/volume { VolumeScreen, VolumeSlider }
+import ./screens/welcome { Welcome }
 import ./speaker { Speaker, WebAudio }
 
 with Speaker = WebAudio {}

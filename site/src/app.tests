@@ -1,6 +1,6 @@
 import test_tabs { css, open_tab, role, wait }
-import ./player { Ears, heard }
 import ./clues { Clues }
+import ./player { Ears, heard }
 
 with test_tabs, Speaker = Ears {}
 

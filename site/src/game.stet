@@ -3,25 +3,15 @@ import random { Rng }
 import storage
 import widgets/dialog
 import ./bearing { Bearing, turned }
-import ./practice { Practice }
-import ./flight { Flight }
-import ./kite { tick_milliseconds }
 import ./crosswind { Crosswind }
-import ./logbook { Logbook }
-import ./clues { Clues }
+import ./flight { Flight }
 import ./headphones { Check, Heard, Pass }
+import ./kite { tick_milliseconds }
+import ./logbook { Logbook }
+import ./practice { Practice }
+import ./scene { Scene }
 import ./speaker { Speaker }
-import ./synth { Hum, Mix, Volume }
-
-pub type Scene =
-  | welcome
-  | volume
-  | check(Check)
-  | menu
-  | practice(Practice)
-  | flight(Flight)
-  | crosswind(Crosswind)
-  | saved_chart
+import ./synth { Mix, Volume }
 
 pub var scene = Scene.welcome
 pub var aim: Bearing = 0
@@ -35,34 +25,11 @@ var is_visible = true
 live saved = storage.slot("logbook", Logbook {})
 pub live logbook = @saved.value
 
-pub live can_aim = match @scene {
-  :practice(_) => true
-  :flight(flight) => flight.stage() is :finding | :following
-  :crosswind(crosswind) => not crosswind.is_finished() and crosswind.revealed() is none
-  else => false
-}
-
-live is_drifting = @scene is :flight(flight) and flight.stage() == :following
-
-// Whether leaving now would throw answers away.
-live is_midway = match @scene {
-  :flight(flight) => not flight.attempts.is_empty() and flight.stage() != :finished
-  :crosswind(crosswind) => not crosswind.answers.is_empty() and not crosswind.is_finished()
-  else => false
-}
-
-live hum: Hum? = match @scene {
-  :welcome | :menu | :saved_chart => none
-  :volume => Hum { flute: :low, note: :a, place: :sky(Clues.at(0)) }
-  :check(check) => check.hum()
-  :practice(chosen) => chosen.hum(@aim)
-  :flight(flight) => flight.hum()
-  :crosswind(crosswind) => crosswind.hum()
-}
+pub live can_aim = @scene.can_aim()
 
 // There's no wind during the check, where one ear has to be silent.
 live mix = if @is_visible {
-  Mix { hum: @hum, has_wind: @pass is not none, volume: @volume }
+  Mix { hum: @scene.hum(@aim), has_wind: @pass is not none, volume: @volume }
 } else {
   Mix {}
 }
@@ -144,7 +111,7 @@ pub fn start_crosswind() {
 
 // Answers with the direction that the beam is pointing in.
 pub fn point() {
-  if settle.running or not @can_aim or @is_drifting { return }
+  if settle.running or not @can_aim or @scene.is_drifting() { return }
   match edit @scene {
     :flight(flight) => flight.point(@aim)
     :crosswind(crosswind) => crosswind.point(@aim)
@@ -180,12 +147,14 @@ pub fn show_saved_chart() { enter(:saved_chart) }
 
 // The drift goes by frames and not by a timer, so it waits while the tab is hidden.
 task drift {
-  run while @is_drifting and not settle.running and not leave.running
+  run while @scene.is_drifting() and not settle.running and not leave.running
 
   tick = F64(tick_milliseconds)
   var last_frame = await Window.next_frame(), owed = 0.0
   loop {
     now = await Window.next_frame()
+
+    // A long gap between frames counts as a short one, so that the kite never leaps.
     owed += min(now - last_frame, 4.0 * tick)
     last_frame = now
     while owed >= tick {
@@ -198,13 +167,12 @@ task drift {
 pub action leave() {
   skip if running
 
-  if not @is_midway
-      or await dialog.confirm(
-        "Leave this set?",
-        detail: "A set only counts once it's finished.",
-        accept: "Leave",
-        decline: "Stay",
-      ) {
-    enter(:menu)
+  if @scene.is_midway() {
+    detail = "A set only counts once it's finished."
+    is_sure =
+      await dialog.confirm("Leave this set?", detail: detail, accept: "Leave", decline: "Stay")
+    if not is_sure { return }
   }
+
+  enter(:menu)
 }

@@ -1,7 +1,7 @@
 // The check that each ear hears its own side: six hums, each played in just one ear.
 import random { Rng }
-import ./synth { Hum }
 import ./bearing { Side }
+import ./synth { Hum }
 
 pub const hum_count = 6
 

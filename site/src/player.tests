@@ -1,9 +1,9 @@
 // A player for page tests, who knows only what the page shows and what it plays.
 import test_tabs { BrowserTab, css, open_tab, wait }
-import ./flute { Flute }
-import ./clues { Clues }
-import ./speaker { Speaker }
 import ./bearing { Side }
+import ./clues { Clues }
+import ./flute { Flute }
+import ./speaker { Speaker }
 import ./synth { Mix }
 
 pub data Ears {}

@@ -1,8 +1,8 @@
 // Makes all of the page's sound, a sample at a time, and keeps it under the ceiling.
 import math { tau }
-import ./noise { Noise }
 import ./flute { Flute, Note, Pipes, sample_rate }
 import ./head { Head, Place }
+import ./noise { Noise }
 
 // No sample is ever further than this from silence. It's 12 dB below the most a device can play.
 pub const ceiling: F32 = 0.25

@@ -1,0 +1,49 @@
+// The screens, each with what it has to remember, and what each one sounds like.
+import ./bearing { Bearing }
+import ./clues { Clues }
+import ./crosswind { Crosswind }
+import ./flight { Flight }
+import ./headphones { Check }
+import ./practice { Practice }
+import ./synth { Hum }
+
+pub type Scene =
+  | welcome
+  | volume
+  | check(Check)
+  | menu
+  | practice(Practice)
+  | flight(Flight)
+  | crosswind(Crosswind)
+  | saved_chart
+
+pub fn Scene.hum(self, aim: Bearing) -> Hum? {
+  match self {
+    :welcome | :menu | :saved_chart => none
+    :volume => Hum { flute: :low, note: :a, place: :sky(Clues.at(0)) }
+    :check(check) => check.hum()
+    :practice(practice) => practice.hum(aim)
+    :flight(flight) => flight.hum()
+    :crosswind(crosswind) => crosswind.hum()
+  }
+}
+
+pub fn Scene.can_aim(self) -> Bool {
+  match self {
+    :practice(_) => true
+    :flight(flight) => flight.stage() is :finding | :following
+    :crosswind(crosswind) => not crosswind.is_finished() and crosswind.revealed() is none
+    else => false
+  }
+}
+
+pub fn Scene.is_drifting(self) -> Bool { self is :flight(flight) and flight.stage() == :following }
+
+// Whether leaving now would throw answers away.
+pub fn Scene.is_midway(self) -> Bool {
+  match self {
+    :flight(flight) => not flight.attempts.is_empty() and flight.stage() != :finished
+    :crosswind(crosswind) => not crosswind.answers.is_empty() and not crosswind.is_finished()
+    else => false
+  }
+}
