@@ -22,7 +22,7 @@
 /* The scenery and each screen share one grid: a bar, the sky, and the ground under the horizon. */
 .night {
   display: grid;
-  grid-template: "bar" 3.5rem "sky" minmax(min-content, 1fr) "ground" minmax(15rem, auto) / 100%;
+  grid-template: "bar" 3.5rem "sky" minmax(min-content, 1fr) "ground" minmax(15.5rem, auto) / 100%;
   min-height: 100dvh;
   overflow: clip;
   color: var(--ink);
@@ -96,6 +96,8 @@ button.primary {
   box-shadow: 0 0 1.5rem rgb(255 170 70 / 0.3);
 }
 
+dialog { background: #131c45 }
+
 .buttons {
   display: flex;
   flex-wrap: wrap;
@@ -127,3 +129,27 @@ button.primary {
 }
 
 .prompt p { max-width: 48rem }
+
+/* A phone on its side has the widest horizon, and little height to spare for words. */
+@media (max-height: 32rem) {
+  .night { grid-template-rows: 2.8rem minmax(min-content, 1fr) minmax(8.5rem, auto) }
+  .sky { min-height: 8rem }
+  .centered { gap: 0.5rem }
+
+  .ground {
+    flex-flow: row wrap;
+    align-content: center;
+    gap: 0.4rem 1rem;
+    padding-block: 1.7rem 0.4rem;
+    font-size: 0.9rem;
+  }
+
+  .progress {
+    flex-basis: 100%;
+    max-width: none;
+  }
+
+  .prompt { gap: 0.1rem }
+  .prompt p { max-width: 27rem }
+  h2 { font-size: 1.3rem }
+}

@@ -1,6 +1,7 @@
-import test_tabs { css, open_tab, role, wait }
+import random
+import test_tabs { BrowserTab, css, open_blank_tab, open_tab, role, wait }
 import ./clues { Clues }
-import ./player { Ears, heard }
+import ./player { Ears, at_menu, choose, heard, horizon, pass_check }
 
 with test_tabs, Speaker = Ears {}
 
@@ -32,4 +33,57 @@ test "a browser that can't make sound says so, and can be tried again" {
   expect tab.has_text(role(:alert), "won't play the flutes") and not tab.is_visible("Volume")
   tab.click("My headphones are on")
   expect tab.is_visible("Volume")
+}
+
+// The sky mustn't move under a finger, so it has to keep its place from a question to its answer.
+test "on a phone, either way up, a round fits the screen and the horizon stays put" {
+  (width, height) = each((360, 640), (740, 360))
+  tab = open_blank_tab()
+  tab.add_touch_screen()
+  tab.resize(width, height)
+  tab.visit("/")
+  tab.set_frame_rate(10)
+  tab.click("My headphones are on")
+  choose(tab, "That's comfortable")
+  pass_check(tab)
+  expect not tab.overflows_horizontally(css("html"))
+  choose(tab, each("Night flight", "Crosswind"))
+  sky = tab.bounding_box(horizon)
+  choose(tab, "It's there")
+  expect tab.bounding_box(horizon) == sky
+  wait(8s)
+  next = tab.bounding_box("Next kite")
+  expect tab.bounding_box(horizon) == sky and next.y + next.height <= F64(height)
+}
+
+// These are the things that a player can do on any screen, in any order and at any pace.
+type Move = left | right | enter | pause | long_pause | menu | practice | flight | crosswind
+
+test "no order of keys and buttons breaks a set, or shows a score in a crosswind" {
+  set_time_limit(120s)
+  tab = at_menu()
+  tab.set_frame_rate(5)
+  var rng = random.new(each(0..10))
+  for _ in 0..120 {
+    move = Move.all[rng.below(Move.all.size)]
+    match move {
+      :left | :right | :enter => tab.press(move.name)
+      :pause => wait(600ms)
+      :long_pause => wait(8s)
+      :menu => click_if_there(tab, if tab.is_visible("Leave") { "Leave" } else { "Menu" })
+      :practice => click_if_there(tab, "Practice")
+      :flight => click_if_there(tab, "Night flight")
+      :crosswind => click_if_there(tab, "Crosswind")
+    }
+
+    if heard().hum?.place is some(:sky(clues)) and clues.timing != clues.loudness {
+      expect not tab.screen().contains("point ") and not tab.screen().contains("points")
+    }
+
+    expect tab.is_visible(horizon) == (heard().hum is not none and tab.count(css(".lanterns")) == 0)
+  }
+}
+
+fn click_if_there(tab: BrowserTab, label: Str) {
+  if tab.count(role(:button, label)) == 1 { tab.click(label) }
 }

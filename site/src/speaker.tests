@@ -9,3 +9,8 @@ test "the synth starts, and starts again after a reload" with test_tabs {
     tab.reload()
   }
 }
+
+test "clicking, typing and reloading at random never breaks the page" with test_tabs {
+  set_time_limit(120s)
+  open_tab("/").run_random_steps(60)
+}

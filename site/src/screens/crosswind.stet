@@ -29,7 +29,7 @@ pub view CrosswindScreen(crosswind: Crosswind) {
         </p>
       } else {
         <h2>"Where does it seem to be?"</h2>
-        <p>"Go with your first feeling. If it's in two places, pick the stronger."</p>
+        <p>"If it's in two places, pick the stronger."</p>
       }
     </div>
     if crosswind.revealed() is none {

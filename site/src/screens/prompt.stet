@@ -1,13 +1,13 @@
 // The parts of the ground's panel that both sets use.
 import ../game
 
-// Only one of the hint and the button shows, by whether the device has a touch screen.
+// The style sheet shows only the parts that suit the device.
 pub view HowToAnswer() {
-  <p class="without-touch">
+  <p class="for-mouse">
     "Click where you hear it, or use " <kbd>"←"</kbd> " " <kbd>"→"</kbd> " and " <kbd>"Enter"</kbd>
   </p>
-  <p class="with-touch">"Slide the beam across the sky to where you hear it."</p>
-  <button class="primary with-touch" on.click={game.point()}>"It's there"</button>
+  <p class="for-finger">"Slide the beam to where you hear it."</p>
+  <button class="primary touch-answer" on.click={game.point()}>"It's there"</button>
 }
 
 pub view NextButton(label: Str) {

@@ -36,3 +36,7 @@ em {
 .first { top: 6%; left: 9%; --slant: -14deg }
 .second { top: 52%; right: 11%; --slant: 32deg; color: #ff9d6b }
 .third { top: -4%; right: 27%; --slant: -20deg; scale: 0.6; opacity: 0.7 }
+
+@media (max-height: 32rem) {
+  .third { display: none }
+}
