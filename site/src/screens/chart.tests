@@ -34,6 +34,7 @@ test "the chart shows each answer and each average, as worked out by hand" {
   expect tab.texts(css("h2")) == ["You trust timing for low flutes, and loudness for high ones."]
   expect tab.texts(css(".flute p"))
     == ["High flutes 87% loudness, 13% timing", "Low flutes 25% loudness, 75% timing"]
+  expect tab.texts(css(".axis > *")) == ["← Loudness", "Both", "Timing →"]
   expect dots(tab, "low") == [56, 56, 72, 72, 83, 83, 89, 89]
   expect dots(tab, "high") == [0, 0, 0, 0, 17, 17, 33, 33]
   expect left_of(tab, ".flute.low .average") == 75 and left_of(tab, ".flute.high .average") == 13

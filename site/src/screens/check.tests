@@ -65,3 +65,13 @@ test "a pass doesn't outlast a reload" {
   reload_to_check(tab)
   expect tab.is_visible("Which ear is humming?")
 }
+
+test "checking again stops the wind, and a check that then fails closes the way to the sets" {
+  tab = at_check()
+  pass_check(tab)
+  expect tab.is_visible("Night flight")
+  choose(tab, "Check again")
+  expect not heard().has_wind
+  for _ in 0..6 { choose(tab, "Left") }
+  expect tab.texts(css("button")) == ["Check again"]
+}

@@ -40,6 +40,7 @@ test "a kite stays dark until it's been followed, and then its lanterns show wha
   flown = line(tab, ".flown")
   expect flown.size == 141 and flown[0] == start and flown[140] == heard_clues().timing
   expect drawn_at(tab, ".lantern.first") == start and drawn_at(tab, ".revealed") == flown[140]
+  expect drawn_at(tab, ":nth-child(8 of .lantern)") == flown[70]
   expect line(tab, ".pointed") == [20] + List.filled(140, -10) and drawn_at(tab, ".found") == 20
 
   found = (20 - start).abs()
@@ -166,7 +167,9 @@ test "a whole flight is even on both sides, and its summary adds up what was pla
   kites.sort_by(kite => kite.0)
   expect tab.texts(css(".found b")) == kites.map(kite => "{kite.1}")
   expect drawn_at(tab, ".found:last-child") == kites[7].0
-  expect tab.count(css(".string circle[cx='55.1%']")) == 8
+
+  // Every string ends at 10° right, which is 55.1% of the way across.
+  expect tab.count(css(".string line[x2='55.1%'] + circle[cx='55.1%']")) == 8
   for (name, label) in [("low", "Low"), ("high", "High")] {
     tally = tallies.get(name) else panic("no {name} flute flew")
     expect tally.kites == 4
