@@ -38,8 +38,14 @@ pub type Flight {
   // No kite is skipped or tried twice, so the attempts are as even-handed as the kites.
   claim every i, attempt in @attempts { attempt.kite == @kites[i] }
   claim every i in 0..@round { @attempts[i].is_complete() }
+  // No step changes the kites, or the attempts on those that have gone by.
+  claim every method {
+    @kites == old @kites and every i in 0..old @round { @attempts[i] == (old @attempts)[i] }
+  }
 
 pub fn Flight.new(pass: Pass, edit rng: Rng) -> Flight {
+  claim result.attempts.is_empty()
+
   var kites = launch_four(edit rng, :low) + launch_four(edit rng, :high)
   prove is_even_handed(kites)
   rng.shuffle(edit kites)
@@ -63,6 +69,8 @@ pub fn Flight.attempt(self) -> Attempt? { @attempts.get(@round) }
 
 pub fn Flight.stage(self) -> Stage {
   claim (result == :finished) == (@round == 8)
+  claim (result == :finding) == (@round < 8 and @attempts.size == @round)
+  claim (result == :following) == (@attempts.size > @round and @attempts[@round].trace.size < 140)
 
   if @round == kite_count { return :finished }
   attempt = @attempts.get(@round) else return :finding
@@ -72,7 +80,7 @@ pub fn Flight.stage(self) -> Stage {
 // Each of these three steps does nothing unless it's the one that the stage is waiting for.
 pub fn Flight.point(edit self, aim: Bearing) {
   claim if old @stage() == :finding {
-    @stage() == :following and @attempts[@round].found == aim
+    @round == old @round and @attempts[@round] == Attempt { kite: @kites[@round], found: aim }
   } else {
     identical(self, old self)
   }
@@ -81,19 +89,30 @@ pub fn Flight.point(edit self, aim: Bearing) {
 }
 
 pub fn Flight.follow(edit self, aim: Bearing) {
-  claim if old @stage() != :following { identical(self, old self) }
+  claim if old @stage() == :following {
+    @round == old @round
+      and @attempts[@round].found == old @attempts[@round].found
+      and @attempts[@round].trace == old @attempts[@round].trace + [aim]
+  } else {
+    identical(self, old self)
+  }
 
   if @stage() == :following { @attempts[@round].trace.push(aim) }
 }
 
 pub fn Flight.next(edit self) {
   claim if old @stage() == :revealed { @round == old @round + 1 } else { identical(self, old self) }
+  claim @attempts == old @attempts
 
   if @stage() == :revealed { @round += 1 }
 }
 
 // The kite that's flying counts only once it's revealed, or the score would give its place away.
 pub fn Flight.points(self) -> Int {
+  spec lit = if @stage() == :revealed { @round + 1 } else { @round }
+  claim result == @attempts[..lit].sum(attempt => attempt.points())
+  claim 0 <= result <= 800
+
   @attempts.sum(attempt => if attempt.is_complete() { attempt.points() } else { 0 })
 }
 
@@ -107,7 +126,20 @@ pub fn Flight.hum(self) -> Hum? {
 // How many degrees off the listener was, on average.
 pub data Misses { finding: Int, following: Int }
 
+// Whether `average` is `total / count`, to the nearest whole number.
+spec fn is_average(average: Int, total: Int, count: Int) -> Bool {
+  2 * (count * average - total).abs() <= count
+}
+
 pub fn Flight.misses(self, flute: Flute) -> Misses? {
+  spec lit = @attempts.filter(attempt => attempt.is_complete() and attempt.kite.flute == flute)
+  claim match result {
+    none => lit.is_empty()
+    some(misses) => not lit.is_empty()
+      and is_average(misses.finding, lit.sum(attempt => attempt.finding_miss()), lit.size)
+      and is_average(misses.following, lit.sum(attempt => attempt.following_miss()), lit.size)
+  }
+
   done = @attempts.filter(attempt => attempt.is_complete() and attempt.kite.flute == flute)
   if done.is_empty() { return none }
   Misses {

@@ -35,6 +35,11 @@ fn gust(edit rng: Rng, from: Bearing) -> Bearing {
 }
 
 pub fn Kite.bearing_at(self, tick: Tick) -> Bearing {
+  // A kite is heard at tick 0 while it's being found, and the answer is marked against `start`.
+  claim if tick == 0 { result == @start }
+
+  // The curve below gives the same, but a proof can't see through its cosine.
+  if tick == 0 { return @start }
   half = drift_ticks / 2
   (from, to, ticks) = if tick <= half { (@start, @turn, tick) } else { (@turn, @end, tick - half) }
 

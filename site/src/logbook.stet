@@ -10,6 +10,10 @@ pub Logbook is Json
 pub fn Logbook.add_flight(edit self, flight: Flight) {
   // Half a set may not be even on both sides, so it doesn't count.
   claim if flight.stage() != :finished { identical(self, old self) }
+  claim if flight.stage() == :finished {
+    @best_points == some(max(flight.points(), old @best_points else 0))
+  }
+
   claim if old @best_points is some(best) { @best_points is some(now) and now >= best }
   claim @chart == old @chart
 
