@@ -5,7 +5,7 @@ import ./clues { Clues }
 import ./flute { Flute, Note }
 import ./headphones { Pass }
 import ./kite { any_note }
-import ./lean { Answer, Conflict }
+import ./lean { Answer, Conflict, is_whole_set, times_asked }
 import ./synth { Hum }
 
 pub const round_count = 16
@@ -25,6 +25,23 @@ spec fn is_even_handed(rounds: [Round]) -> Bool {
     and timed(rounds, :high, :right) == 4
 }
 
+spec fn times_played(rounds: [Round], flute: Flute, timing: Bearing, loudness: Bearing) -> Int {
+  rounds.count(round => {
+    round.flute == flute and round.clues.timing == timing and round.clues.loudness == loudness
+  })
+}
+
+// Each conflict is played as often as its reverse, and as often for one flute as for the other.
+spec fn is_fair(rounds: [Round]) -> Bool {
+  every timing: Bearing {
+    every loudness: Bearing {
+      times_played(rounds, :low, timing, loudness) == times_played(rounds, :low, loudness, timing)
+        and times_played(rounds, :low, timing, loudness)
+          == times_played(rounds, :high, timing, loudness)
+    }
+  }
+}
+
 // `round` counts from 0. Its lanterns are lit from its answer until the next one begins.
 pub type Crosswind {
   pass: Pass,
@@ -33,24 +50,39 @@ pub type Crosswind {
   pub readonly round: Size = 0,
 }
   claim is_even_handed(@rounds)
+  claim is_fair(@rounds)
   claim @round <= @answers.size <= @round + 1 and @answers.size <= 16
   // No round is skipped or answered twice, and each answer is filed under what was played.
   claim every i, answer in @answers {
     answer.flute == @rounds[i].flute and answer.clues == @rounds[i].clues
   }
+  claim every method { @rounds == old @rounds }
 
 pub fn Crosswind.new(pass: Pass, edit rng: Rng) -> Crosswind {
+  claim result.answers.is_empty()
+
   var rounds = rounds_for(edit rng, :low) + rounds_for(edit rng, :high)
   prove is_even_handed(rounds)
+  prove is_fair(rounds)
   rng.shuffle(edit rounds)
   prove is_even_handed(rounds)
   Crosswind { pass, rounds }
+}
+
+// Whether the plan has a conflict with its clues in these two places, either way round.
+spec fn is_planned(timing: Bearing, loudness: Bearing) -> Bool {
+  (min(timing, loudness), max(timing, loudness)) is (-30, 30) | (-45, 45) | (-30, 60) | (-60, 30)
 }
 
 // Both flutes get the same conflicts, so that they can be compared.
 fn rounds_for(edit rng: Rng, flute: Flute) -> List<Round> {
   claim result.size == 8 and result.all(round => round.flute == flute)
   claim timed(result, flute, :left) == 4 and timed(result, flute, :right) == 4
+  claim every timing: Bearing {
+    every loudness: Bearing {
+      times_played(result, flute, timing, loudness) == Int(is_planned(timing, loudness))
+    }
+  }
 
   both_ways(edit rng, flute, -30, 30)
     + both_ways(edit rng, flute, -45, 45)
@@ -63,6 +95,12 @@ fn both_ways(edit rng: Rng, flute: Flute, left: Bearing, right: Bearing) -> List
   require left < 0 < right
   claim result.size == 2 and result.all(round => round.flute == flute)
   claim timed(result, flute, :left) == 1 and timed(result, flute, :right) == 1
+  claim every timing: Bearing {
+    every loudness: Bearing {
+      times_played(result, flute, timing, loudness)
+        == Int(timing == left and loudness == right) + Int(timing == right and loudness == left)
+    }
+  }
 
   note = any_note(edit rng)
   [
@@ -71,7 +109,14 @@ fn both_ways(edit rng: Rng, flute: Flute, left: Bearing, right: Bearing) -> List
   ]
 }
 
-pub fn Crosswind.is_finished(self) -> Bool { @round == round_count }
+pub fn Crosswind.is_finished(self) -> Bool {
+  claim result == (@round == 16)
+  claim if result { is_whole_set(@answers) } by {
+    if result { answers_match(@answers, @rounds) }
+  }
+
+  @round == round_count
+}
 
 // The answer whose lanterns are lit.
 pub fn Crosswind.revealed(self) -> Answer? { @answers.get(@round) }
@@ -101,4 +146,23 @@ pub fn Crosswind.next(edit self) {
 pub fn Crosswind.hum(self) -> Hum? {
   round = try @rounds.get(@round)
   Hum { round: @round, flute: round.flute, note: round.note, place: :sky(round.clues) }
+}
+
+// Answers that match the rounds one for one have each conflict as often as the rounds do.
+proof fn answers_match(answers: [Answer], rounds: [Round]) {
+  require answers.size == rounds.size
+  require every i, answer in answers {
+    answer.flute == rounds[i].flute and answer.clues == rounds[i].clues
+  }
+
+  claim every flute: Flute {
+    every timing: Bearing {
+      every loudness: Bearing {
+        times_asked(answers, flute, timing, loudness)
+          == times_played(rounds, flute, timing, loudness)
+      }
+    }
+  }
+
+  if answers.size > 0 { answers_match(answers[1..], rounds[1..]) }
 }

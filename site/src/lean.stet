@@ -8,6 +8,30 @@ pub type Conflict = Clues where it.timing < 0 < it.loudness or it.loudness < 0 <
 
 pub data Answer { flute: Flute, clues: Conflict, pointed: Bearing }
 
+// How many of the answers are to this flute, with its clues in these places.
+pub spec fn times_asked(
+  answers: [Answer],
+  flute: Flute,
+  timing: Bearing,
+  loudness: Bearing,
+) -> Int {
+  answers.count(answer => {
+    answer.flute == flute and answer.clues.timing == timing and answer.clues.loudness == loudness
+  })
+}
+
+// A chart can be believed only if it comes from a whole set. That has each conflict as often as its
+// reverse, so that a liking for a place cancels out, and as often for one flute as for the other.
+pub spec fn is_whole_set(answers: [Answer]) -> Bool {
+  answers.size == 16 and every answer in answers {
+    (timing, loudness) = (answer.clues.timing, answer.clues.loudness)
+    times_asked(answers, answer.flute, timing, loudness)
+        == times_asked(answers, answer.flute, loudness, timing)
+      and times_asked(answers, :low, timing, loudness)
+        == times_asked(answers, :high, timing, loudness)
+  }
+}
+
 // How far an answer went from the loudness clue toward the timing clue, as a percentage.
 pub type Lean = Int where 0 <= it <= 100
 
