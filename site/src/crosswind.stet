@@ -5,7 +5,7 @@ import ./clues { Clues }
 import ./flute { Flute, Note }
 import ./headphones { Pass }
 import ./kite { any_note }
-import ./lean { Answer, Conflict, is_whole_set, times_asked }
+import ./lean { Answer, Conflict, answers_to, is_whole_set, times_asked }
 import ./synth { Hum }
 
 pub const round_count = 16
@@ -153,6 +153,10 @@ proof fn answers_match(answers: [Answer], rounds: [Round]) {
   require answers.size == rounds.size
   require every i, answer in answers {
     answer.flute == rounds[i].flute and answer.clues == rounds[i].clues
+  }
+
+  claim every flute: Flute {
+    answers_to(answers, flute) == timed(rounds, flute, :left) + timed(rounds, flute, :right)
   }
 
   claim every flute: Flute {

@@ -3,10 +3,16 @@ import ./bearing { Bearing }
 import ./clues { Clues }
 import ./flute { Flute }
 
+part proofs/lean
+
 // Timing puts the kite on one side, and loudness on the other.
 pub type Conflict = Clues where it.timing < 0 < it.loudness or it.loudness < 0 < it.timing
 
 pub data Answer { flute: Flute, clues: Conflict, pointed: Bearing }
+
+pub spec fn answers_to(answers: [Answer], flute: Flute) -> Int {
+  answers.count(answer => answer.flute == flute)
+}
 
 // How many of the answers are to this flute, with its clues in these places.
 pub spec fn times_asked(
@@ -23,13 +29,16 @@ pub spec fn times_asked(
 // A chart can be believed only if it comes from a whole set. That has each conflict as often as its
 // reverse, so that a liking for a place cancels out, and as often for one flute as for the other.
 pub spec fn is_whole_set(answers: [Answer]) -> Bool {
-  answers.size == 16 and every answer in answers {
-    (timing, loudness) = (answer.clues.timing, answer.clues.loudness)
-    times_asked(answers, answer.flute, timing, loudness)
-        == times_asked(answers, answer.flute, loudness, timing)
-      and times_asked(answers, :low, timing, loudness)
-        == times_asked(answers, :high, timing, loudness)
-  }
+  answers.size == 16
+    and answers_to(answers, :low) == 8
+    and answers_to(answers, :high) == 8
+    and every answer in answers {
+      (timing, loudness) = (answer.clues.timing, answer.clues.loudness)
+      times_asked(answers, answer.flute, timing, loudness)
+          == times_asked(answers, answer.flute, loudness, timing)
+        and times_asked(answers, :low, timing, loudness)
+          == times_asked(answers, :high, timing, loudness)
+    }
 }
 
 // How far an answer went from the loudness clue toward the timing clue, as a percentage.
@@ -39,6 +48,11 @@ pub type Lean = Int where 0 <= it <= 100
 pub fn Answer.lean(self) -> Lean {
   claim if @pointed == @clues.timing { result == 100 }
   claim if @pointed == @clues.loudness { result == 0 }
+
+  // In between it's in proportion, to the nearest percent.
+  spec gap = @clues.timing - @clues.loudness
+  spec gone = (@pointed - @clues.loudness).clamp(min(gap, 0), max(gap, 0))
+  claim 2 * (result * gap - 100 * gone).abs() <= gap.abs()
 
   span = (@clues.timing - @clues.loudness).abs()
   along = if @clues.timing > 0 { @pointed - @clues.loudness } else { @clues.loudness - @pointed }
@@ -54,10 +68,27 @@ pub proof fn a_favorite_spot_is_no_lean(one: Answer, other: Answer) {
 }
 
 pub fn leans(answers: [Answer], flute: Flute) -> List<Lean> {
+  claim result.size == answers_to(answers, flute)
+  claim result.sum(lean => Int(lean)) == total_lean(answers, flute)
+
   answers.filter(answer => answer.flute == flute).map(answer => answer.lean())
 }
 
+spec fn lean_for(answer: Answer, flute: Flute) -> Int {
+  if answer.flute == flute { answer.lean() } else { 0 }
+}
+
+spec fn total_lean(answers: [Answer], flute: Flute) -> Int {
+  answers.sum(answer => lean_for(answer, flute))
+}
+
 pub fn average_lean(answers: [Answer], flute: Flute) -> Lean? {
+  spec count = answers_to(answers, flute)
+  claim (result is none) == (count == 0)
+  claim if result is some(average) {
+    -count < 2 * (count * average - total_lean(answers, flute)) <= count
+  }
+
   all = leans(answers, flute)
   if all.is_empty() { return none }
   (all.sum(lean => Int(lean)) + all.size / 2) / all.size
@@ -85,4 +116,48 @@ pub fn finding(answers: [Answer]) -> Text? {
   }
 
   "You trust {low.phrase} for low flutes, and {high.phrase} for high ones."
+}
+
+// The chart mustn't find a trust that isn't there. Someone who points at one spot throughout is
+// told that they trust both clues, wherever the spot is.
+pub proof fn a_favorite_spot_trusts_both(answers: [Answer], flute: Flute, spot: Bearing) {
+  require is_whole_set(answers) and answers.all(answer => answer.pointed == spot)
+  claim average_lean(answers, flute) is some(average) and trust(average) == :both
+
+  one_spot_reverses(answers, spot)
+  permutation_sum(answers, answers.map(reversed), answer => lean_for(answer, flute))
+  reversed_leans_add_up(answers, flute)
+}
+
+// Nor may it find a difference that isn't there. Someone who answers each conflict in one way,
+// whichever flute it's for, gets the same average for both.
+pub proof fn like_answers_lean_alike(answers: [Answer]) {
+  require is_whole_set(answers)
+  require every one in answers {
+    every other in answers {
+      if one.clues == other.clues { one.pointed == other.pointed }
+    }
+  }
+
+  claim average_lean(answers, :low) == average_lean(answers, :high)
+
+  like_answers_swap(answers)
+  permutation_sum(answers, answers.map(on_other_flute), answer => lean_for(answer, :low))
+  swapped_totals(answers)
+}
+
+// And it mustn't miss one that is. Someone who always points at one clue is told that they trust
+// it.
+pub proof fn following_a_clue_trusts_it(answers: [Answer], flute: Flute) {
+  spec own = answers.filter(answer => answer.flute == flute)
+
+  require not own.is_empty()
+
+  claim if own.all(answer => answer.pointed == answer.clues.timing) {
+    average_lean(answers, flute) is some(average) and trust(average) == :timing
+  }
+
+  claim if own.all(answer => answer.pointed == answer.clues.loudness) {
+    average_lean(answers, flute) is some(average) and trust(average) == :loudness
+  }
 }
