@@ -22,7 +22,7 @@ pub var has_no_sound = false
 var pass: Pass? = none
 var is_visible = true
 
-live saved = storage.slot("logbook", Logbook {})
+live saved = storage.slot("logbook", Logbook())
 pub live logbook = @saved.value
 
 pub live can_aim = @scene.can_aim()

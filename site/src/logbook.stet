@@ -2,10 +2,21 @@
 import json { Json }
 import ./crosswind { Crosswind }
 import ./flight { Flight }
-import ./lean { Answer }
+import ./lean { Answer, is_whole_set }
 
-pub data Logbook { best_points: Int? = none, chart: List<Answer> = [] }
+// Saved text is tested against these claims as it's read, since anyone could have written it.
+pub type Logbook { pub readonly best_points: Int? = none, pub readonly chart: List<Answer> = [] }
+  claim if @best_points is some(best) { 0 <= best <= 800 }
+  // allow(slow-guard): a chart's answers are only compared once it's known to have sixteen.
+  claim @chart.is_empty() or is_whole_set(@chart)
+
 pub Logbook is Json
+
+pub fn Logbook.new() -> Logbook {
+  claim result.best_points is none and result.chart.is_empty()
+
+  Logbook {}
+}
 
 pub fn Logbook.add_flight(edit self, flight: Flight) {
   // Half a set may not be even on both sides, so it doesn't count.
@@ -27,4 +38,9 @@ pub fn Logbook.add_crosswind(edit self, crosswind: Crosswind) {
   claim @best_points == old @best_points
 
   if crosswind.is_finished() { @chart = crosswind.answers }
+}
+
+// Reading is strict, but it never turns away a logbook that the page saved.
+pub proof fn reads_back(logbook: Logbook) {
+  claim json.try_decode<Logbook>(json.encode(logbook)) == logbook
 }

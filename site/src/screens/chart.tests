@@ -1,6 +1,7 @@
 import test_tabs { BrowserTab, css, wait }
 import ../clues { Clues }
 import ../player { Ears, at_menu, choose, heard, pass_check, play_crosswind, reload_to_check }
+import ../samples { a_saved_chart, saved_answer, saved_logbook }
 import ../speaker { Speaker }
 
 with test_tabs, Speaker = Ears {}
@@ -63,15 +64,39 @@ test "the last chart outlasts a reload and an abandoned set, and leaves the best
   expect dots(tab, "low") == [33, 33, 50, 50, 50, 50, 67, 67]
 }
 
-test "a saved answer whose clues don't conflict is set aside, and not charted" {
+test "a saved chart is shown until another tab clears it" {
   tab = at_menu()
-  answer = `{"flute": "low", "clues": {"timing": 30, "loudness": -30}, "pointed": 0}`
-  tab.store(:local, "logbook", "\{\"chart\": [{answer}]}")
+  tab.store(:local, "logbook", saved_logbook(800, a_saved_chart()))
+  expect tab.is_visible("Your best is 800 of 800")
   tab.click("See my last chart")
+  expect tab.texts(css("h2")) == ["You trust timing for low flutes, and loudness for high ones."]
+  tab.store(:local, "logbook", "\{}")
   expect tab.texts(css("h2")) == ["There aren't enough answers for a chart."]
-  tab.click("Menu")
-  tab.store(:local, "logbook", "\{\"chart\": [{answer.replace("-30", "30")}]}")
+}
+
+test "a saved logbook that breaks a rule is set aside, and not shown" {
+  text = each(
+    saved_logbook(99999, []),
+    saved_logbook(0, [saved_answer("low", 30, -30, 0)]),
+    saved_logbook(0, [saved_answer("low", 30, -30, 30), saved_answer("high", 30, -30, 30)]),
+    saved_logbook(0, [saved_answer("low", 30, 30, 0)]),
+    saved_logbook(0, a_saved_chart().map(answer => answer.replace("-45", "45"))),
+  )
+  tab = at_menu()
+  tab.store(:local, "logbook", text)
+  expect tab.is_visible("Eight kites, scored") and not tab.is_visible("See my last chart")
   reload_to_check(tab)
   pass_check(tab)
-  expect not tab.is_visible("See my last chart")
+  expect tab.is_visible("Eight kites, scored") and not tab.is_visible("See my last chart")
+}
+
+test "a finished set is saved over a logbook that was set aside, whose text is kept" {
+  set_time_limit(120s)
+  tab = at_menu()
+  tab.store(:local, "logbook", saved_logbook(99999, []))
+  choose(tab, "Crosswind")
+  play_crosswind(tab, (_, _) => 0)
+  choose(tab, "Menu")
+  expect tab.is_visible("Eight kites, scored") and tab.is_visible("See my last chart")
+  expect tab.stored(:local, "logbook.unread") == saved_logbook(99999, [])
 }
