@@ -119,14 +119,26 @@ pub fn Crosswind.is_finished(self) -> Bool {
 }
 
 // The answer whose lanterns are lit.
-pub fn Crosswind.revealed(self) -> Answer? { @answers.get(@round) }
+pub fn Crosswind.revealed(self) -> Answer? {
+  claim result == if @answers.size > @round { @answers.last() } else { none }
+
+  @answers.get(@round)
+}
 
 // Any direction at all is accepted, and kept just as it was given.
 pub fn Crosswind.point(edit self, aim: Bearing) {
+  claim never panics
   claim if old @answers.size == old @round and old @round < 16 {
     @answers.size == old @answers.size + 1 and @answers[@round].pointed == aim
   } else {
     identical(self, old self)
+  }
+
+  // It's filed under the very sound that the listener was hearing.
+  claim if @answers.size > old @answers.size {
+    old @hum() is some(heard)
+      and heard.flute == @answers[@round].flute
+      and heard.place == :sky(@answers[@round].clues)
   }
 
   claim every i, answer in old @answers { @answers[i] == answer }
@@ -144,6 +156,13 @@ pub fn Crosswind.next(edit self) {
 }
 
 pub fn Crosswind.hum(self) -> Hum? {
+  claim (result is none) == @is_finished()
+  claim if result is some(hum) {
+    playing = @rounds[@round]
+    hum
+      == Hum { round: @round, flute: playing.flute, note: playing.note, place: :sky(playing.clues) }
+  }
+
   round = try @rounds.get(@round)
   Hum { round: @round, flute: round.flute, note: round.note, place: :sky(round.clues) }
 }

@@ -65,7 +65,12 @@ fn launch_four(edit rng: Rng, flute: Flute) -> List<Kite> {
 }
 
 // The attempt on the kite that's flying.
-pub fn Flight.attempt(self) -> Attempt? { @attempts.get(@round) }
+pub fn Flight.attempt(self) -> Attempt? {
+  claim (result is not none) == (@stage() is :following | :revealed)
+  claim if result is some(attempt) { attempt == @attempts[@round] }
+
+  @attempts.get(@round)
+}
 
 pub fn Flight.stage(self) -> Stage {
   claim (result == :finished) == (@round == 8)
@@ -117,6 +122,28 @@ pub fn Flight.points(self) -> Int {
 }
 
 pub fn Flight.hum(self) -> Hum? {
+  claim (result is none) == (@stage() == :finished)
+
+  // A scored kite's two clues always agree, so no answer to a conflict is ever marked.
+  claim if result is some(hum) { hum.place is :sky(clues) and clues.timing == clues.loudness }
+
+  // It's the kite that's being marked, where it starts or as far along as it has been followed.
+  claim if result is some(hum) {
+    flying = @kites[@round]
+    bearing = if @stage() == :finding {
+      flying.start
+    } else {
+      flying.bearing_at(@attempts[@round].trace.size)
+    }
+
+    hum == Hum {
+      round: @round,
+      flute: flying.flute,
+      note: flying.note,
+      place: :sky(Clues.at(bearing)),
+    }
+  }
+
   kite = try @kites.get(@round)
   tick = @attempts.get(@round)?.trace.size else 0
   place = Clues.at(kite.bearing_at(tick))

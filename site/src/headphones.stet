@@ -24,6 +24,13 @@ pub fn Check.new(edit rng: Rng) -> Check {
 pub fn Check.playing(self) -> Side? { @sides.get(@answers.size) }
 
 pub fn Check.hum(self) -> Hum? {
+  claim (result is none) == (@answers.size == 6)
+
+  // It's in the ear that the next answer is marked against, and is a new hum after each answer.
+  claim if result is some(hum) {
+    hum.place == :one_ear(@sides[@answers.size]) and hum.round == @answers.size
+  }
+
   Hum { round: @answers.size, flute: :low, note: :c, place: :one_ear(try @playing()) }
 }
 
@@ -38,6 +45,9 @@ pub fn Check.answer(edit self, heard: Heard) {
 pub fn Check.verdict(self) -> Verdict {
   claim (result == :passed)
     == (@answers.size == 6 and every i in 0..6 { @answers[i] == Heard.only(@sides[i]) })
+  claim (result == :reversed)
+    == (@answers.size == 6 and every i in 0..6 { @answers[i] is :only(side) and side != @sides[i] })
+  claim (result == :unfinished) == (@answers.size < 6)
 
   if @answers.size < hum_count { return :unfinished }
   if @answers == @sides.map(side => Heard.only(side)) { return :passed }

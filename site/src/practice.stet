@@ -15,6 +15,9 @@ pub table Mode | label: Str {
 pub data Practice { flute: Flute = :low, mode: Mode = :both }
 
 pub fn Practice.clues(self, aim: Bearing) -> Clues {
+  claim result.timing == if @mode == :loudness { 0 } else { aim }
+  claim result.loudness == if @mode == :timing { 0 } else if @mode == :opposed { -aim } else { aim }
+
   match @mode {
     :both => Clues.at(aim)
     :timing => Clues { timing: aim, loudness: 0 }
@@ -24,5 +27,7 @@ pub fn Practice.clues(self, aim: Bearing) -> Clues {
 }
 
 pub fn Practice.hum(self, aim: Bearing) -> Hum {
+  claim result.flute == @flute and result.place == :sky(@clues(aim))
+
   Hum { flute: @flute, note: :a, place: :sky(@clues(aim)) }
 }

@@ -18,6 +18,18 @@ pub type Scene =
   | saved_chart
 
 pub fn Scene.hum(self, aim: Bearing) -> Hum? {
+  // A trial is played as its set asks, wherever the beam is, so aiming gives nothing away.
+  claim if self is :check(check) { result == check.hum() }
+  claim if self is :flight(flight) { result == flight.hum() }
+  claim if self is :crosswind(crosswind) { result == crosswind.hum() }
+  claim if self is :practice(practice) { result == practice.hum(aim) }
+  claim if self is :welcome | :menu | :saved_chart { result is none }
+
+  // Clues conflict only where there's no score.
+  claim if result is some(hum) and hum.place is :sky(clues) and clues.timing != clues.loudness {
+    self is :crosswind(_) | :practice(_)
+  }
+
   match self {
     :welcome | :menu | :saved_chart => none
     :volume => Hum { flute: :low, note: :a, place: :sky(Clues.at(0)) }
@@ -29,6 +41,9 @@ pub fn Scene.hum(self, aim: Bearing) -> Hum? {
 }
 
 pub fn Scene.can_aim(self) -> Bool {
+  // Nobody is asked to point at silence.
+  claim if result { @hum(0) is not none }
+
   match self {
     :practice(_) => true
     :flight(flight) => flight.stage() is :finding | :following

@@ -1,4 +1,5 @@
 // These tests measure the samples themselves, as a microphone in each ear would.
+import ./bearing { Bearing }
 import ./clues { Clues }
 
 data Recording { left: List<F64> = [], right: List<F64> = [] }
@@ -65,6 +66,53 @@ test "timing and loudness can point opposite ways" {
   expect heard.gap().is_near(5.97, 0.1)
 }
 
+// The places that a crosswind uses, each with its lead in microseconds and its gap in decibels.
+table Spot | degrees: Bearing | lead: F64 | gap: F64 {
+  near     | 30               | 261.0     | 5.97
+  middle   | 45               | 381.0     | 8.71
+  far      | 60               | 488.0     | 11.16
+}
+
+// A high flute's wave repeats within a head's width, so that `lead` can match the wrong repeat.
+// This asks how many microseconds one pitch is from a given lead, to its nearest repeat.
+fn Recording.lead_error(self, hertz: F64, microseconds: F64) -> F64 {
+  turns = (phase(@right, hertz) - phase(@left, hertz)) / tau - hertz * microseconds / 1e6
+  (turns - turns.round()).abs() / hertz * 1e6
+}
+
+test "every conflict of a crosswind is heard as itself, on either flute and any note" {
+  (flute, note) = (each(Flute.all), each(Note.all))
+  (timing, loudness) =
+    each((Spot.near, Spot.near), (:middle, :middle), (:near, :far), (:far, :near))
+  side = each(-1, 1)
+  clues = Clues { timing: side * timing.degrees, loudness: -side * loudness.degrees }
+  var synth = Synth()
+  heard = listen(edit synth, hum_at(:sky(clues), flute: flute, note: note))
+  lowest_pipe = note.hertz * (if flute == :high { 8.0 } else { 1.0 })
+  expect heard.lead_error(lowest_pipe, F64(side) * timing.lead) < 3.0
+  expect heard.gap().is_near(F64(-side) * loudness.gap, 0.1)
+}
+
+// Three rounds are few enough that a hum often continues the one before it.
+type Round = Int where 0 <= it <= 2
+data Request { round: Round, flute: Flute, bearing: Bearing, is_silent: Bool, milliseconds: u8 }
+type Requests = List<Request> where it.size <= 4
+
+test "whatever was asked for before, and however briefly, the latest hum is the one that's heard" (
+  earlier: Requests,
+) {
+  var synth = Synth()
+  for request in earlier {
+    mix = hum_at(:sky(Clues.at(request.bearing)), flute: request.flute, round: request.round)
+    synth.play(if request.is_silent { Mix {} } else { mix })
+    _ = record(edit synth, request.milliseconds)
+  }
+
+  heard = listen(edit synth, hum_at(:sky(Clues { timing: 60, loudness: -30 })), milliseconds: 50)
+  expect heard.lead() == 23 and heard.gap().is_near(-5.97, 0.2)
+  expect strength(heard.left, 196.0) > 100.0 * strength(heard.left, 1568.0)
+}
+
 test "timing alone makes neither ear louder" {
   var synth = Synth()
   heard = listen(
@@ -123,8 +171,8 @@ test "the limit holds for any number" {
   expect limited(-0.125) == -0.125
 }
 
-// How strongly the samples hold one pitch. The window keeps other pitches from leaking in.
-fn strength(samples: [F64], hertz: F64) -> F64 {
+// One pitch's cosine and sine in the samples. The window keeps other pitches from leaking in.
+fn component(samples: [F64], hertz: F64) -> (F64, F64) {
   var (real, imaginary) = (0.0, 0.0)
   for i, sample in samples {
     weighted = sample * (1.0 - (tau * F64(i) / F64(samples.size)).cos())
@@ -132,7 +180,18 @@ fn strength(samples: [F64], hertz: F64) -> F64 {
     imaginary += weighted * (tau * hertz * F64(i) / 48_000.0).sin()
   }
 
+  (real, imaginary)
+}
+
+fn strength(samples: [F64], hertz: F64) -> F64 {
+  (real, imaginary) = component(samples, hertz)
   real.hypot(imaginary)
+}
+
+// How far ahead a pitch is, in radians.
+fn phase(samples: [F64], hertz: F64) -> F64 {
+  (real, imaginary) = component(samples, hertz)
+  real.atan2(imaginary)
 }
 
 test "low flutes sound below 1,400 Hz, and high flutes above it" {
