@@ -1,38 +1,29 @@
-// What the player is doing, and what they should hear.
+// Connects the session to the page: the clock, the speaker and the saved logbook.
 import random { Rng }
 import storage
 import widgets/dialog
 import ./bearing { Bearing, turned }
-import ./crosswind { Crosswind }
-import ./flight { Flight }
-import ./headphones { Check, Heard, Pass }
+import ./headphones { Heard }
 import ./kite { tick_milliseconds }
 import ./logbook { Logbook }
 import ./practice { Practice }
-import ./scene { Scene }
+import ./session { Session }
 import ./speaker { Speaker }
-import ./synth { Mix, Volume }
+import ./synth { Volume }
 
-pub var scene = Scene.welcome
-pub var aim: Bearing = 0
+var session = Session()
+pub live scene = @session.scene
+pub live aim = @session.aim
+pub live can_aim = @scene.can_aim()
+
 pub var volume: Volume = 50
 pub var has_no_sound = false
-
-// This is never saved, since the headphones may be on differently next time.
-var pass: Pass? = none
 var is_visible = true
 
 live saved = storage.slot("logbook", Logbook())
 pub live logbook = @saved.value
 
-pub live can_aim = @scene.can_aim()
-
-// There's no wind during the check, where one ear has to be silent.
-live mix = if @is_visible {
-  Mix { hum: @scene.hum(@aim), has_wind: @pass is not none, volume: @volume }
-} else {
-  Mix {}
-}
+live mix = @session.mix(@volume, @is_visible)
 
 task play_mix {
   restart on @mix
@@ -56,19 +47,15 @@ pub action settle() {
   await sleep(500ms)
 }
 
-fn enter(next: Scene) {
-  @scene = next
-  @aim = 0
-  settle()
-}
-
 fn fresh_rng() -> Rng { random.new(Random.below(Int.max_value())) }
 
 pub action begin() {
   skip if running
 
   @has_no_sound = await Speaker.start() is not :started
-  if not @has_no_sound { enter(:volume) }
+  if @has_no_sound { return }
+  @session.begin()
+  settle()
 }
 
 pub fn set_volume(percent: Volume) { @volume = percent }
@@ -76,60 +63,40 @@ pub fn set_volume(percent: Volume) { @volume = percent }
 pub fn start_check() {
   if settle.running { return }
   var rng = fresh_rng()
-  @pass = none
-  enter(:check(Check(edit rng)))
+  @session.start_check(edit rng)
+  settle()
 }
 
 pub fn answer_check(heard: Heard) {
-  if settle.running { return }
-  if edit @scene is :check(check) {
-    check.answer(heard)
-    @pass = check.pass()
-    if @pass is none { settle() } else { enter(:menu) }
-  }
+  if not settle.running and @session.answer_check(heard) { settle() }
 }
 
-pub fn aim_at(bearing: Bearing) {
-  if @can_aim { @aim = bearing }
-}
+pub fn aim_at(bearing: Bearing) { @session.aim_at(bearing) }
 
 pub fn turn(degrees: i8) { aim_at(turned(@aim, degrees)) }
 
-pub fn practice(chosen: Practice) { @scene = :practice(chosen) }
+pub fn practice(chosen: Practice) { @session.practice(chosen) }
 
 pub fn start_flight() {
   if settle.running { return }
   var rng = fresh_rng()
-  if @pass is some(pass) { enter(:flight(Flight(pass, edit rng))) }
+  @session.start_flight(edit rng)
+  settle()
 }
 
 pub fn start_crosswind() {
   if settle.running { return }
   var rng = fresh_rng()
-  if @pass is some(pass) { enter(:crosswind(Crosswind(pass, edit rng))) }
-}
-
-// Answers with the direction that the beam is pointing in.
-pub fn point() {
-  if settle.running or not @can_aim or @scene.is_drifting() { return }
-  match edit @scene {
-    :flight(flight) => flight.point(@aim)
-    :crosswind(crosswind) => crosswind.point(@aim)
-    else => return
-  }
-
+  @session.start_crosswind(edit rng)
   settle()
 }
 
-pub fn next_round() {
-  if settle.running or @can_aim { return }
-  match edit @scene {
-    :flight(flight) => flight.next()
-    :crosswind(crosswind) => crosswind.next()
-    else => return
-  }
+pub fn point() {
+  if not settle.running and @session.point() { settle() }
+}
 
-  @aim = 0
+pub fn next_round() {
+  if settle.running or not @session.next_round() { return }
   settle()
   save_if_finished()
 }
@@ -143,7 +110,10 @@ fn save_if_finished() {
   }
 }
 
-pub fn show_saved_chart() { enter(:saved_chart) }
+pub fn show_saved_chart() {
+  @session.show_saved_chart()
+  settle()
+}
 
 // The drift goes by frames and not by a timer, so it waits while the tab is hidden.
 task drift {
@@ -159,7 +129,7 @@ task drift {
     last_frame = now
     while owed >= tick {
       owed -= tick
-      if edit @scene is :flight(flight) { flight.follow(@aim) }
+      @session.follow()
     }
   }
 }
@@ -174,5 +144,6 @@ pub action leave() {
     if not is_sure { return }
   }
 
-  enter(:menu)
+  @session.go_to_menu()
+  settle()
 }

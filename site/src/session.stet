@@ -1,0 +1,228 @@
+// One visit to the page: the scene, the beam and the pass, and every step that changes them.
+import random { Rng }
+import ./bearing { Bearing }
+import ./crosswind { Crosswind }
+import ./flight { Flight }
+import ./headphones { Check, Heard, Pass }
+import ./practice { Practice }
+import ./scene { Scene }
+import ./synth { Mix, Volume }
+
+// This is never saved, since the headphones may be on differently next time.
+pub type Session {
+  pub readonly scene: Scene = :welcome,
+  pub readonly aim: Bearing = 0,
+  pass: Pass? = none,
+}
+  // The menu and all that's beyond it need a pass, and there's none during a check.
+  claim (@pass is none) == (@scene is :welcome | :volume | :check(_))
+  // Only an answer in a check can give the pass, and only a new check takes it away.
+  claim every pub method except [answer_check, start_check] { @pass == old @pass }
+  // Every other step leaves a check or a set as it is, or starts on something that has no answers.
+  claim every pub method except [answer_check, point, follow, next_round] {
+    @scene == old @scene or is_unanswered(@scene)
+  }
+
+spec fn is_unanswered(scene: Scene) -> Bool {
+  match scene {
+    :check(check) => check.answers.is_empty()
+    :flight(flight) => flight.attempts.is_empty()
+    :crosswind(crosswind) => crosswind.answers.is_empty()
+    else => true
+  }
+}
+
+pub fn Session.new() -> Session {
+  claim result.scene == :welcome
+
+  Session {}
+}
+
+pub fn Session.mix(self, volume: Volume, is_visible: Bool) -> Mix {
+  claim if is_visible {
+    result.hum == @scene.hum(@aim) and result.volume == volume
+  } else {
+    result.volume == 0
+  }
+
+  // There's no wind during the check, where one ear has to be silent.
+  claim if @scene is :check(_) { not result.has_wind }
+
+  if not is_visible { return Mix {} }
+  Mix { hum: @scene.hum(@aim), has_wind: @pass is not none, volume }
+}
+
+pub fn Session.begin(edit self) {
+  claim @scene == if old @scene == :welcome { :volume } else { old @scene }
+
+  if @scene == :welcome { @scene = :volume }
+}
+
+pub fn Session.start_check(edit self, edit rng: Rng) {
+  claim @scene is :check(_) and @pass is none
+
+  self = Session { scene: :check(Check(edit rng)) }
+}
+
+// This step, `point` and `next_round` return false if the scene wasn't waiting for them.
+pub fn Session.answer_check(edit self, heard: Heard) -> Bool {
+  claim result == (old @scene is :check(check) and check.answers.size < 6)
+  claim if not result { identical(self, old self) }
+
+  // The pass is given exactly when this answer is the sixth right one. Until then it's recorded.
+  claim if result and old @scene is :check(was) {
+    if was.answers + [heard] == was.sides.map(side => Heard.only(side)) {
+      @scene == :menu
+    } else {
+      @scene is :check(now) and now.sides == was.sides and now.answers == was.answers + [heard]
+    }
+  }
+
+  :check(check) = @scene else return false
+  if check.playing() is none { return false }
+  var answered = copy check
+  answered.answer(heard)
+  pass = answered.pass()
+  self = Session { scene: if pass is none { :check(answered) } else { :menu }, pass }
+  true
+}
+
+// Each of the next five steps does nothing without a pass.
+pub fn Session.go_to_menu(edit self) {
+  claim @scene == if @pass is none { old @scene } else { :menu }
+
+  if @pass is not none { @enter(:menu) }
+}
+
+pub fn Session.show_saved_chart(edit self) {
+  claim @scene == if @pass is none { old @scene } else { :saved_chart }
+
+  if @pass is not none { @enter(:saved_chart) }
+}
+
+// The beam stays where it is, so that one mode can be compared with another.
+pub fn Session.practice(edit self, chosen: Practice) {
+  claim @scene == if @pass is none { old @scene } else { :practice(chosen) }
+
+  if @pass is not none { @scene = :practice(chosen) }
+}
+
+pub fn Session.start_flight(edit self, edit rng: Rng) {
+  claim if @pass is none {
+    identical(self, old self)
+  } else {
+    @scene is :flight(flight) and flight.attempts.is_empty() and @aim == 0
+  }
+
+  if @pass is some(pass) { @enter(:flight(Flight(pass, edit rng))) }
+}
+
+pub fn Session.start_crosswind(edit self, edit rng: Rng) {
+  claim if @pass is none {
+    identical(self, old self)
+  } else {
+    @scene is :crosswind(crosswind) and crosswind.answers.is_empty() and @aim == 0
+  }
+
+  if @pass is some(pass) { @enter(:crosswind(Crosswind(pass, edit rng))) }
+}
+
+fn Session.enter(edit self, take next: Scene) {
+  proved require @pass is not none and next is not (:welcome | :volume | :check(_))
+
+  @scene = next
+  @aim = 0
+}
+
+pub fn Session.aim_at(edit self, bearing: Bearing) {
+  claim @scene == old @scene
+  claim @aim == if @scene.can_aim() { bearing } else { old @aim }
+
+  if @scene.can_aim() { @aim = bearing }
+}
+
+// Answers with the direction that the beam is pointing in.
+pub fn Session.point(edit self) -> Bool {
+  claim never panics
+  claim @aim == old @aim
+  claim result == match old @scene {
+    :flight(was) => was.stage() == :finding
+    :crosswind(was) => not was.is_finished() and was.revealed() is none
+    else => false
+  }
+
+  claim if not result { identical(self, old self) }
+  claim if result and old @scene is :flight(was) { @scene == :flight(after_pointing(was, @aim)) }
+  claim if result and old @scene is :crosswind(was) {
+    @scene is :crosswind(now)
+      and now.round == was.round
+      and now.revealed() is some(answer)
+      and now.answers == was.answers + [answer]
+      and answer.pointed == @aim
+      and was.hum() is some(heard)
+      and heard.flute == answer.flute
+      and heard.place == :sky(answer.clues)
+  }
+
+  if not @scene.can_aim() or @scene.is_drifting() { return false }
+  match edit @scene {
+    :flight(flight) => flight.point(@aim)
+    :crosswind(crosswind) => crosswind.point(@aim)
+    else => return false
+  }
+
+  true
+}
+
+// A claim can't make a call that edits, so this and `after_following` make it on a copy.
+fn after_pointing(flight: Flight, aim: Bearing) -> Flight {
+  var after = copy flight
+  after.point(aim)
+  after
+}
+
+// One tick of a drift, at which the beam's direction is noted.
+pub fn Session.follow(edit self) {
+  claim @aim == old @aim
+  claim if old @scene is :flight(was) {
+    @scene == :flight(after_following(was, @aim))
+  } else {
+    identical(self, old self)
+  }
+
+  if edit @scene is :flight(flight) { flight.follow(@aim) }
+}
+
+fn after_following(flight: Flight, aim: Bearing) -> Flight {
+  var after = copy flight
+  after.follow(aim)
+  after
+}
+
+// The beam goes back to the middle, so that it favors neither side.
+pub fn Session.next_round(edit self) -> Bool {
+  claim never panics
+  claim result == match old @scene {
+    :flight(was) => was.stage() == :revealed
+    :crosswind(was) => was.revealed() is not none
+    else => false
+  }
+
+  claim if result { @aim == 0 } else { identical(self, old self) }
+  claim if result and old @scene is :flight(was) {
+    @scene is :flight(now) and now.round == was.round + 1 and now.attempts == was.attempts
+  }
+
+  claim if result and old @scene is :crosswind(was) {
+    @scene is :crosswind(now) and now.round == was.round + 1 and now.answers == was.answers
+  }
+
+  match edit @scene {
+    :flight(flight) if flight.stage() == :revealed => flight.next()
+    :crosswind(crosswind) if crosswind.revealed() is not none => crosswind.next()
+    else => return false
+  }
+
+  @aim = 0
+  true
+}
