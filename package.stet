@@ -5,5 +5,7 @@ limits site
   may connect to self
   // All sound has to come from the synth, which keeps it under the ceiling.
   only site/src/speaker may use Media
+  // A check or a set that was made anywhere else could be answered without the listener.
+  only site/src/session may use site/src/headphones.Check.new, site/src/flight.Flight.new, site/src/crosswind.Crosswind.new
 
 ui site/

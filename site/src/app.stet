@@ -12,9 +12,21 @@ import ./screens/menu { Menu }
 import ./screens/practice { PracticeScreen }
 import ./screens/volume { VolumeScreen, VolumeSlider }
 import ./screens/welcome { Welcome }
+import ./session { Session }
 import ./speaker { Speaker, WebAudio }
 
 with Speaker = WebAudio {}
+
+// These cover every handler and task on the page, including any that's added later. Nothing is
+// played but a mix that a session gave, and only one function saves.
+claim before Speaker.play(mix) { Session.mix returned mix }
+claim never uses Storage.set except [game.save_if_finished]
+
+// Each kind of answer has one way in, which waits for the page to settle.
+claim never uses Session.answer_check except [game.answer_check]
+claim never uses Session.point except [game.point]
+claim never uses Session.follow except [game.drift]
+claim never uses Session.next_round except [game.next_round]
 
 view Page() {
   <main class="night dark" on.keydown={press(event)}>

@@ -9,7 +9,7 @@ import ./logbook { Logbook }
 import ./practice { Practice }
 import ./session { Session }
 import ./speaker { Speaker }
-import ./synth { Volume }
+import ./synth { Mix, Volume }
 
 var session = Session()
 pub live scene = @session.scene
@@ -23,12 +23,12 @@ var is_visible = true
 live saved = storage.slot("logbook", Logbook())
 pub live logbook = @saved.value
 
-live mix = @session.mix(@volume, @is_visible)
+fn current_mix() -> Mix { @session.mix(@volume, @is_visible) }
 
 task play_mix {
-  restart on @mix
+  restart on current_mix()
 
-  Speaker.play(@mix)
+  Speaker.play(current_mix())
 }
 
 // A tab that's out of sight shouldn't go on humming.
@@ -68,6 +68,10 @@ pub fn start_check() {
 }
 
 pub fn answer_check(heard: Heard) {
+  // One press is at most one answer, and it's the one that was given.
+  claim Session.answer_check.calls.size <= 1
+  claim before Session.answer_check(_, given) { given == heard }
+
   if not settle.running and @session.answer_check(heard) { settle() }
 }
 
@@ -92,6 +96,8 @@ pub fn start_crosswind() {
 }
 
 pub fn point() {
+  claim Session.point.calls.size <= 1
+
   if not settle.running and @session.point() { settle() }
 }
 

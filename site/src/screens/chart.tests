@@ -64,6 +64,30 @@ test "the last chart outlasts a reload and an abandoned set, and leaves the best
   expect dots(tab, "low") == [33, 33, 50, 50, 50, 50, 67, 67]
 }
 
+test "two tabs that play at the same time keep each other's results" {
+  set_time_limit(120s)
+  (flying, measuring) = (at_menu(), at_menu())
+  for tab in [flying, measuring] { tab.set_frame_rate(5) }
+  choose(flying, "Night flight")
+  choose(measuring, "Crosswind")
+  for round in 1..=8 {
+    wait(600ms)
+    flying.press("enter")
+    for _ in 0..4 {
+      wait(2s)
+      measuring.press("enter")
+    }
+
+    flying.click(if round < 8 { "Next kite" } else { "Light them all" })
+  }
+
+  best = "Your best is {flying.texts(css("h2"))[0].replace(" points", "")}"
+  for tab in [flying, measuring] {
+    choose(tab, "Menu")
+    expect tab.is_visible(best) and tab.is_visible("See my last chart")
+  }
+}
+
 test "a saved chart is shown until another tab clears it" {
   tab = at_menu()
   tab.store(:local, "logbook", saved_logbook(800, a_saved_chart()))
