@@ -68,8 +68,8 @@ pub fn start_check() {
 }
 
 pub fn answer_check(heard: Heard) {
-  // One press is at most one answer, and it's the one that was given.
-  claim Session.answer_check.calls.size <= 1
+  // Once the page has settled, one press is one answer, and it's the one that was given.
+  claim Session.answer_check.calls.size == if old settle.running { 0 } else { 1 }
   claim before Session.answer_check(_, given) { given == heard }
 
   if not settle.running and @session.answer_check(heard) { settle() }
@@ -96,7 +96,7 @@ pub fn start_crosswind() {
 }
 
 pub fn point() {
-  claim Session.point.calls.size <= 1
+  claim Session.point.calls.size == if old settle.running { 0 } else { 1 }
 
   if not settle.running and @session.point() { settle() }
 }

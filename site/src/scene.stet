@@ -41,6 +41,13 @@ pub fn Scene.hum(self, aim: Bearing) -> Hum? {
 }
 
 pub fn Scene.can_aim(self) -> Bool {
+  claim result == match self {
+    :practice(_) => true
+    :flight(flight) => flight.stage() is not (:revealed | :finished)
+    :crosswind(crosswind) => crosswind.round < 16 and crosswind.answers.size == crosswind.round
+    else => false
+  }
+
   // Nobody is asked to point at silence.
   claim if result { @hum(0) is not none }
 
