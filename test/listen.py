@@ -2,12 +2,16 @@
 """Plays the built site in Chromium, and listens to what reaches the browser's output.
 
 The page tests stop at the Speaker port. This covers the rest of the way: that the audio thread
-runs, that the left channel is the left ear, and that nothing after the synth adds any gain.
+runs, that the left channel is the left ear, that a kite has the delay and the level of the place
+that the page names, and that nothing after the synth takes it over the ceiling.
 """
+import cmath
 import functools
 import http.server
 import json
+import math
 import os
+import re
 import shutil
 import subprocess
 import sys
@@ -16,29 +20,38 @@ import threading
 import time
 
 CEILING = 0.25
+SAMPLE_RATE = 48_000
+NOTES = (196.0, 220.0, 261.6)
 
-# Copies whatever is connected to the output into an analyser for each ear.
+# For each flute: its lowest pipe and the pipe to measure, as multiples of the note, and how many
+# microseconds and decibels a measurement may be off. The wind blurs the low one's, so it's measured
+# at its octave, where the errors' standard deviation is at most about a sixth of these.
+FLUTES = {"Low flute": (1, 2, 30, 0.8), "High flute": (8, 8, 3, 0.1)}
+
+# Adds up all that's connected to the output, and records both ears in step, in blocks of about a
+# third of a second. `loudest` covers the whole visit.
 MICROPHONES = """
 const connect = AudioNode.prototype.connect;
+let recorder;
+window.blocks = [];
+window.loudest = 0;
 AudioNode.prototype.connect = function (target, ...rest) {
   if (target instanceof AudioDestinationNode) {
-    const splitter = new ChannelSplitterNode(this.context, { numberOfOutputs: 2 });
-    connect.call(this, splitter);
-    const ears = [0, 1].map(channel => {
-      const ear = new AnalyserNode(this.context, { fftSize: 4096 });
-      connect.call(splitter, ear, channel);
-      return ear;
-    });
-    window.peaks = () => ears.map(ear => {
-      const samples = new Float32Array(ear.fftSize);
-      ear.getFloatTimeDomainData(samples);
-      return Math.max(...samples.map(Math.abs));
-    });
+    if (!recorder) {
+      recorder = this.context.createScriptProcessor(16384, 2, 2);
+      recorder.onaudioprocess = ({ inputBuffer }) => {
+        const ears = [0, 1].map(channel => [...inputBuffer.getChannelData(channel)]);
+        blocks = [...blocks.slice(-7), ears];
+        loudest = Math.max(loudest, ...ears.map(ear => Math.max(...ear.map(Math.abs))));
+      };
+      connect.call(recorder, target);
+    }
+    connect.call(this, recorder);
   }
   return connect.call(this, target, ...rest);
 };
 window.button = label =>
-  [...document.querySelectorAll("button")].find(it => it.textContent.trim() == label);
+  [...document.querySelectorAll("button")].find(it => (it.ariaLabel ?? it.textContent.trim()) == label);
 """
 
 
@@ -70,7 +83,7 @@ class Chromium:
                 return reply["result"]
 
     def read_message(self):
-        message = b""
+        message = bytearray()
         while (byte := self.input.read(1)) != b"\0":
             assert byte, "Chromium has gone"
             message += byte
@@ -87,30 +100,133 @@ class Chromium:
             time.sleep(0.05)
         return value
 
+    def text_matching(self, pattern):
+        return re.search(pattern, self.wait_for(
+            f"new RegExp({json.dumps(pattern)}).test(document.body.textContent) && document.body.textContent"))
+
     def click(self, label):
         self.wait_for(f"!!button({json.dumps(label)})")
-        time.sleep(0.8)  # The page ignores a click that comes straight after the last one.
         self.run(f"button({json.dumps(label)}).click()")
 
+    def press(self, key):
+        for kind in ("keyDown", "keyUp"):
+            self.call("Input.dispatchKeyEvent", type=kind, key=key)
 
-def check_the_ceiling(tab):
-    tab.wait_for("""(slider => slider && (slider.value = 100) &&
-        slider.dispatchEvent(new Event("input", { bubbles: true })))(document.querySelector("input"))""")
-    tab.wait_for("Math.min(...peaks()) > 0.07")
-    for _ in range(20):
-        assert max(tab.run("peaks()")) <= CEILING
-        time.sleep(0.05)
+    def steer(self, bearing):
+        turn = bearing - int(self.wait_for("document.getElementById('horizon')?.ariaValueNow"))
+        for _ in range(abs(turn) // 2):
+            self.press("ArrowLeft" if turn < 0 else "ArrowRight")
+        self.wait_for(f"document.getElementById('horizon').ariaValueNow == {bearing}")
+
+    def set_volume(self, percent):
+        self.wait_for(f"""(slider => slider && (slider.value = {percent},
+            slider.dispatchEvent(new Event("input", {{ bubbles: true }}))))(document.querySelector("input"))""")
+
+    def listen(self, count=1):
+        """Gives `count` blocks of (left, right), once the last change has had time to fade in."""
+        self.run("blocks = []")
+        return self.wait_for(f"blocks.length >= {3 + count} && blocks.slice(-{count})")
+
+
+def settle():
+    time.sleep(0.8)  # The page ignores an answer that comes straight after the last step.
+
+
+def peaks(blocks):
+    return [max(abs(sample) for block in blocks for sample in block[ear]) for ear in (0, 1)]
+
+
+def component(samples, hertz):
+    """One pitch's strength and phase. The window keeps other pitches from leaking in."""
+    return sum(
+        sample * (1 - math.cos(math.tau * i / len(samples))) * cmath.exp(-1j * math.tau * hertz * i / SAMPLE_RATE)
+        for i, sample in enumerate(samples))
+
+
+def sideways(bearing):
+    """Woodworth's formula, from -1 to 1, as README.md gives it."""
+    angle = math.radians(bearing)
+    return (angle + math.sin(angle)) / (math.pi / 2 + 1)
+
+
+def expect_kite(blocks, flute, timing, loudness):
+    """Checks that the right ear is as far ahead as `timing` says, and as loud as `loudness` says."""
+    lowest, measured, microseconds, decibels = FLUTES[flute]
+    hertz = measured * max(NOTES, key=lambda note: abs(component(blocks[0][0], lowest * note)))
+    heard = [(component(left, hertz), component(right, hertz)) for left, right in blocks]
+
+    # A wave can't tell one of its repeats from the next, so this goes by the nearest.
+    turns = cmath.phase(sum(right * left.conjugate() for left, right in heard)) / math.tau
+    lead_error = math.remainder(1e6 * turns / hertz - 656 * sideways(timing), 1e6 / hertz)
+    left_power, right_power = (sum(abs(ears[ear]) ** 2 for ears in heard) for ear in (0, 1))
+    gap_error = 10 * math.log10(right_power / left_power) - 15 * sideways(loudness)
+    report = f"{flute} at {timing}° and {loudness}°: off by {lead_error:.1f} µs and {gap_error:.2f} dB"
+    print(report)
+    assert abs(lead_error) < microseconds and abs(gap_error) < decibels, report
+
+
+BEARING = r"(\d+)° (left|right)"
+
+
+def bearing(degrees, side):
+    return int(degrees) * (-1 if side == "left" else 1)
+
+
+def turn_it_right_up(tab):
+    tab.set_volume(100)
+    assert min(peaks(tab.listen(2))) > 0.07
 
 
 def pass_the_check_by_ear(tab):
     for number in range(1, 7):
-        tab.wait_for(f"document.body.textContent.includes('hum {number} of 6')")
-        time.sleep(1.2)
-        left, right = tab.wait_for(
-            "(both => Math.min(...both) == 0 && Math.max(...both) > 0.05 && both)(peaks())")
-        assert max(left, right) <= CEILING
+        tab.text_matching(f"hum {number} of 6")
+        left, right = peaks(tab.listen())
+        assert min(left, right) == 0 and max(left, right) > 0.05, (left, right)
         tab.click("Left" if left > right else "Right")
-    tab.wait_for("document.body.textContent.includes('Your headphones passed')")
+    tab.text_matching("Your headphones passed")
+    assert min(peaks(tab.listen())) > 0.002, "the wind should blow in both ears"
+
+
+def practice(tab):
+    tab.click("Practice")
+
+    # Nothing is louder than a low flute that's square to one ear, with the wind behind it.
+    tab.steer(90)
+    assert peaks(tab.listen(4))[1] > 0.12
+
+    tab.click("Opposed")
+    for flute, aim in (("Low flute", 40), ("High flute", -40)):
+        tab.click(flute)
+        tab.steer(aim)
+        expect_kite(tab.listen(4), flute, aim, -aim)
+    tab.click("Menu")
+    settle()
+
+
+def hear_a_hidden_kite(tab):
+    tab.click("Night flight")
+    flute = tab.text_matching(r"Kite 1 of 8 · (\w+ flute)")[1]
+    blocks = tab.listen(4)
+    tab.press("Enter")
+    start = bearing(*tab.text_matching(f"It began {BEARING}").groups())
+    expect_kite(blocks, flute, start, start)
+    tab.click("Menu")
+    tab.click("Leave")
+    settle()
+
+
+def hear_a_conflict(tab):
+    tab.click("Crosswind")
+    flute = tab.text_matching(r"Kite 1 of 16 · (\w+ flute)")[1]
+    blocks = tab.listen(4)
+    tab.press("Enter")
+    places = tab.text_matching(f"Timing put it {BEARING}, and loudness put it {BEARING}").groups()
+    expect_kite(blocks, flute, bearing(*places[:2]), bearing(*places[2:]))
+
+
+def turn_it_right_down(tab):
+    tab.set_volume(0)
+    assert peaks(tab.listen()) == [0, 0]
 
 
 class QuietHandler(http.server.SimpleHTTPRequestHandler):
@@ -135,9 +251,16 @@ def main():
             tab.call("Page.addScriptToEvaluateOnNewDocument", source=MICROPHONES)
             tab.call("Page.navigate", url=f"http://127.0.0.1:{server.server_port}/")
             tab.click("My headphones are on")
-            check_the_ceiling(tab)
+            turn_it_right_up(tab)
             tab.click("That's comfortable")
             pass_the_check_by_ear(tab)
+            practice(tab)
+            hear_a_hidden_kite(tab)
+            hear_a_conflict(tab)
+            turn_it_right_down(tab)
+            loudest = tab.run("loudest")
+            print(f"the loudest sample was {loudest:.3f}")
+            assert loudest < CEILING
         finally:
             tab.process.terminate()
             tab.process.wait()
