@@ -64,6 +64,19 @@ test "the last chart outlasts a reload and an abandoned set, and leaves the best
   expect dots(tab, "low") == [33, 33, 50, 50, 50, 50, 67, 67]
 }
 
+test "a set ends in its own chart, even if the storage is full or another tab then saves one" {
+  set_time_limit(120s)
+  tab = at_menu()
+  choose(tab, "Crosswind")
+  tab.set_storage_full(each(false, true))
+  play_crosswind(tab, (_, _) => 0)
+  own: List<Text> = ["You trust both clues about equally for low and high flutes alike."]
+  expect tab.texts(css("h2")) == own
+  tab.set_storage_full(false)
+  tab.store(:local, "logbook", saved_logbook(0, a_saved_chart()))
+  expect tab.texts(css("h2")) == own
+}
+
 test "two tabs that play at the same time keep each other's results" {
   set_time_limit(120s)
   (flying, measuring) = (at_menu(), at_menu())

@@ -75,3 +75,21 @@ test "checking again stops the wind, and a check that then fails closes the way 
   for _ in 0..6 { choose(tab, "Left") }
   expect tab.texts(css("button")) == ["Check again"]
 }
+
+// An order that came round again could be passed from memory, with no headphones.
+test "checking again gives the hums in other orders" {
+  tab = at_check()
+  var orders = Set<Text>()
+  for _ in 0..5 {
+    var order = ""
+    for _ in 0..6 {
+      order.add(humming_ear().name)
+      choose(tab, "Left")
+    }
+
+    orders.add(order)
+    choose(tab, "Check again")
+  }
+
+  expect orders.size >= 3
+}

@@ -1,5 +1,5 @@
 import test_tabs { BrowserTab, css, role, wait }
-import ../bearing { describe }
+import ../bearing { Bearing, describe }
 import ../player { Ears, at_menu, choose, drawn_at, heard, heard_clues, steer }
 import ../speaker { Speaker }
 
@@ -12,23 +12,39 @@ fn at_crosswind() -> BrowserTab {
   tab
 }
 
-test "wherever the player points, the page shows both clues and passes no judgment" {
-  tab = at_crosswind()
+// Answers one round, and reads back every word that the page then shows about it.
+fn answer_round(tab: BrowserTab, round: Int, aim: Bearing) {
   clues = heard_clues()
   flute = (heard().hum else panic("a kite is humming")).flute
   expect tab.count(css(".clue")) == 0
-  aim = each(-90, -30, 0, 30, 60)
   steer(tab, aim)
   tab.press("enter")
   expect tab.texts(css(".ground p, .ground h2, .ground button")) == [
-    "Kite 1 of 16 · {flute.label} · No score",
+    "Kite {round} of 16 · {flute.label} · No score",
     "You heard it {describe(aim)}",
     "Timing put it {describe(clues.timing)}, and loudness put it {describe(clues.loudness)}. "
       + "Any answer is a true one.",
-    "Next kite",
+    if round < 16 { "Next kite" } else { "See my chart" },
   ]
   expect drawn_at(tab, ".clue.timing") == clues.timing and drawn_at(tab, ".pointed") == aim
   expect drawn_at(tab, ".clue.loudness") == clues.loudness and heard_clues() == clues
+}
+
+test "wherever the player points, the page shows both clues and passes no judgment" {
+  answer_round(at_crosswind(), 1, each(-90, -30, 0, 30, 60))
+}
+
+test "no later round passes judgment either, whichever clue the player follows" {
+  set_time_limit(120s)
+  tab = at_crosswind()
+  for round in 1..=16 {
+    clues = heard_clues()
+    clue = if round % 2 == 0 { clues.timing } else { clues.loudness }
+    answer_round(tab, round, clue / 2 * 2)
+    wait(600ms)
+    tab.press("enter")
+    wait(600ms)
+  }
 }
 
 test "a double press neither skips the lanterns nor changes the answer" {
