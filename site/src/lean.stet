@@ -125,6 +125,8 @@ pub proof fn a_favorite_spot_trusts_both(answers: [Answer], flute: Flute, spot: 
   claim average_lean(answers, flute) is some(average) and trust(average) == :both
 
   one_spot_reverses(answers, spot)
+
+  // The reversed answers have the same total, and the two totals make about 100 for each answer.
   permutation_sum(answers, answers.map(reversed), answer => lean_for(answer, flute))
   reversed_leans_add_up(answers, flute)
 }
@@ -142,6 +144,8 @@ pub proof fn like_answers_lean_alike(answers: [Answer]) {
   claim average_lean(answers, :low) == average_lean(answers, :high)
 
   like_answers_swap(answers)
+
+  // Swapping the flutes leaves the low total as it was, and also turns it into the high one.
   permutation_sum(answers, answers.map(on_other_flute), answer => lean_for(answer, :low))
   swapped_totals(answers)
 }

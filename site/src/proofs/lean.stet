@@ -33,7 +33,6 @@ proof fn one_spot_reverses(answers: [Answer], spot: Bearing) {
 
   prove every one in answers { answers.count_of(one) == answers.count_of(reversed(one)) } by {
     count_is_times_asked(answers, one)
-    count_is_times_asked(answers, reversed(one))
   }
 
   prove every one in answers + answers.map(reversed) {
@@ -57,7 +56,6 @@ proof fn like_answers_swap(answers: [Answer]) {
     answers.count_of(one) == answers.count_of(on_other_flute(one))
   } by {
     count_is_times_asked(answers, one)
-    count_is_times_asked(answers, on_other_flute(one))
   }
 
   prove every one in answers + answers.map(on_other_flute) {
