@@ -23,24 +23,47 @@ Point with the mouse and click, or use ← → and Enter. On a touch screen, sli
 
 | Rule | Proved | Only tested |
 |-|-|-|
-| **A headphone check comes before any scoring.** | A check has three hums for each ear, and passes exactly when all six are named rightly, so one answer throughout never passes. No flight or crosswind can exist without a passed check. | That each hum reaches only the ear that it's meant for, that backward headphones are named as such, and that a reload asks again. |
-| **The volume stays under a fixed ceiling.** | No sample that the synth writes is beyond a quarter of full scale (−12 dBFS). A limiter sees to that on every sample. The compiler also lets only speaker.stet use Web Audio. | That the limiter isn't needed, and so doesn't distort, that speaker.stet adds no gain, and that a hidden tab is silent. |
-| **Each set has equal numbers of trials on both sides.** | A flight starts two low and two high kites on each side. A crosswind's clues are always on opposite sides, and each flute's timing is on the left four times and on the right four times. No trial is skipped or answered twice, and an unfinished set never changes the best score or the saved chart. | That the sound which is played is the trial's. |
-| **Conflicting clues measure preference, and are never marked wrong.** | Any direction is accepted and kept as it was given, going on never depends on it, and adding a crosswind to the logbook never changes the best score. Pointing at a clue counts wholly for that clue. Pointing at one spot when the two clues change places counts evenly, to within rounding. | That the screen passes no judgment, that a set has each conflict both ways round, and the chart's averages, words and dots. |
+| **A headphone check comes before any scoring.** | A check has three hums for each ear, and asks for each in the ear that its answer is marked against, with no wind. The pass is given exactly when all six are named rightly, so one answer throughout never passes, and a new check takes it away. Without it there's no menu, flight or crosswind. Wrong ears throughout, and only that, count as backward headphones. | That the synth leaves the other ear silent, that each button and key names its own side, that the order changes, and that a reload asks again. |
+| **The volume stays under a fixed ceiling.** | No sample that the synth writes is beyond a quarter of full scale (−12 dBFS). That's because a limiter checks every sample at run time. The compiler also lets only speaker.stet use Web Audio. | That the limiter isn't needed, and so doesn't distort, that speaker.stet doesn't take the sound over the ceiling, and that a hidden tab is silent. |
+| **Each set has equal numbers of trials on both sides.** | A flight starts two low and two high kites on each side. A crosswind's clues are always on opposite sides, and each flute's timing is on the left four times and on the right four times. The sound that a set asks for is its current trial's, wherever the beam is, and each answer is the beam's direction, filed under that trial. No trial is skipped or answered twice, and an unfinished set never changes the best score or the saved chart. | That the speaker is told of each change, that the synth gives each place its delay and level, and that the order is shuffled. |
+| **Conflicting clues measure preference, and are never marked wrong.** | A scored kite's two clues always agree. In a crosswind, any direction is accepted and kept as it was given, going on never depends on it, and adding the set to the logbook never changes the best score. A set has each conflict both ways round, and the same conflicts for both flutes. | That the screen passes no judgment. |
 
-It's also proved that a kite earns from 0 to 100 points, that a smaller miss never earns less, and that adding a flight never lowers the best score. The misses themselves, the totals and everything that's drawn are only tested.
+### The score
+It's proved that finding and following each earn 50 points less the miss, down to nothing, and that those misses are the degrees between the beam and the kite, averaged over the drift for following. So staying on the kite earns 100, and a nearer attempt never earns less. A flight's total adds up just the kites that have been lit, the summary's misses are each flute's averages, and adding a finished flight to the logbook keeps the greater of its total and the best so far.
 
-Page tests play by ear, from what's sent to the speaker, and read back the figures and drawings. The synth's tests measure the delay and the level in its samples. test/listen.py passes the headphone check in Chromium from the browser's real output.
+The kite's path is only tested, apart from where it starts. So is the clock that moves it.
+
+### The chart
+It's proved that an answer's lean is how far it went from loudness toward timing, and that each flute's average is of its own answers. Over a whole set:
+- Someone who points at one spot throughout trusts both clues, wherever the spot is.
+- Someone who answers each conflict alike for both flutes gets the same average for both.
+- Someone who always points at one clue trusts that clue.
+
+The sentence that reports this, the dots, and the exact bounds of "both" are only tested.
+
+### What's saved
+A logbook's best is from 0 to 800, and its chart is either empty or a whole set: eight answers for each flute, with each conflict both ways round and the same for both flutes. That's proved of whatever the page makes, and checked at run time of whatever it reads. It's also proved that a logbook which keeps these rules reads back as it was written.
+
+If saved text breaks either rule, all of it is set aside. The page then opens with an empty logbook, and its next save keeps the old text under "logbook.unread". That's only tested, as is that finishing a set saves it. A forged logbook that keeps the rules can't be told from a real one.
+
+### Where the proofs stop
+Every step of the game is a method of `Session`, whose claims cover any that's added later. Claims in app.stet and game.stet cover the page's handlers and tasks: the speaker only gets a mix that a session gave, only one function saves, and each kind of answer has one way in. A press that names an ear or points is passed on once, unless the page is still settling. These rest on Stet's experimental model of a page.
+
+Nothing that's drawn is proved, and nor is which handler a control calls. Page tests play by ear, from what's sent to the speaker, and read back the figures and drawings. The synth's tests measure the delay and the level in its samples, for every conflict on every flute and note.
+
+test/listen.py records Chromium's real output at full volume. It passes the headphone check by ear, and measures the delay and the level of both flutes in Practice, of a hidden kite and of a crosswind's round. No sample of the whole visit may reach the ceiling, even with a low flute square to one ear and the wind blowing.
 
 ## What it can't know
 
 - The ceiling limits the signal. How loud that is depends on your device and your headphones.
 - The check catches swapped, mono and dead channels. Well-spaced loudspeakers can pass it, and so can one in twenty lucky guesses at three and three.
 - The chart is no hearing test. It rests on eight answers for each flute, and someone who always points timidly will seem to trust both clues.
+- A high flute's wave repeats about every millisecond, so a wide lead in one ear looks much like a lead in the other. Only its slow swell and breath tell them apart, which leaves a listener little timing to go on.
 
 ## Choices that the brief left open
 
 - A trial's side is where its kite starts. It may drift across the middle afterward.
+- Twenty times a second, the beam is marked against where the kite has just got to. The sound moves there at the same moment, so someone who only echoes it is a tick behind, which can cost a point a kite.
 - Timing follows Woodworth's formula, up to 0.66 ms, and loudness follows the same curve, up to 15 dB. A real head shades low notes far less than that. Both flutes get the same clues here, so that a difference on the chart comes from the listener.
 - Low flutes are 196 to 785 Hz, and high ones are three octaves up. That's on either side of about 1,400 Hz, where ears stop following the timing of each wave.
 - An answer beyond a clue counts as an answer at it. An average from 40% to 60% counts as trusting both.
@@ -48,6 +71,6 @@ Page tests play by ear, from what's sent to the speaker, and read back the figur
 
 ## The code
 
-It's all in site/src. The rules have no vars or views: headphones, flight, kite, score, crosswind, lean, logbook, practice and scene. Nor does the sound, which goes from flute through head to synth. game.stet has the state, speaker.stet runs the synth on the audio thread, screens/ has the views and art/ has the drawings.
+It's all in site/src. The rules have no vars or views: headphones, flight, kite, score, crosswind, lean, logbook, practice, scene and session, with the chart's lemmas in proofs/. Nor does the sound, which goes from flute through head to synth. game.stet keeps the session and connects it to the clock, the speaker and the storage, speaker.stet runs the synth on the audio thread, screens/ has the views and art/ has the drawings.
 
 The page uses Stet's look, icons and dialog. It leaves widgets/shortcuts, since the arrow keys move one control and aren't commands, and widgets/tabs, since Practice's switches have no panels. Its only slider has one thumb, and it has no table. Stet has no part for charts, so that one is drawn by hand.
