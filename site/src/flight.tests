@@ -45,6 +45,17 @@ test "a whole flight adds up its kites, and averages each flute apart" (seed: In
   expect flight.attempts.count(attempt => attempt.kite.start < 0) == 4
 }
 
+test "a listener who always points at the sound that's playing earns every point" (seed: Int) {
+  var flight = a_flight(seed)
+  for _ in 0..8 {
+    flight.point(heard(flight))
+    for _ in 0..140 { flight.follow(heard(flight)) }
+    flight.next()
+  }
+
+  expect flight.points() == 800
+}
+
 test "a kite earns nothing until its lanterns are lit" {
   var flight = a_flight(1)
   flight.point(heard(flight))
