@@ -5,7 +5,7 @@ import ./clues { Clues }
 import ./flute { Flute }
 import ./headphones { Pass }
 import ./kite { Kite, launch }
-import ./score { Attempt }
+import ./score { Attempt, degrees_strayed }
 import ./synth { Hum }
 
 pub const kite_count = 8
@@ -82,6 +82,11 @@ pub fn Flight.stage(self) -> Stage {
   if attempt.is_complete() { :revealed } else { :following }
 }
 
+// Whether a beam at `aim` is `miss` degrees from where the hum is heard.
+spec fn is_off_by(hum: Hum?, aim: Bearing, miss: Int) -> Bool {
+  hum is some(heard) and heard.place is :sky(clues) and miss == (aim - clues.timing).abs()
+}
+
 // Each of these three steps does nothing unless it's the one that the stage is waiting for.
 pub fn Flight.point(edit self, aim: Bearing) {
   claim if old @stage() == :finding {
@@ -89,6 +94,9 @@ pub fn Flight.point(edit self, aim: Bearing) {
   } else {
     identical(self, old self)
   }
+
+  // Here and in `follow`, the beam is marked against the very sound that the listener was hearing.
+  claim if old @stage() == :finding { is_off_by(old @hum(), aim, @attempts[@round].finding_miss()) }
 
   if @stage() == :finding { @attempts.push(Attempt { kite: @kites[@round], found: aim }) }
 }
@@ -100,6 +108,11 @@ pub fn Flight.follow(edit self, aim: Bearing) {
       and @attempts[@round].trace == old @attempts[@round].trace + [aim]
   } else {
     identical(self, old self)
+  }
+
+  claim if old @stage() == :following {
+    miss = degrees_strayed(@attempts[@round]) - degrees_strayed(old @attempts[@round])
+    is_off_by(old @hum(), aim, miss)
   }
 
   if @stage() == :following { @attempts[@round].trace.push(aim) }

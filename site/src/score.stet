@@ -17,7 +17,7 @@ pub fn Attempt.is_complete(self) -> Bool {
 spec fn degrees_between(one: Bearing, other: Bearing) -> Int { max(one, other) - min(one, other) }
 
 // The misses at every tick so far, added up. Those to the left and to the right don't cancel.
-spec fn degrees_strayed(attempt: Attempt) -> Int {
+pub spec fn degrees_strayed(attempt: Attempt) -> Int {
   range_list(0, attempt.trace.size).sum(i => {
     degrees_between(attempt.trace[i], attempt.kite.bearing_at(i + 1))
   })
