@@ -29,7 +29,7 @@ Point with the mouse and click, or use ← → and Enter. On a touch screen, sli
 | **Conflicting clues measure preference, and are never marked wrong.** | A scored kite's two clues always agree. In a crosswind, any direction is accepted and kept as it was given, going on never depends on it, and adding the set to the logbook never changes the best score. A set has each conflict both ways round, and the same conflicts for both flutes. | That the screen passes no judgment. |
 
 ### The score
-It's proved that finding and following each earn 50 points less the miss, down to nothing, and that those misses are the degrees between the beam and the kite, averaged over the drift for following. So staying on the kite earns 100, and a nearer attempt never earns less. A flight's total adds up just the kites that have been lit, the summary's misses are each flute's averages, and adding a finished flight to the logbook keeps the greater of its total and the best so far.
+It's proved that finding and following each earn 50 points less the miss, down to nothing, and that those misses are the degrees between the beam and the sound that the flight was asking for, averaged over the drift for following. So staying on the sound earns 100, and a nearer attempt never earns less. A flight's total adds up just the kites that have been lit, the summary's misses are each flute's averages, and adding a finished flight to the logbook keeps the greater of its total and the best so far.
 
 The kite's path is only tested, apart from where it starts. So is the clock that moves it.
 
@@ -63,7 +63,7 @@ test/listen.py records Chromium's real output at full volume. It passes the head
 ## Choices that the brief left open
 
 - A trial's side is where its kite starts. It may drift across the middle afterward.
-- Twenty times a second, the beam is marked against where the kite has just got to. The sound moves there at the same moment, so someone who only echoes it is a tick behind, which can cost a point a kite.
+- Twenty times a second, the beam is marked against the place that's being played, and then the sound moves on. No allowance is made for the time that a listener, or a wireless headset, takes to catch up.
 - Timing follows Woodworth's formula, up to 0.66 ms, and loudness follows the same curve, up to 15 dB. A real head shades low notes far less than that. Both flutes get the same clues here, so that a difference on the chart comes from the listener.
 - Low flutes are 196 to 785 Hz, and high ones are three octaves up. That's on either side of about 1,400 Hz, where ears stop following the timing of each wave.
 - An answer beyond a clue counts as an answer at it. An average from 40% to 60% counts as trusting both.

@@ -4,7 +4,7 @@ import ./bearing { Bearing, Side, side_of }
 import ./clues { Clues }
 import ./flute { Flute }
 import ./headphones { Pass }
-import ./kite { Kite, launch }
+import ./kite { Kite, drift_ticks, launch }
 import ./score { Attempt, degrees_strayed }
 import ./synth { Hum }
 
@@ -140,13 +140,13 @@ pub fn Flight.hum(self) -> Hum? {
   // A scored kite's two clues always agree, so no answer to a conflict is ever marked.
   claim if result is some(hum) { hum.place is :sky(clues) and clues.timing == clues.loudness }
 
-  // It's the kite that's being marked, where it starts or as far along as it has been followed.
+  // It's the kite that's being marked, at the place that the beam will next be marked against.
   claim if result is some(hum) {
     flying = @kites[@round]
-    bearing = if @stage() == :finding {
-      flying.start
-    } else {
-      flying.bearing_at(@attempts[@round].trace.size)
+    bearing = match @stage() {
+      :finding => flying.start
+      :following => flying.bearing_at(@attempts[@round].trace.size + 1)
+      else => flying.bearing_at(140)
     }
 
     hum == Hum {
@@ -158,7 +158,7 @@ pub fn Flight.hum(self) -> Hum? {
   }
 
   kite = try @kites.get(@round)
-  tick = @attempts.get(@round)?.trace.size else 0
+  tick = if @attempt() is some(attempt) { min(attempt.trace.size + 1, drift_ticks) } else { 0 }
   place = Clues.at(kite.bearing_at(tick))
   Hum { round: @round, flute: kite.flute, note: kite.note, place: :sky(place) }
 }

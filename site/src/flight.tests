@@ -17,12 +17,11 @@ fn fly(edit flight: Flight, finding_miss: Int, following_miss: Int) {
   expect heard(flight) == kite.start
   flight.point(kite.start + finding_miss)
   for bearing in kite.path()[1..] {
-    expect flight.stage() == :following
+    expect flight.stage() == :following and heard(flight) == bearing
     flight.follow(bearing + following_miss)
-    expect heard(flight) == bearing
   }
 
-  expect flight.stage() == :revealed
+  expect flight.stage() == :revealed and heard(flight) == kite.end
 }
 
 test "a whole flight adds up its kites, and averages each flute apart" (seed: Int) {
@@ -62,7 +61,7 @@ test "a kite earns nothing until its lanterns are lit" {
   for _ in 0..139 { flight.follow(heard(flight)) }
   expect flight.points() == 0
   flight.follow(heard(flight))
-  expect flight.points() > 95
+  expect flight.points() == 100
 }
 
 test "a step out of turn is ignored" {
