@@ -1,6 +1,6 @@
 import test_tabs { BrowserTab, css, role, wait }
 import ../bearing { Bearing, describe }
-import ../player { Ears, at_menu, choose, drawn_at, heard, heard_clues, steer }
+import ../player { Ears, at_menu, choose, drawn_at, heard, heard_clues, horizon, steer }
 import ../speaker { Speaker }
 
 with test_tabs, Speaker = Ears {}
@@ -67,4 +67,26 @@ test "leaving after an answer asks first" {
   expect tab.has_text(css("dialog"), "Leave this set?")
   tab.click("Stay")
   expect tab.texts(css("h2")) == ["You heard it straight ahead"]
+}
+
+test "sliding off the Menu button into the sky doesn't answer" {
+  tab = at_crosswind()
+  tab.hover("Menu")
+  tab.pointer_down()
+  tab.point_at(horizon, 100.0, 30.0)
+  tab.pointer_up()
+  expect tab.texts(css("h2")) == ["Where does it seem to be?"]
+}
+
+test "a double click on Stay doesn't answer the kite behind it" {
+  tab = at_crosswind()
+  tab.press("enter")
+  choose(tab, "Next kite")
+  choose(tab, "Menu")
+  wait(1s)
+
+  // Only a browser with a layout can tell that the second click lands on the sky.
+  expect tab.bounding_box("Stay").overlaps(tab.bounding_box(horizon))
+  tab.double_click("Stay")
+  expect tab.texts(css("h2")) == ["Where does it seem to be?"]
 }
