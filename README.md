@@ -67,7 +67,7 @@ test/listen.py records Chromium's real output at full volume. It passes the head
 - Timing follows Woodworth's formula, up to 0.66 ms, and loudness follows the same curve, up to 15 dB. A real head shades low notes far less than that. Both flutes get the same clues here, so that a difference on the chart comes from the listener.
 - Low flutes are 196 to 785 Hz, and high ones are three octaves up. That's on either side of about 1,400 Hz, where ears stop following the timing of each wave.
 - An answer beyond a clue counts as an answer at it. An average from 40% to 60% counts as trusting both.
-- Answers are ignored for half a second after each step, so that a double click can't answer a hum unheard.
+- Answers are ignored for half a second after each step, so that a double click can't answer a hum unheard. A click answers only if it began in the sky.
 
 ## The code
 

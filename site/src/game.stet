@@ -143,13 +143,11 @@ task drift {
 pub action leave() {
   skip if running
 
-  if @scene.is_midway() {
-    detail = "A set only counts once it's finished."
-    is_sure =
-      await dialog.confirm("Leave this set?", detail: detail, accept: "Leave", decline: "Stay")
-    if not is_sure { return }
-  }
+  detail = "A set only counts once it's finished."
+  is_sure = not @scene.is_midway()
+    or await dialog.confirm("Leave this set?", detail: detail, accept: "Leave", decline: "Stay")
+  if is_sure { @session.go_to_menu() }
 
-  @session.go_to_menu()
+  // Staying settles too, since the question's buttons lie over the sky.
   settle()
 }

@@ -5,6 +5,9 @@ import ../bearing { Bearing, describe }
 import ../game
 
 pub view Horizon(children: view()) {
+  // The sky also hears the end of a press that began elsewhere, which isn't an answer.
+  var is_pressed = false
+
   fn aim(event: PointerEvent) { game.aim_at(bearing_under(event.x, event.width)) }
 
   <section
@@ -19,10 +22,17 @@ pub view Horizon(children: view()) {
     aria-valuetext={describe(game.aim)}
     aria-readonly={not game.can_aim}
     autofocus={game.can_aim}
-    on.pointerdown={aim(event)}
+    on.pointerdown={
+      @is_pressed = true
+      aim(event)
+    }
     on.pointermove={aim(event)}
-    // A finger hides what it's on, so lifting it isn't an answer. It has a button for that.
-    on.pointerup={if not event.touch and event.button == 0 { game.point() }}
+    on.pointerup={
+      // A finger hides what it's on, so lifting it isn't an answer. It has a button for that.
+      if @is_pressed and not event.touch and event.button == 0 { game.point() }
+      @is_pressed = false
+    }
+    on.pointercancel={@is_pressed = false}
     on.keydown.enter.prevent={
       if event.repeat { return }
       if game.can_aim { game.point() } else { game.next_round() }
