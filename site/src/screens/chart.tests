@@ -137,3 +137,26 @@ test "a finished set is saved over a logbook that was set aside, whose text is k
   expect tab.is_visible("Eight kites, scored") and tab.is_visible("See my last chart")
   expect tab.stored(:local, "logbook.unread") == saved_logbook(99999, [])
 }
+
+test "a crosswind outlasts a reload at its last lanterns" {
+  set_time_limit(120s)
+  tab = at_menu()
+  choose(tab, "Crosswind")
+  while not tab.is_visible("See my chart") {
+    wait(600ms)
+    tab.press("enter")
+  }
+
+  reload_to_check(tab)
+  pass_check(tab)
+  expect tab.is_visible("See my last chart")
+}
+
+test "the browser asks before a reload throws an answer away" {
+  tab = at_menu()
+  choose(tab, "Crosswind")
+  wait(600ms)
+  tab.press("enter")
+  reload_to_check(tab)
+  expect tab.browser_messages() == ["Leave site?"]
+}
