@@ -25,6 +25,11 @@ pub fn Logbook.add_flight(edit self, flight: Flight) {
     @best_points == some(max(flight.points(), old @best_points else 0))
   }
 
+  // A flight counts as soon as its last kite is lit, with nothing more to press.
+  claim if flight.attempts.size == 8 and flight.attempts[7].is_complete() {
+    @best_points is some(best) and best >= flight.points()
+  }
+
   claim if old @best_points is some(best) { @best_points is some(now) and now >= best }
   claim @chart == old @chart
 
@@ -33,6 +38,9 @@ pub fn Logbook.add_flight(edit self, flight: Flight) {
 
 pub fn Logbook.add_crosswind(edit self, crosswind: Crosswind) {
   claim @chart == if crosswind.is_finished() { crosswind.answers } else { old @chart }
+
+  // So does a crosswind, as soon as it has its last answer.
+  claim if crosswind.answers.size == 16 { @chart == crosswind.answers }
 
   // No answer to conflicting clues can win or lose a point.
   claim @best_points == old @best_points

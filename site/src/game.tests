@@ -1,0 +1,40 @@
+import json
+import test_tabs { BrowserTab, wait }
+import ./player { Ears, at_menu, choose }
+
+with test_tabs, Speaker = Ears {}
+
+type Exit = menu | reload
+
+// Takes the way out, and says whether the player was asked first.
+fn is_asked_on_leaving(tab: BrowserTab, exit: Exit) -> Bool {
+  if exit == :menu {
+    tab.click("Menu")
+    return tab.is_visible("Leave this set?")
+  }
+
+  tab.hide()
+  tab.reload()
+  not tab.browser_messages().is_empty()
+}
+
+// Enter answers a kite and then goes on from it, so each kite takes two presses.
+test "wherever a set is left, its answers have been saved or the player is asked first" {
+  set_time_limit(120s)
+  (set, kites, pause) = each(("Night flight", 8, 8s), ("Crosswind", 16, 600ms))
+  presses = each(0, 1, 2, 2 * kites - 2, 2 * kites - 1, 2 * kites)
+  tab = at_menu()
+  tab.set_frame_rate(5)
+  choose(tab, set)
+  for press in 0..presses {
+    wait(600ms)
+    tab.press("enter")
+    if press % 2 == 0 { wait(pause) }
+  }
+
+  answers = presses.ceil_div(2)
+  expect is_asked_on_leaving(tab, each(Exit.all)) == (0 < answers < kites)
+  kept = json.decode<Logbook>(tab.stored(:local, "logbook") else "\{}")
+  expect (kept.best_points is not none) == (set == "Night flight" and answers == kites)
+  expect kept.chart.size == if set == "Crosswind" and answers == kites { 16 } else { 0 }
+}
