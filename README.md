@@ -25,11 +25,11 @@ Point with the mouse and click, or use ← → and Enter. On a touch screen, sli
 |-|-|-|
 | **A headphone check comes before any scoring.** | A check has three hums for each ear, and asks for each in the ear that its answer is marked against, with no wind. The pass is given exactly when all six are named rightly, so one answer throughout never passes, and a new check takes it away. Without it there's no menu, flight or crosswind. Wrong ears throughout, and only that, count as backward headphones. | That the synth leaves the other ear silent, that each button and key names its own side, that the order changes, and that a reload asks again. |
 | **The volume stays under a fixed ceiling.** | No sample that the synth writes is beyond a quarter of full scale (−12 dBFS). That's because a limiter checks every sample at run time. The compiler also lets only speaker.stet use Web Audio. | That the limiter isn't needed, and so doesn't distort, that speaker.stet doesn't take the sound over the ceiling, and that a hidden tab is silent. |
-| **Each set has equal numbers of trials on both sides.** | A flight starts two low and two high kites on each side. A crosswind's clues are always on opposite sides, and each flute's timing is on the left four times and on the right four times. The sound that a set asks for is its current trial's, wherever the beam is, and each answer is the beam's direction, filed under that trial. No trial is skipped or answered twice, and an unfinished set never changes the best score or the saved chart. | That the speaker is told of each change, that the synth gives each place its delay and level, and that the order is shuffled. |
+| **Each set has equal numbers of trials on both sides.** | A flight starts two low and two high kites on each side. A crosswind's clues are always on opposite sides, and each flute's timing is on the left four times and on the right four times. The sound that a set asks for is its current trial's, wherever the beam is, and each answer is the beam's direction, filed under that trial. No trial is skipped or answered twice, and a set with a kite still to answer never changes the best score or the saved chart. | That the speaker is told of each change, that the synth gives each place its delay and level, and that the order is shuffled. |
 | **Conflicting clues measure preference, and are never marked wrong.** | A scored kite's two clues always agree. In a crosswind, any direction is accepted and kept as it was given, going on never depends on it, and adding the set to the logbook never changes the best score. A set has each conflict both ways round, and the same conflicts for both flutes. | That the screen passes no judgment. |
 
 ### The score
-It's proved that finding and following each earn 50 points less the miss, down to nothing, and that those misses are the degrees between the beam and the sound that the flight was asking for, averaged over the drift for following. So staying on the sound earns 100, and a nearer attempt never earns less. A flight's total adds up just the kites that have been lit, the summary's misses are each flute's averages, and adding a finished flight to the logbook keeps the greater of its total and the best so far.
+It's proved that finding and following each earn 50 points less the miss, down to nothing, and that those misses are the degrees between the beam and the sound that the flight was asking for, averaged over the drift for following. So staying on the sound earns 100, and a nearer attempt never earns less. A flight's total adds up just the kites that have been lit, the summary's misses are each flute's averages, and adding a flight to the logbook, once its last kite is lit, keeps the greater of its total and the best so far.
 
 The kite's path is only tested, apart from where it starts. So is the clock that moves it.
 
@@ -42,12 +42,14 @@ It's proved that an answer's lean is how far it went from loudness toward timing
 The sentence that reports this, the dots, and the exact bounds of "both" are only tested.
 
 ### What's saved
+A set is saved as soon as it has its last answer. Between its first answer and its last, the Menu button asks before leaving it, and so does the browser before a reload, where it allows that. It's proved that a set with any answers is in exactly one of those two states, and that the logbook takes one in the first. That the page then saves or asks is only tested.
+
 A logbook's best is from 0 to 800, and its chart is either empty or a whole set: eight answers for each flute, with each conflict both ways round and the same for both flutes. That's proved of whatever the page makes, and checked at run time of whatever it reads. It's also proved that a logbook which keeps these rules reads back as it was written.
 
-If saved text breaks either rule, all of it is set aside. The page then opens with an empty logbook, and its next save keeps the old text under "logbook.unread". That's only tested, as is that finishing a set saves it. A forged logbook that keeps the rules can't be told from a real one.
+If saved text breaks either rule, all of it is set aside. The page then opens with an empty logbook, and its next save keeps the old text under "logbook.unread". That's only tested. A forged logbook that keeps the rules can't be told from a real one.
 
 ### Where the proofs stop
-Every step of the game is a method of `Session`, whose claims cover any that's added later. Claims in app.stet and game.stet cover the page's handlers and tasks: the speaker only gets a mix that a session gave, only one function saves, and each kind of answer has one way in. A press that names an ear or points is passed on once, unless the page is still settling. These rest on Stet's experimental model of a page.
+Every step of the game is a method of `Session`, whose claims cover any that's added later. Claims in app.stet and game.stet cover the page's handlers and tasks: the speaker only gets a mix that a session gave, only one task saves, and each kind of answer has one way in. A press that names an ear or points is passed on once, unless the page is still settling. These rest on Stet's experimental model of a page.
 
 Nothing that's drawn is proved, and nor is which handler a control calls. Page tests play by ear, from what's sent to the speaker, and read back the figures and drawings. The synth's tests measure the delay and the level in its samples, for every conflict on every flute and note.
 

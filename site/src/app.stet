@@ -18,9 +18,9 @@ import ./speaker { Speaker, WebAudio }
 with Speaker = WebAudio {}
 
 // These cover every handler and task on the page, including any that's added later. Nothing is
-// played but a mix that a session gave, and only one function saves.
+// played but a mix that a session gave, and only one task saves.
 claim before Speaker.play(mix) { Session.mix returned mix }
-claim never uses Storage.set except [game.save_if_finished]
+claim never uses Storage.set except [game.save]
 
 // Each kind of answer has one way in, which waits for the page to settle.
 claim never uses Session.answer_check except [game.answer_check]

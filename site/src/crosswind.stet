@@ -111,11 +111,19 @@ fn both_ways(edit rng: Rng, flute: Flute, left: Bearing, right: Bearing) -> List
 
 pub fn Crosswind.is_finished(self) -> Bool {
   claim result == (@round == 16)
+  claim if result { @is_complete() }
+
+  @round == round_count
+}
+
+// Whether every round has been answered, though the last one's lanterns may still be showing.
+pub fn Crosswind.is_complete(self) -> Bool {
+  claim result == (@answers.size == 16)
   claim if result { is_whole_set(@answers) } by {
     if result { answers_match(@answers, @rounds) }
   }
 
-  @round == round_count
+  @answers.size == round_count
 }
 
 // The answer whose lanterns are lit.

@@ -82,6 +82,13 @@ pub fn Flight.stage(self) -> Stage {
   if attempt.is_complete() { :revealed } else { :following }
 }
 
+// Whether every kite has been lit, though the last one's lanterns may still be showing.
+pub fn Flight.is_complete(self) -> Bool {
+  claim result == (@attempts.size == 8 and @attempts.all(attempt => attempt.is_complete()))
+
+  @attempts.size == kite_count and @stage() != :following
+}
+
 // Whether a beam at `aim` is `miss` degrees from where the hum is heard.
 spec fn is_off_by(hum: Hum?, aim: Bearing, miss: Int) -> Bool {
   hum is some(heard) and heard.place is :sky(clues) and miss == (aim - clues.timing).abs()

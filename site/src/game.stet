@@ -1,5 +1,6 @@
 // Connects the session to the page: the clock, the speaker and the saved logbook.
 import random { Rng }
+import router
 import storage
 import widgets/dialog
 import ./bearing { Bearing, turned }
@@ -102,17 +103,17 @@ pub fn point() {
 }
 
 pub fn next_round() {
-  if settle.running or not @session.next_round() { return }
-  settle()
-  save_if_finished()
+  if not settle.running and @session.next_round() { settle() }
 }
 
-fn save_if_finished() {
+// This runs once for each set, whichever step completes it.
+task save {
+  run while @scene.is_complete()
+
   match copy @scene {
-    :flight(flight) if flight.stage() == :finished => @saved.change(it => it.add_flight(flight))
-    :crosswind(crosswind) if crosswind.is_finished() =>
-      @saved.change(it => it.add_crosswind(crosswind))
-    else => {}
+    :flight(flight) => @saved.change(it => it.add_flight(flight))
+    :crosswind(crosswind) => @saved.change(it => it.add_crosswind(crosswind))
+    else => panic("only a set can be complete")
   }
 }
 
@@ -140,12 +141,21 @@ task drift {
   }
 }
 
+const leave_question = "Leave this set?"
+
+// `leave` asks for the page's own Menu button, and this for a reload, Back or closing the tab.
+task guard_answers {
+  run while @scene.is_midway()
+
+  await router.ask_before_leaving(leave_question)
+}
+
 pub action leave() {
   skip if running
 
   detail = "A set only counts once it's finished."
   is_sure = not @scene.is_midway()
-    or await dialog.confirm("Leave this set?", detail: detail, accept: "Leave", decline: "Stay")
+    or await dialog.confirm(leave_question, detail: detail, accept: "Leave", decline: "Stay")
   if is_sure { @session.go_to_menu() }
 
   // Staying settles too, since the question's buttons lie over the sky.

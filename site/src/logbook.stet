@@ -18,34 +18,28 @@ pub fn Logbook.new() -> Logbook {
   Logbook {}
 }
 
+// A set counts from its last answer, with nothing more to press. Half a set may not be even on both
+// sides, so it doesn't count.
 pub fn Logbook.add_flight(edit self, flight: Flight) {
-  // Half a set may not be even on both sides, so it doesn't count.
-  claim if flight.stage() != :finished { identical(self, old self) }
-  claim if flight.stage() == :finished {
-    @best_points == some(max(flight.points(), old @best_points else 0))
-  }
-
-  // A flight counts as soon as its last kite is lit, with nothing more to press.
   claim if flight.attempts.size == 8 and flight.attempts[7].is_complete() {
-    @best_points is some(best) and best >= flight.points()
+    @best_points == some(max(flight.points(), old @best_points else 0))
+  } else {
+    identical(self, old self)
   }
 
   claim if old @best_points is some(best) { @best_points is some(now) and now >= best }
   claim @chart == old @chart
 
-  if flight.stage() == :finished { @best_points = max(flight.points(), @best_points else 0) }
+  if flight.is_complete() { @best_points = max(flight.points(), @best_points else 0) }
 }
 
 pub fn Logbook.add_crosswind(edit self, crosswind: Crosswind) {
-  claim @chart == if crosswind.is_finished() { crosswind.answers } else { old @chart }
-
-  // So does a crosswind, as soon as it has its last answer.
-  claim if crosswind.answers.size == 16 { @chart == crosswind.answers }
+  claim @chart == if crosswind.answers.size == 16 { crosswind.answers } else { old @chart }
 
   // No answer to conflicting clues can win or lose a point.
   claim @best_points == old @best_points
 
-  if crosswind.is_finished() { @chart = crosswind.answers }
+  if crosswind.is_complete() { @chart = crosswind.answers }
 }
 
 // Reading is strict, but it never turns away a logbook that the page saved.

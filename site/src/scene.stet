@@ -61,11 +61,29 @@ pub fn Scene.can_aim(self) -> Bool {
 
 pub fn Scene.is_drifting(self) -> Bool { self is :flight(flight) and flight.stage() == :following }
 
+// Whether it's a set that has all of its answers, and so belongs in the logbook.
+pub fn Scene.is_complete(self) -> Bool {
+  match self {
+    :flight(flight) => flight.is_complete()
+    :crosswind(crosswind) => crosswind.is_complete()
+    else => false
+  }
+}
+
 // Whether leaving now would throw answers away.
 pub fn Scene.is_midway(self) -> Bool {
+  // A set that has any answers is either ready to be saved, or worth asking about.
+  claim (result or @is_complete()) == match self {
+    :flight(flight) => flight.attempts.size > 0
+    :crosswind(crosswind) => crosswind.answers.size > 0
+    else => false
+  }
+
+  claim not (result and @is_complete())
+
   match self {
-    :flight(flight) => not flight.attempts.is_empty() and flight.stage() != :finished
-    :crosswind(crosswind) => not crosswind.answers.is_empty() and not crosswind.is_finished()
+    :flight(flight) => not flight.attempts.is_empty() and not flight.is_complete()
+    :crosswind(crosswind) => not crosswind.answers.is_empty() and not crosswind.is_complete()
     else => false
   }
 }
