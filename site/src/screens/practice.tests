@@ -55,3 +55,10 @@ test "going back to the menu stops the flute" {
   tab.click("Menu")
   expect heard().hum is none and tab.is_visible("Practice")
 }
+
+test "the keyboard can point at 45°, where a crosswind puts its clues" {
+  tab = at_practice()
+  steer(tab, 44)
+  tab.press("shift+right")
+  expect heard_clues() == Clues.at(45)
+}
