@@ -62,12 +62,12 @@ pub fn heard_clues() -> Clues {
 
 pub const horizon = "Where you're pointing"
 
-// Turns the beam with the arrow keys, each of which goes 2°.
+// Turns the beam with the arrow keys, each of which goes 2°, or 1° with Shift.
 pub fn steer(tab: BrowserTab, bearing: Int) {
   from = tab.attribute(horizon, "aria-valuenow")?.to_int() else panic("the beam has no bearing")
-  for _ in 0..(bearing - from).abs() / 2 {
-    tab.press(if bearing < from { "left" } else { "right" })
-  }
+  (key, degrees) = (if bearing < from { "left" } else { "right" }, (bearing - from).abs())
+  for _ in 0..degrees / 2 { tab.press(key) }
+  if degrees % 2 == 1 { tab.press("shift+{key}") }
 }
 
 // The bearing at which something is drawn, worked back from a style such as "left: 25%".
@@ -78,7 +78,7 @@ pub fn drawn_at(tab: BrowserTab, selector: Str) -> Int {
   ((percent - 50.0) * 1.96).round().to_int_clamped(-999, 999)
 }
 
-// Answers all sixteen kites of a crosswind, with an even bearing for each.
+// Answers all sixteen kites of a crosswind.
 pub fn play_crosswind(tab: BrowserTab, listener: fn(Flute, Clues) -> Int) {
   for round in 1..=16 {
     wait(600ms)

@@ -40,7 +40,7 @@ test "no later round passes judgment either, whichever clue the player follows" 
   for round in 1..=16 {
     clues = heard_clues()
     clue = if round % 2 == 0 { clues.timing } else { clues.loudness }
-    answer_round(tab, round, clue / 2 * 2)
+    answer_round(tab, round, clue)
     wait(600ms)
     tab.press("enter")
     wait(600ms)

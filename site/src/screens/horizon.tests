@@ -1,6 +1,6 @@
 import random
 import test_tabs { BrowserTab, css, wait }
-import ../player { Ears, at_menu, choose, horizon }
+import ../player { Ears, at_menu, choose, horizon, steer }
 import ../speaker { Speaker }
 
 with test_tabs, Speaker = Ears {}
@@ -50,4 +50,14 @@ fn slide_into_sky(tab: BrowserTab, from: Str) {
   tab.pointer_down()
   tab.point_at(horizon, 300.0, 100.0)
   tab.pointer_up()
+}
+
+test "the keyboard can point at every bearing" {
+  tab = at_menu()
+  choose(tab, each("Practice", "Night flight", "Crosswind"))
+  side = each(-1, 1)
+  for degrees in 0..=90 {
+    steer(tab, side * degrees)
+    expect tab.attribute(horizon, "aria-valuenow") == "{side * degrees}"
+  }
 }
