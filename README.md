@@ -17,7 +17,7 @@ Set a gentle volume, and pass the headphone check by saying which ear each of si
 - **Night flight.** Point to each of eight hidden kites, and then follow it for seven seconds as it drifts. Lanterns then show where it really went, beside your own trail. Finding and following are each worth 50 points, less one for each degree that you were off.
 - **Crosswind.** For sixteen kites, timing says one side and loudness says the other. Point to wherever it seems to be. A chart then shows how far your answers went toward each clue, for low flutes and for high ones.
 
-Point with the mouse and click, or use ← → and Enter. On a touch screen, slide the beam and tap "It's there". The browser remembers your best flight and your latest chart.
+Point with the mouse and click, or use ← → and Enter. Each key turns the beam 2°, or 1° with Shift. On a touch screen, slide the beam and tap "It's there". The browser remembers your best flight and your latest chart.
 
 ## The rules, and how they're kept
 

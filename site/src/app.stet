@@ -72,7 +72,8 @@ fn press(event: KeyEvent) {
   if game.can_aim {
     event.prevent_default()
     Window.focus("horizon")
-    game.turn(if side == :left { -degrees_per_key } else { degrees_per_key })
+    degrees: i8 = if event.shift { 1 } else { degrees_per_key }
+    game.turn(if side == :left { -degrees } else { degrees })
   } else if not event.repeat {
     game.answer_check(:only(side))
   }

@@ -5,6 +5,7 @@ import ../game
 pub view HowToAnswer() {
   <p class="for-mouse">
     "Click where you hear it, or use " <kbd>"←"</kbd> " " <kbd>"→"</kbd> " and " <kbd>"Enter"</kbd>
+    ". " <kbd>"Shift"</kbd> " takes smaller steps."
   </p>
   <p class="for-finger">"Slide the beam to where you hear it."</p>
   <button class="primary touch-answer" on.click={game.point()}>"It's there"</button>
