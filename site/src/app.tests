@@ -1,7 +1,7 @@
 import random
 import test_tabs { BrowserTab, css, open_blank_tab, open_tab, role, wait }
 import ./clues { Clues }
-import ./player { Ears, at_menu, choose, heard, horizon, pass_check }
+import ./player { Ears, at_menu, choose, heard, heard_clues, horizon, pass_check }
 
 with test_tabs, Speaker = Ears {}
 
@@ -33,6 +33,20 @@ test "a browser that can't make sound says so, and can be tried again" {
   expect tab.has_text(role(:alert), "won't play the flutes") and not tab.is_visible("Volume")
   tab.click("My headphones are on")
   expect tab.is_visible("Volume")
+}
+
+// A set that came round again could be answered from memory.
+test "starting a set again gives other kites" {
+  tab = at_menu()
+  set = each("Night flight", "Crosswind")
+  var firsts = Set<Clues>()
+  for _ in 0..8 {
+    choose(tab, set)
+    firsts.add(heard_clues())
+    tab.click("Menu")
+  }
+
+  expect firsts.size >= 3
 }
 
 // The sky mustn't move under a finger, so it has to keep its place from a question to its answer.
@@ -80,6 +94,9 @@ test "no order of keys and buttons breaks a set, or shows a score in a crosswind
       expect not tab.screen().contains("point ") and not tab.screen().contains("points")
     }
 
+    // These tags would play outside the synth and its ceiling, and package.stet can't rule them
+    // out.
+    expect tab.count(css("audio, video")) == 0
     expect tab.is_visible(horizon) == (heard().hum is not none and tab.count(css(".lanterns")) == 0)
   }
 }

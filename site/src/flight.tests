@@ -84,3 +84,15 @@ test "either flute may come first, on either side" {
 
   expect firsts.size == 4
 }
+
+// Kites that are further out are harder to place, so equal numbers alone don't make the sides even.
+test "each flute has a near kite and a far one on each side" (seed: Int) {
+  kites = a_flight(seed).kites
+  expect Set.of(kites.map(kite => (kite.flute, kite.start < 0, kite.start.abs() < 40))).size == 8
+}
+
+test "over many flights, gusts blow left as often as right" {
+  kites = List.filled_by(100, seed => a_flight(seed)).flat_map(flight => flight.kites)
+  expect 350 < kites.count(kite => kite.turn < kite.start) < 450
+  expect 350 < kites.count(kite => kite.end < kite.turn) < 450
+}
