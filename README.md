@@ -9,6 +9,17 @@ It's written in Stet, whose pages are experimental. It has been tried only in Ch
     stet test --thorough --scripts    # runs the tests (some need Chromium, and one Python)
     stet release                      # writes site/dist, to be served over https
 
+## Questions for the owner
+
+The brief leaves these open, so each is as it was first built.
+
+1. **Should the chart say when it can't tell?** It names a clue from eight answers a flute, however they scatter. In 400 simulated sets, someone who pointed at random was told that they trust one clue, for at least one flute, 76% of the time. Someone who tossed a coin between the two clues was told so 92% of the time. It could say "no clear lean" for scattered answers, or a set could be longer.
+2. **Should high flutes carry timing that an ear can use?** Their wave repeats about every millisecond. For two of the three notes at 60°, and one at 45°, the samples match a lead in the wrong ear about as well as the true one (within 1%). Only a slow swell and breath tell them apart, so the high row may say "loudness" for nearly everyone. A fast flutter would carry timing, but would change the sound, and someone should hear it first.
+3. **Should the headphone check be harder to pass?** With one dead earpiece, someone who takes silence to mean the other ear passes every time. Guessing three and three passes one time in twenty, with no limit on tries. A pass also outlasts unplugging the headphones. Silent hums and hums in both ears would make the first two harder, and a change of device could ask again.
+4. **Should a set count at no volume?** It does, and a crosswind that's answered in silence replaces the saved chart. Answers could be refused instead.
+5. **Should the drifts be even on both sides too?** Only the starts are. In 400 flights, the kites spent from 28% to 72% of the drift on the left. Mirrored pairs would make that half, but a player could then learn a path from its twin.
+6. **Should a damaged logbook keep its good half?** A bad best hides a good chart, and the other way round, and the player isn't told. The page never saves such a logbook itself. Each half could be read by itself.
+
 ## How to play
 
 Set a gentle volume, and pass the headphone check by saying which ear each of six hums is in. Then there are three things to do.
@@ -24,8 +35,8 @@ Point with the mouse and click, or use ← → and Enter. Each key turns the bea
 | Rule | Proved | Only tested |
 |-|-|-|
 | **A headphone check comes before any scoring.** | A check has three hums for each ear, and asks for each in the ear that its answer is marked against, with no wind. The pass is given exactly when all six are named rightly, so one answer throughout never passes, and a new check takes it away. Without it there's no menu, flight or crosswind. Wrong ears throughout, and only that, count as backward headphones. | That the synth leaves the other ear silent, that each button and key names its own side, that the order changes, and that a reload asks again. |
-| **The volume stays under a fixed ceiling.** | No sample that the synth writes is beyond a quarter of full scale (−12 dBFS). That's because a limiter checks every sample at run time. The compiler also lets only speaker.stet use Web Audio. | That the limiter isn't needed, and so doesn't distort, that speaker.stet doesn't take the sound over the ceiling, and that a hidden tab is silent. |
-| **Each set has equal numbers of trials on both sides.** | A flight starts two low and two high kites on each side. A crosswind's clues are always on opposite sides, and each flute's timing is on the left four times and on the right four times. The sound that a set asks for is its current trial's, wherever the beam is, and each answer is the beam's direction, filed under that trial. No trial is skipped or answered twice, and a set with a kite still to answer never changes the best score or the saved chart. | That the speaker is told of each change, that the synth gives each place its delay and level, and that the order is shuffled. |
+| **The volume stays under a fixed ceiling.** | No sample that the synth writes is beyond a quarter of full scale (−12 dBFS). That's because a limiter checks every sample at run time. The compiler also lets only speaker.stet use Web Audio. | That the limiter isn't needed, and so doesn't distort, that speaker.stet doesn't take the sound over the ceiling, that no audio or video tag plays beside it, and that a hidden tab is silent. |
+| **Each set has equal numbers of trials on both sides.** | A flight starts two low and two high kites on each side. A crosswind's clues are always on opposite sides, and each flute's timing is on the left four times and on the right four times. The sound that a set asks for is its current trial's, wherever the beam is, and each answer is the beam's direction, filed under that trial. No trial is skipped or answered twice, and adding a set with a kite still to answer never changes the best score or the saved chart. | That the speaker is told of each change, that the synth gives each place its delay and level, that each side has near and far kites alike, and that each set is shuffled afresh. |
 | **Conflicting clues measure preference, and are never marked wrong.** | A scored kite's two clues always agree. In a crosswind, any direction is accepted and kept as it was given, going on never depends on it, and adding the set to the logbook never changes the best score. A set has each conflict both ways round, and the same conflicts for both flutes. | That the screen passes no judgment. |
 
 ### The score
@@ -39,10 +50,10 @@ It's proved that an answer's lean is how far it went from loudness toward timing
 - Someone who answers each conflict alike for both flutes gets the same average for both.
 - Someone who always points at one clue trusts that clue.
 
-The sentence that reports this, the dots, and the exact bounds of "both" are only tested.
+Nothing is proved of answers that scatter (see the first question above). The sentence that reports this, the dots, and the exact bounds of "both" are only tested.
 
 ### What's saved
-A set is saved as soon as it has its last answer. Between its first answer and its last, the Menu button asks before leaving it, and so does the browser before a reload, where it allows that. It's proved that a set with any answers is in exactly one of those two states, and that the logbook takes one in the first. That the page then saves or asks is only tested.
+A set is saved as soon as it has its last answer. Between its first answer and its last, the Menu button asks before leaving it, and so does the browser before a reload, where it allows that. Which sets are due to be saved or asked about is proved, and so is what the logbook keeps of one. That the page then saves or asks is only tested.
 
 A logbook's best is from 0 to 800, and its chart is either empty or a whole set: eight answers for each flute, with each conflict both ways round and the same for both flutes. That's proved of whatever the page makes, and checked at run time of whatever it reads. It's also proved that a logbook which keeps these rules reads back as it was written.
 
@@ -58,9 +69,8 @@ test/listen.py records Chromium's real output at full volume. It passes the head
 ## What it can't know
 
 - The ceiling limits the signal. How loud that is depends on your device and your headphones.
-- The check catches swapped, mono and dead channels. Well-spaced loudspeakers can pass it, and so can one in twenty lucky guesses at three and three.
+- The check catches swapped channels. It catches mono and dead ones only if the listener says what they hear, and doesn't guess. Well-spaced loudspeakers can pass it.
 - The chart is no hearing test. It rests on eight answers for each flute, and someone who always points timidly will seem to trust both clues.
-- A high flute's wave repeats about every millisecond, so a wide lead in one ear looks much like a lead in the other. Only its slow swell and breath tell them apart, which leaves a listener little timing to go on.
 
 ## Choices that the brief left open
 

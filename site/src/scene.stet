@@ -48,7 +48,7 @@ pub fn Scene.can_aim(self) -> Bool {
     else => false
   }
 
-  // Nobody is asked to point at silence.
+  // There's always a hum to point at, though the player may have turned the volume right down.
   claim if result { @hum(0) is not none }
 
   match self {
@@ -63,6 +63,12 @@ pub fn Scene.is_drifting(self) -> Bool { self is :flight(flight) and flight.stag
 
 // Whether it's a set that has all of its answers, and so belongs in the logbook.
 pub fn Scene.is_complete(self) -> Bool {
+  claim result == match self {
+    :flight(flight) => flight.attempts.size == 8 and flight.attempts[7].is_complete()
+    :crosswind(crosswind) => crosswind.answers.size == 16
+    else => false
+  }
+
   match self {
     :flight(flight) => flight.is_complete()
     :crosswind(crosswind) => crosswind.is_complete()
