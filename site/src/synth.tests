@@ -101,6 +101,16 @@ type Requests = List<Request> where it.size <= 4
 test "whatever was asked for before, and however briefly, the latest hum is the one that's heard" (
   earlier: Requests,
 ) {
+  expect_latest_hum_after(earlier)
+}
+
+test "the latest hum is heard when the recording begins or ends on a crest of its wave" {
+  expect_latest_hum_after([
+    Request { round: 0, flute: :low, bearing: 8, is_silent: false, milliseconds: 236 },
+  ])
+}
+
+fn expect_latest_hum_after(earlier: [Request]) {
   var synth = Synth()
   for request in earlier {
     mix = hum_at(:sky(Clues.at(request.bearing)), flute: request.flute, round: request.round)
@@ -109,7 +119,11 @@ test "whatever was asked for before, and however briefly, the latest hum is the 
   }
 
   heard = listen(edit synth, hum_at(:sky(Clues { timing: 60, loudness: -30 })), milliseconds: 50)
-  expect heard.lead() == 23 and heard.gap().is_near(-5.97, 0.2)
+  expect heard.lead() == 23
+
+  // So short a recording has to compare the same stretch of the wave in each ear.
+  in_step = Recording { left: heard.left[23..], right: heard.right[..heard.right.size - 23] }
+  expect in_step.gap().is_near(-5.97, 0.02)
   expect strength(heard.left, 196.0) > 100.0 * strength(heard.left, 1568.0)
 }
 
