@@ -160,3 +160,39 @@ test "the browser asks before a reload throws an answer away" {
   reload_to_check(tab)
   expect tab.browser_messages() == ["Leave site?"]
 }
+
+// Answers every high flute at its loudness clue. `in_pair` answers the two low flutes whose clues
+// are both 30° out, and `otherwise` the other six.
+fn chart_after(in_pair: fn(Clues) -> Int, otherwise: fn(Clues) -> Int) -> BrowserTab {
+  tab = at_menu()
+  choose(tab, "Crosswind")
+  play_crosswind(tab, (flute, clues) => {
+    if flute == :high { return clues.loudness }
+    is_in_pair = clues.timing.abs() == 30 and clues.loudness.abs() == 30
+    if is_in_pair { in_pair(clues) } else { otherwise(clues) }
+  })
+
+  tab
+}
+
+const low_is_unsettled =
+  "There's no clear lean for low flutes, and you trust loudness for high ones."
+
+test "one pair that goes the other way leaves its flute with no clear lean, also once it's saved" {
+  set_time_limit(120s)
+  tab = chart_after(clues => clues.loudness, clues => clues.timing)
+  expect tab.texts(css("h2")) == [low_is_unsettled]
+  expect tab.texts(css(".flute p")) == [
+    "High flutes 100% loudness, 0% timing",
+    "Low flutes 25% loudness, 75% timing",
+    "Unsettled: no clear lean",
+  ]
+  expect dots(tab, "low") == [0, 0, 100, 100, 100, 100, 100, 100]
+  expect left_of(tab, ".flute.low.unsettled .average") == 75
+
+  shown = tab.texts(css("figure"))
+  reload_to_check(tab)
+  pass_check(tab)
+  tab.click("See my last chart")
+  expect tab.texts(css("figure")) == shown
+}
