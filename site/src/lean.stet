@@ -107,10 +107,44 @@ pub table trust(lean: Lean) -> Trust {
   else    => :timing
 }
 
+// Whether two leans have a mean that bears a finding out. It's doubled, so that nothing is rounded.
+spec fn is_in_range(one: Lean, other: Lean, found: Trust) -> Bool {
+  match found {
+    :timing => one + other > 110
+    :loudness => one + other < 90
+    :both => 60 <= one + other <= 140
+  }
+}
+
+// Whether each of this flute's conflicts, taken with its reverse, bears a finding out.
+spec fn is_borne_out(answers: [Answer], flute: Flute, found: Trust) -> Bool {
+  every one in answers {
+    every other in answers {
+      if one.flute == flute and other.flute == flute and other.clues == reversed(one).clues {
+        is_in_range(one.lean(), other.lean(), found)
+      }
+    }
+  }
+}
+
+// What the chart says of a flute, or none if it has no clear lean.
+pub fn clear_trust(answers: [Answer], flute: Flute) -> Trust? {
+  // No finding is stated that one of the flute's pairs doesn't bear out.
+  claim if result is some(found) { is_borne_out(answers, flute, found) }
+
+  // The average picks the finding, and nothing else holds it back.
+  claim match average_lean(answers, flute) {
+    some(average) if is_borne_out(answers, flute, trust(average)) => result == trust(average)
+    else => result is none
+  }
+
+  trust(try average_lean(answers, flute))
+}
+
 // The chart's finding in a sentence, or none if either flute has no answers.
 pub fn finding(answers: [Answer]) -> Text? {
-  low = trust(try average_lean(answers, :low))
-  high = trust(try average_lean(answers, :high))
+  low = try clear_trust(answers, :low)
+  high = try clear_trust(answers, :high)
   if low == high {
     return "You trust {low.phrase} for low and high flutes alike."
   }
