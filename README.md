@@ -13,7 +13,6 @@ It's written in Stet, whose pages are experimental. It has been tried only in Ch
 
 The brief leaves these open, so each is as it was first built.
 
-1. **Should the chart say when it can't tell?** It names a clue from eight answers a flute, however they scatter. In 400 simulated sets, someone who pointed at random was told that they trust one clue, for at least one flute, 76% of the time. Someone who tossed a coin between the two clues was told so 92% of the time. It could say "no clear lean" for scattered answers, or a set could be longer.
 2. **Should high flutes carry timing that an ear can use?** Their wave repeats about every millisecond. For two of the three notes at 60°, and one at 45°, the samples match a lead in the wrong ear about as well as the true one (within 1%). Only a slow swell and breath tell them apart, so the high row may say "loudness" for nearly everyone. A fast flutter would carry timing, but would change the sound, and someone should hear it first.
 3. **Should the headphone check be harder to pass?** With one dead earpiece, someone who takes silence to mean the other ear passes every time. Guessing three and three passes one time in twenty, with no limit on tries. A pass also outlasts unplugging the headphones. Silent hums and hums in both ears would make the first two harder, and a change of device could ask again.
 4. **Should a set count at no volume?** It does, and a crosswind that's answered in silence replaces the saved chart. Answers could be refused instead.
@@ -45,19 +44,31 @@ It's proved that finding and following each earn 50 points less the miss, down t
 The kite's path is only tested, apart from where it starts. So is the clock that moves it.
 
 ### The chart
-It's proved that an answer's lean is how far it went from loudness toward timing, and that each flute's average is of its own answers. Over a whole set:
-- Someone who points at one spot throughout trusts both clues, wherever the spot is.
-- Someone who answers each conflict alike for both flutes gets the same average for both.
-- Someone who always points at one clue trusts that clue.
+An answer's lean is how far it went from loudness toward timing. A flute's eight answers make four pairs, each a conflict and its reverse, and a pair's lean is the mean of its two, unrounded. The flute's average picks a finding, which is stated only if all four pairs bear it out.
 
-Nothing is proved of answers that scatter (see the first question above). The sentence that reports this, the dots, and the exact bounds of "both" are only tested.
+| Finding | The average | Every pair |
+|-|-|-|
+| Timing | above 60 | above 55 |
+| Loudness | below 40 | below 45 |
+| Both clues | 40 to 60 | 30 to 70 |
+
+Otherwise that flute has "no clear lean". Its row keeps its figures and is marked as unsettled, and the page says that this is common and that another set may help. A saved chart is read in the same way.
+
+It's proved that each lean is as defined, that each flute's average is of its own answers, and that the average's finding is given exactly when every pair bears it out. Over a whole set:
+- Someone who points at one spot throughout is found to trust both clues, wherever the spot is.
+- Someone who answers each conflict alike for both flutes gets the same average for both.
+- Someone who always points at one clue is found to trust that clue.
+
+The sentence that reports this, the rows, and the average's bounds of 40 and 60 are only tested.
+
+Someone who points at random, evenly along the horizon, is still told that they trust one clue, for at least one flute, in about 8% of sets. They're told that they trust both clues, for at least one flute, in about 11%.
 
 ### What's saved
 A set is saved as soon as it has its last answer. Between its first answer and its last, the Menu button asks before leaving it, and so does the browser before a reload, where it allows that. Which sets are due to be saved or asked about is proved, and so is what the logbook keeps of one. That the page then saves or asks is only tested.
 
 A logbook's best is from 0 to 800, and its chart is either empty or a whole set: eight answers for each flute, with each conflict both ways round and the same for both flutes. That's proved of whatever the page makes, and checked at run time of whatever it reads. It's also proved that a logbook which keeps these rules reads back as it was written.
 
-If saved text breaks either rule, all of it is set aside. The page then opens with an empty logbook, and its next save keeps the old text under "logbook.unread". That's only tested. A forged logbook that keeps the rules can't be told from a real one.
+If saved text breaks either rule, all of it is set aside. The page then opens with an empty logbook, and its next save keeps the old text under "logbook.unread". That's only tested. A forged logbook that keeps the rules can't be told from a real one. If it repeats a conflict, every way of pairing those answers has to bear a finding out.
 
 ### Where the proofs stop
 Every step of the game is a method of `Session`, whose claims cover any that's added later. Claims in app.stet and game.stet cover the page's handlers and tasks: the speaker only gets a mix that a session gave, only one task saves, and each kind of answer has one way in. A press that names an ear or points is passed on once, unless the page is still settling. These rest on Stet's experimental model of a page.
@@ -78,7 +89,7 @@ test/listen.py records Chromium's real output at full volume. It passes the head
 - Twenty times a second, the beam is marked against the place that's being played, and then the sound moves on. No allowance is made for the time that a listener, or a wireless headset, takes to catch up.
 - Timing follows Woodworth's formula, up to 0.66 ms, and loudness follows the same curve, up to 15 dB. A real head shades low notes far less than that. Both flutes get the same clues here, so that a difference on the chart comes from the listener.
 - Low flutes are 196 to 785 Hz, and high ones are three octaves up. That's on either side of about 1,400 Hz, where ears stop following the timing of each wave.
-- An answer beyond a clue counts as an answer at it. An average from 40% to 60% counts as trusting both.
+- An answer beyond a clue counts as an answer at it.
 - Answers are ignored for half a second after each step, so that a double click can't answer a hum unheard. A click answers only if it began in the sky.
 
 ## The code

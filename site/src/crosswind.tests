@@ -1,4 +1,4 @@
-import ./lean { average_lean }
+import ./lean { average_lean, clear_trust }
 import ./samples { a_pass }
 
 fn a_crosswind(seed: Int) -> Crosswind {
@@ -51,4 +51,23 @@ test "either flute may come first, with its timing on either side" {
   }
 
   expect firsts.size == 4
+}
+
+// README.md gives these rates. Counting every way to answer makes them 7.7% and 11.1%.
+test "pointing at random is seldom taken for trusting one clue, or both" {
+  set_time_limit(120s)
+  var rng = random.new(1), one_clue = 0, both_clues = 0
+  for _ in 0..4000 {
+    var crosswind = Crosswind(a_pass(), edit rng)
+    while not crosswind.is_finished() {
+      crosswind.point(rng.between(-90, 90))
+      crosswind.next()
+    }
+
+    found = Flute.all.filter_map(flute => clear_trust(crosswind.answers, flute))
+    if found.any(trust => trust != :both) { one_clue += 1 }
+    if found.has(:both) { both_clues += 1 }
+  }
+
+  expect (F64(one_clue) / 40.0).is_near(7.7, 1.0) and (F64(both_clues) / 40.0).is_near(11.1, 1.0)
 }

@@ -138,31 +138,66 @@ pub fn clear_trust(answers: [Answer], flute: Flute) -> Trust? {
     else => result is none
   }
 
-  trust(try average_lean(answers, flute))
+  found = trust(try average_lean(answers, flute))
+  is_clear = answers.all(one => {
+    one.flute != flute
+      or answers.all(
+        other => not one.pairs_with(other) or bears_out(found, one.lean() + other.lean())
+      )
+  })
+
+  if is_clear { found } else { none }
+}
+
+// A conflict and its reverse make a pair, in which a liking for either side cancels out.
+fn Answer.pairs_with(self, other: Answer) -> Bool {
+  @flute == other.flute
+    and @clues.timing == other.clues.loudness
+    and @clues.loudness == other.clues.timing
+}
+
+// `total` is twice the pair's lean.
+table bears_out(found: Trust, total: Int) -> Bool {
+  :loudness | 0..=89    => true
+  :both     | 60..=140  => true
+  :timing   | 111..=200 => true
+  _         | _         => false
 }
 
 // The chart's finding in a sentence, or none if either flute has no answers.
 pub fn finding(answers: [Answer]) -> Text? {
-  low = try clear_trust(answers, :low)
-  high = try clear_trust(answers, :high)
-  if low == high {
-    return "You trust {low.phrase} for low and high flutes alike."
+  if Flute.all.any(flute => average_lean(answers, flute) is none) { return none }
+  low = clear_trust(answers, :low)
+  high = clear_trust(answers, :high)
+  if low is none and high is none {
+    return "There's no clear lean for either low or high flutes."
   }
 
-  "You trust {low.phrase} for low flutes, and {high.phrase} for high ones."
+  opening = if low is some(found) { "You trust {found.phrase}" } else { "There's no clear lean" }
+  if low == high { return "{opening} for low and high flutes alike." }
+
+  ending = match high {
+    none => "there's no clear lean"
+    some(found) if low is none => "you trust {found.phrase}"
+    some(found) => "{found.phrase}"
+  }
+
+  "{opening} for low flutes, and {ending} for high ones."
 }
 
 // The chart mustn't find a trust that isn't there. Someone who points at one spot throughout is
 // told that they trust both clues, wherever the spot is.
 pub proof fn a_favorite_spot_trusts_both(answers: [Answer], flute: Flute, spot: Bearing) {
   require is_whole_set(answers) and answers.all(answer => answer.pointed == spot)
-  claim average_lean(answers, flute) is some(average) and trust(average) == :both
+  claim clear_trust(answers, flute) == some(Trust.both)
 
   one_spot_reverses(answers, spot)
 
   // The reversed answers have the same total, and the two totals make about 100 for each answer.
   permutation_sum(answers, answers.map(reversed), answer => lean_for(answer, flute))
   reversed_leans_add_up(answers, flute)
+  prove average_lean(answers, flute) is some(average) and trust(average) == :both
+  one_spot_bears_out_both(answers, flute, spot)
 }
 
 // Nor may it find a difference that isn't there. Someone who answers each conflict in one way,
@@ -192,10 +227,10 @@ pub proof fn following_a_clue_trusts_it(answers: [Answer], flute: Flute) {
   require not own.is_empty()
 
   claim if own.all(answer => answer.pointed == answer.clues.timing) {
-    average_lean(answers, flute) is some(average) and trust(average) == :timing
+    clear_trust(answers, flute) == some(Trust.timing)
   }
 
   claim if own.all(answer => answer.pointed == answer.clues.loudness) {
-    average_lean(answers, flute) is some(average) and trust(average) == :loudness
+    clear_trust(answers, flute) == some(Trust.loudness)
   }
 }

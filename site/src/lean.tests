@@ -29,3 +29,34 @@ test "a slight lean either way counts as trusting both" {
 
 expect finding([]) is none
 expect finding([answer(:low, 50, -50, 10)]) is none
+
+// A low flute's answers with these leans, two to a pair. Clues 100° apart make each degree 1%.
+fn pairs_leaning(pairs: [(Int, Int)]) -> List<Answer> {
+  var answers = List<Answer>()
+  for i, (one, other) in pairs {
+    (left, right) = (i - 50, i + 50)
+    answers.push(answer(:low, right, left, left + one))
+    answers.insert(0, answer(:low, left, right, right - other))
+  }
+
+  answers
+}
+
+test "a pair's lean isn't rounded, so half a percent decides each bound" {
+  (rest, within, beyond, found) = each(
+    (100, (55, 56), (55, 55), Trust.timing),
+    (0, (44, 45), (45, 45), :loudness),
+    (50, (0, 60), (29, 30), :both),
+    (50, (40, 100), (70, 71), :both),
+  )
+  var pairs = List.filled(4, (rest, rest))
+  odd_one = each(0..4)
+  pairs[odd_one] = within
+  expect clear_trust(pairs_leaning(pairs), :low) == found
+  pairs[odd_one] = beyond
+  expect clear_trust(pairs_leaning(pairs), :low) is none
+}
+
+test "pairs that would bear out some other finding than the average's give no clear lean" {
+  expect clear_trust(pairs_leaning([(70, 70), (70, 70), (70, 70), (50, 50)]), :low) is none
+}

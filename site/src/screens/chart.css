@@ -77,3 +77,23 @@ figcaption {
   color: var(--soft-ink);
   font-size: 0.85rem;
 }
+
+/* An unsettled row loses the clues' colors, but gets none that would look like a warning. */
+.unsettled .track {
+  outline: 1px dashed var(--soft-ink);
+  background: linear-gradient(rgb(255 255 255 / 0.06) 0 0) center / 20% 100% no-repeat;
+}
+
+.unsettled .average { color: var(--soft-ink) }
+
+/* It hangs from its own track, so that it can't be taken for the next row's. */
+.flute .mark {
+  width: fit-content;
+  margin: 0 auto;
+  padding-inline: 0.7rem;
+  border-radius: 0 0 0.4rem 0.4rem;
+  background: var(--soft-ink);
+  color: #0b1230;
+}
+
+.reassurance { color: var(--ink) }

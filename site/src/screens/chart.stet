@@ -2,9 +2,13 @@
 import ../art/lit_kite { LitKite }
 import ../flute { Flute }
 import ../game
-import ../lean { Answer, Lean, average_lean, finding, leans }
+import ../lean { Answer, Lean, average_lean, clear_trust, finding, leans }
 
 pub view ChartScreen(answers: [Answer]) {
+  live unsettled = Flute.all.filter(flute => {
+    not answers.is_empty() and clear_trust(answers, flute) is none
+  })
+
   <section class="sky centered">
     <figure>
       <h2 tabindex="-1" autofocus>
@@ -12,7 +16,12 @@ pub view ChartScreen(answers: [Answer]) {
       </h2>
       for flute in [Flute.high, Flute.low] {
         if average_lean(answers, flute) is some(average) {
-          <Row flute={flute} leans={leans(answers, flute)} average={average}/>
+          <Row
+            flute={flute}
+            leans={leans(answers, flute)}
+            average={average}
+            is_unsettled={@unsettled.has(flute)}
+          />
         }
       }
       <div class="axis" aria-hidden="true">
@@ -26,6 +35,12 @@ pub view ChartScreen(answers: [Answer]) {
     </figure>
   </section>
   <section class="ground">
+    if not @unsettled.is_empty() {
+      <p class="reassurance">
+        "It's common to find no clear lean, since eight kites for each flute are few to go on. "
+        "Another set may help."
+      </p>
+    }
     <p>
       "Most ears lean on timing for low notes and on loudness for high ones, whose waves come too "
       "fast to time. Lord Rayleigh worked that out in 1907, with tuning forks. Your headphones "
@@ -37,8 +52,8 @@ pub view ChartScreen(answers: [Answer]) {
   </section>
 }
 
-view Row(flute: Flute, leans: [Lean], average: Lean) {
-  <div class="flute {flute.name}">
+view Row(flute: Flute, leans: [Lean], average: Lean, is_unsettled: Bool) {
+  <div class="flute {flute.name}" class.unsettled={is_unsettled}>
     <p>
       <b>"{flute.label}s"</b>
       <span>" {100 - average}% loudness, {average}% timing"</span>
@@ -54,5 +69,6 @@ view Row(flute: Flute, leans: [Lean], average: Lean) {
         <i style.left="{lean}%" style.top="{14 + 72 * i / max(leans.size - 1, 1)}%"></i>
       }
     </div>
+    if is_unsettled { <p class="mark">"Unsettled: no clear lean"</p> }
   </div>
 }

@@ -196,3 +196,60 @@ test "one pair that goes the other way leaves its flute with no clear lean, also
   tab.click("See my last chart")
   expect tab.texts(css("figure")) == shown
 }
+
+// A bearing this many degrees from the middle, on timing's side.
+fn toward_timing(clues: Clues, degrees: Int) -> Int {
+  if clues.timing > 0 { degrees } else { -degrees }
+}
+
+test "a pair at 55 doesn't bear timing out, and one at 57 does" {
+  set_time_limit(120s)
+  (degrees, headline) =
+    each((3, low_is_unsettled), (4, "You trust timing for low flutes, and loudness for high ones."))
+  tab = chart_after(clues => toward_timing(clues, degrees), clues => clues.timing)
+  expect tab.texts(css("h2")) == [headline] and tab.count(css(".unsettled")) == Int(degrees == 3)
+  expect tab.texts(css(".flute.low p"))[0] == "Low flutes 11% loudness, 89% timing"
+}
+
+const low_trusts_both =
+  "You trust both clues about equally for low flutes, and loudness for high ones."
+
+test "a pair at 70 bears both clues out, and one at 72 doesn't" {
+  set_time_limit(120s)
+  (degrees, headline, row) = each(
+    (12, low_trusts_both, "Low flutes 45% loudness, 55% timing"),
+    (13, low_is_unsettled, "Low flutes 44% loudness, 56% timing"),
+  )
+  tab = chart_after(clues => toward_timing(clues, degrees), _ => 0)
+  expect tab.texts(css("h2")) == [headline] and tab.count(css(".unsettled")) == Int(degrees == 13)
+  expect tab.texts(css(".flute.low p"))[0] == row
+}
+
+test "pointing 20° right for every low flute is trusting both clues" {
+  set_time_limit(120s)
+  tab = chart_after(_ => 20, _ => 20)
+  expect tab.texts(css("h2")) == [low_trusts_both]
+  expect tab.texts(css(".flute.low p")) == ["Low flutes 50% loudness, 50% timing"]
+}
+
+test "just the flutes with no clear lean are marked, and only then is it called common" {
+  (is_low_clear, is_high_clear, headline) = each(
+    (true, true, "You trust timing for low flutes, and loudness for high ones."),
+    (false, true, low_is_unsettled),
+    (true, false, "You trust timing for low flutes, and there's no clear lean for high ones."),
+    (false, false, "There's no clear lean for either low or high flutes."),
+  )
+  var chart = a_saved_chart()
+  if not is_low_clear { chart[0] = saved_answer("low", -30, 30, 30) }
+  if not is_high_clear { chart[1] = saved_answer("high", -30, 30, -30) }
+  tab = at_menu()
+  tab.store(:local, "logbook", saved_logbook(0, chart))
+  tab.click("See my last chart")
+  expect tab.texts(css("h2")) == [headline]
+  expect tab.has_text(css(".flute.low"), "Unsettled: no clear lean") != is_low_clear
+  expect tab.has_text(css(".flute.high"), "Unsettled: no clear lean") != is_high_clear
+  expect tab.is_visible(
+    "It's common to find no clear lean, since eight kites for each flute are few to go on. "
+      + "Another set may help."
+  ) != (is_low_clear and is_high_clear)
+}
