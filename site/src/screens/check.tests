@@ -93,3 +93,13 @@ test "checking again gives the hums in other orders" {
 
   expect orders.size >= 3
 }
+
+test "with a dead right earpiece, taking silence for the right ear doesn't pass" {
+  tab = at_check()
+  while heard().hum is some(hum) {
+    choose(tab, if hum.place == :one_ear(:right) { "Right" } else { "Left" })
+  }
+
+  expect not tab.is_visible(passed)
+  expect tab.texts(role(:alert)) == ["Left and right weren't clear"]
+}
