@@ -73,3 +73,13 @@ pub fn Check.pass(self) -> Pass? {
 pub proof fn one_answer_never_passes(check: Check, heard: Heard) {
   claim if check.answers.all(answer => answer == heard) { check.verdict() != :passed }
 }
+
+// With one earpiece dead, a hum is either heard or not. Someone who goes by that never passes,
+// whatever they take each to mean.
+pub proof fn one_earpiece_never_passes(check: Check, dead: Side, sound: Heard, silence: Heard) {
+  require every i, answer in check.answers {
+    answer == if check.sides[i] == dead { silence } else { sound }
+  }
+
+  claim check.verdict() is not (:passed | :reversed)
+}
