@@ -14,14 +14,13 @@ It's written in Stet, whose pages are experimental. It has been tried only in Ch
 The brief leaves these open, so each is as it was first built.
 
 2. **Should high flutes carry timing that an ear can use?** Their wave repeats about every millisecond. For two of the three notes at 60°, and one at 45°, the samples match a lead in the wrong ear about as well as the true one (within 1%). Only a slow swell and breath tell them apart, so the high row may say "loudness" for nearly everyone. A fast flutter would carry timing, but would change the sound, and someone should hear it first.
-3. **Should the headphone check be harder to pass?** With one dead earpiece, someone who takes silence to mean the other ear passes every time. Guessing three and three passes one time in twenty, with no limit on tries. A pass also outlasts unplugging the headphones. Silent hums and hums in both ears would make the first two harder, and a change of device could ask again.
 4. **Should a set count at no volume?** It does, and a crosswind that's answered in silence replaces the saved chart. Answers could be refused instead.
 5. **Should the drifts be even on both sides too?** Only the starts are. In 400 flights, the kites spent from 28% to 72% of the drift on the left. Mirrored pairs would make that half, but a player could then learn a path from its twin.
 6. **Should a damaged logbook keep its good half?** A bad best hides a good chart, and the other way round, and the player isn't told. The page never saves such a logbook itself. Each half could be read by itself.
 
 ## How to play
 
-Set a gentle volume, and pass the headphone check by saying which ear each of six hums is in. Then there are three things to do.
+Set a gentle volume, and pass the headphone check by saying where each of eight hums is: Left (←), Right (→) or Both (↑). "I hear nothing" is an answer too, but never passes. Then there are three things to do.
 
 - **Practice.** Steer a lit kite and hear it move. Try each clue alone, or set them against each other.
 - **Night flight.** Point to each of eight hidden kites, and then follow it for seven seconds as it drifts. Lanterns then show where it really went, beside your own trail. Finding and following are each worth 50 points, less one for each degree that you were off.
@@ -33,7 +32,7 @@ Point with the mouse and click, or use ← → and Enter. Each key turns the bea
 
 | Rule | Proved | Only tested |
 |-|-|-|
-| **A headphone check comes before any scoring.** | A check has three hums for each ear, and asks for each in the ear that its answer is marked against, with no wind. The pass is given exactly when all six are named rightly, so one answer throughout never passes, and a new check takes it away. Without it there's no menu, flight or crosswind. Wrong ears throughout, and only that, count as backward headphones. | That the synth leaves the other ear silent, that each button and key names its own side, that the order changes, and that a reload asks again. |
+| **A headphone check comes before any scoring.** | A check has three hums for each ear and two for both, and asks for each where its answer is marked, with no wind. There's no verdict before the last hum. The pass is given exactly when all eight are named rightly, so one answer throughout never passes, and nor does someone with a dead earpiece who goes by sound and silence. A new check takes the pass away, and without it there's no menu, flight or crosswind. Headphones count as backward exactly when all six one-ear hums are swapped and the other two are named Both. | That the synth leaves the other ear silent, that a hum in both gives each ear the samples of a one-ear hum, that each button and key gives its own answer, that the order changes, and that a reload asks again. |
 | **The volume stays under a fixed ceiling.** | No sample that the synth writes is beyond a quarter of full scale (−12 dBFS). That's because a limiter checks every sample at run time. The compiler also lets only speaker.stet use Web Audio. | That the limiter isn't needed, and so doesn't distort, that speaker.stet doesn't take the sound over the ceiling, that no audio or video tag plays beside it, and that a hidden tab is silent. |
 | **Each set has equal numbers of trials on both sides.** | A flight starts two low and two high kites on each side. A crosswind's clues are always on opposite sides, and each flute's timing is on the left four times and on the right four times. The sound that a set asks for is its current trial's, wherever the beam is, and each answer is the beam's direction, filed under that trial. No trial is skipped or answered twice, and adding a set with a kite still to answer never changes the best score or the saved chart. | That the speaker is told of each change, that the synth gives each place its delay and level, that each side has near and far kites alike, and that each set is shuffled afresh. |
 | **Conflicting clues measure preference, and are never marked wrong.** | A scored kite's two clues always agree. In a crosswind, any direction is accepted and kept as it was given, going on never depends on it, and adding the set to the logbook never changes the best score. A set has each conflict both ways round, and the same conflicts for both flutes. | That the screen passes no judgment. |

@@ -178,11 +178,11 @@ def turn_it_right_up(tab):
 
 
 def pass_the_check_by_ear(tab):
-    for number in range(1, 7):
-        tab.text_matching(f"hum {number} of 6")
+    for number in range(1, 9):
+        tab.text_matching(f"hum {number} of 8")
         left, right = peaks(tab.listen())
-        assert min(left, right) == 0 and max(left, right) > 0.05, (left, right)
-        tab.click("Left" if left > right else "Right")
+        assert (min(left, right) == 0 or left == right) and max(left, right) > 0.05, (left, right)
+        tab.click("Both" if left == right else "Left" if left > right else "Right")
     tab.text_matching("Your headphones passed")
     assert min(peaks(tab.listen())) > 0.002, "the wind should blow in both ears"
 

@@ -1,8 +1,8 @@
 import icons { Icon }
 import widgets/dialog
 import ./art/scenery { Scenery }
-import ./bearing { Side }
 import ./game
+import ./headphones { Ear }
 import ./screens/chart { ChartScreen }
 import ./screens/check { CheckScreen }
 import ./screens/crosswind { CrosswindScreen }
@@ -63,18 +63,30 @@ const degrees_per_key: i8 = 2
 
 fn press(event: KeyEvent) {
   if event.alt or event.ctrl or event.meta { return }
-  side: Side = match event.key {
-    "ArrowLeft" => :left
-    "ArrowRight" => :right
+  if game.can_aim { steer(event) }
+  if game.scene is :check(check) and check.playing() is not none { name_ear(event) }
+}
+
+fn steer(event: KeyEvent) {
+  degrees: i8 = if event.shift { 1 } else { degrees_per_key }
+  match event.key {
+    "ArrowLeft" => game.turn(-degrees)
+    "ArrowRight" => game.turn(degrees)
     else => return
   }
 
-  if game.can_aim {
-    event.prevent_default()
-    Window.focus("horizon")
-    degrees: i8 = if event.shift { 1 } else { degrees_per_key }
-    game.turn(if side == :left { -degrees } else { degrees })
-  } else if not event.repeat {
-    game.answer_check(:only(side))
+  event.prevent_default()
+  Window.focus("horizon")
+}
+
+fn name_ear(event: KeyEvent) {
+  ear: Ear = match event.key {
+    "ArrowLeft" => :left
+    "ArrowRight" => :right
+    "ArrowUp" => :both
+    else => return
   }
+
+  event.prevent_default()
+  if not event.repeat { game.answer_check(:ear(ear)) }
 }

@@ -3,8 +3,8 @@ import ./bearing { Side }
 import ./clues { Clues }
 import ./flute { sample_rate }
 
-// A kite is heard in both ears. The headphone check plays in only one.
-pub type Place = sky(Clues) | one_ear(Side)
+// A kite is in the sky. The headphone check plays straight into one ear, or both.
+pub type Place = sky(Clues) | one_ear(Side) | both_ears
 
 // Both ears hear the sound this many samples late, which leaves room for either to be earlier.
 const usual_delay = 24.0
@@ -20,6 +20,8 @@ fn balance_for(place: Place) -> Balance {
   match place {
     :one_ear(:left) => Balance { lead: 0.0, left: 1.0, right: 0.0 }
     :one_ear(:right) => Balance { lead: 0.0, left: 0.0, right: 1.0 }
+    // Each ear gets just what it would get alone, so that one ear can't tell the difference.
+    :both_ears => Balance { lead: 0.0, left: 1.0, right: 1.0 }
     :sky(clues) => {
       // The two ears share the same power wherever the kite is.
       ratio = 10.0.pow(clues.gap_decibels() / 20.0)

@@ -1,42 +1,55 @@
-// The check that each ear hears its own side: six hums, each played in just one ear.
+// The check that each ear hears its own side: three hums in each ear, and two in both.
 import random { Rng }
 import ./bearing { Side }
+import ./head { Place }
 import ./synth { Hum }
 
-pub const hum_count = 6
+pub const hum_count = 8
 
-pub type Heard = only(Side) | both_or_neither
+pub type Ear = left | right | both
+pub type Heard = ear(Ear) | nothing
 pub type Verdict = unfinished | passed | reversed | unclear
 
-pub type Check { pub readonly sides: List<Side>, pub readonly answers: List<Heard> = [] }
-  claim @sides.size == 6 and @answers.size <= 6
-  claim @sides.count(side => side == :left) == 3 and @sides.count(side => side == :right) == 3
+pub type Check { pub readonly ears: List<Ear>, pub readonly answers: List<Heard> = [] }
+  claim @ears.size == 8 and @answers.size <= 8
+  claim @ears.count(ear => ear == :left) == 3 and @ears.count(ear => ear == :right) == 3
+  claim @ears.count(ear => ear == :both) == 2
 
 pub fn Check.new(edit rng: Rng) -> Check {
   claim result.answers.is_empty()
 
-  var sides: List<Side> = [:left, :left, :left, :right, :right, :right]
-  rng.shuffle(edit sides)
-  Check { sides }
+  var ears: List<Ear> = [:left, :left, :left, :right, :right, :right, :both, :both]
+  rng.shuffle(edit ears)
+  Check { ears }
 }
 
 // The ear that's being asked about, or none once every hum has been answered.
-pub fn Check.playing(self) -> Side? { @sides.get(@answers.size) }
+pub fn Check.playing(self) -> Ear? { @ears.get(@answers.size) }
 
 pub fn Check.hum(self) -> Hum? {
-  claim (result is none) == (@answers.size == 6)
+  claim (result is none) == (@answers.size == 8)
 
   // It's in the ear that the next answer is marked against, and is a new hum after each answer.
   claim if result is some(hum) {
-    hum.place == :one_ear(@sides[@answers.size]) and hum.round == @answers.size
+    asked = @ears[@answers.size]
+    (hum.place == :one_ear(:left)) == (asked == :left)
+      and (hum.place == :one_ear(:right)) == (asked == :right)
+      and (hum.place == :both_ears) == (asked == :both)
+      and hum.round == @answers.size
   }
 
-  Hum { round: @answers.size, flute: :low, note: :c, place: :one_ear(try @playing()) }
+  Hum { round: @answers.size, flute: :low, note: :c, place: place_of(try @playing()) }
+}
+
+table place_of(ear: Ear) -> Place {
+  :left  => :one_ear(:left)
+  :right => :one_ear(:right)
+  :both  => :both_ears
 }
 
 pub fn Check.answer(edit self, heard: Heard) {
-  claim @sides == old @sides
-  claim @answers == if old @answers.size < 6 { old @answers + [heard] } else { old @answers }
+  claim @ears == old @ears
+  claim @answers == if old @answers.size < 8 { old @answers + [heard] } else { old @answers }
 
   if @answers.size < hum_count { @answers.push(heard) }
 }
@@ -44,19 +57,25 @@ pub fn Check.answer(edit self, heard: Heard) {
 // Nothing is said before the last hum, or a listener could start over until they guessed right.
 pub fn Check.verdict(self) -> Verdict {
   claim (result == :passed)
-    == (@answers.size == 6 and every i in 0..6 { @answers[i] == Heard.only(@sides[i]) })
+    == (@answers.size == 8 and every i in 0..8 { @answers[i] == Heard.ear(@ears[i]) })
   claim (result == :reversed)
-    == (@answers.size == 6 and every i in 0..6 { @answers[i] is :only(side) and side != @sides[i] })
-  claim (result == :unfinished) == (@answers.size < 6)
+    == (@answers.size == 8 and every i in 0..8 { is_heard_backward(@ears[i], @answers[i]) })
+  claim (result == :unfinished) == (@answers.size < 8)
 
   if @answers.size < hum_count { return :unfinished }
-  if @answers == @sides.map(side => Heard.only(side)) { return :passed }
-  if @answers == @sides.map(side => Heard.only(opposite(side))) { return :reversed }
+  if @answers == @ears.map(ear => Heard.ear(ear)) { return :passed }
+  if @answers == @ears.map(ear => Heard.ear(opposite(ear))) { return :reversed }
   :unclear
 }
 
-fn opposite(side: Side) -> Side {
-  if side == :left { :right } else { :left }
+spec fn is_heard_backward(played: Ear, heard: Heard) -> Bool {
+  (played, heard) is (:left, :ear(:right)) | (:right, :ear(:left)) | (:both, :ear(:both))
+}
+
+table opposite(ear: Ear) -> Ear {
+  :left  => :right
+  :right => :left
+  :both  => :both
 }
 
 // Whatever keeps a score holds one of these, so nothing can be scored before a check is passed.
@@ -78,7 +97,7 @@ pub proof fn one_answer_never_passes(check: Check, heard: Heard) {
 // whatever they take each to mean.
 pub proof fn one_earpiece_never_passes(check: Check, dead: Side, sound: Heard, silence: Heard) {
   require every i, answer in check.answers {
-    answer == if check.sides[i] == dead { silence } else { sound }
+    answer == if place_of(check.ears[i]) == :one_ear(dead) { silence } else { sound }
   }
 
   claim check.verdict() is not (:passed | :reversed)

@@ -1,6 +1,5 @@
 // A player for page tests, who knows only what the page shows and what it plays.
 import test_tabs { BrowserTab, css, open_tab, wait }
-import ./bearing { Side }
 import ./clues { Clues }
 import ./flute { Flute }
 import ./speaker { Speaker }
@@ -15,9 +14,14 @@ pub Ears is Speaker {
 
 pub fn heard() -> Mix { Speaker.play.calls.last()?.args.mix else Mix {} }
 
-pub fn humming_ear() -> Side {
-  some(:one_ear(side)) = heard().hum?.place else panic("no hum is in just one ear")
-  side
+// The label of the button that names the check's hum.
+pub fn humming_ear() -> Str {
+  match heard().hum?.place {
+    some(:one_ear(:left)) => "Left"
+    some(:one_ear(:right)) => "Right"
+    some(:both_ears) => "Both"
+    else => panic("the check isn't humming")
+  }
 }
 
 // Clicks after listening for a moment, as a person would.
@@ -34,9 +38,7 @@ pub fn at_check() -> BrowserTab {
 }
 
 pub fn pass_check(tab: BrowserTab) {
-  for _ in 0..6 {
-    choose(tab, if humming_ear() == :left { "Left" } else { "Right" })
-  }
+  for _ in 0..8 { choose(tab, humming_ear()) }
 }
 
 // The page mutes itself as it goes out of sight, and a test's speaker can't be reached from a page

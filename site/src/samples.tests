@@ -6,7 +6,7 @@ import ./headphones { Check, Pass }
 pub fn a_pass() -> Pass {
   var rng = random.new(1)
   var check = Check(edit rng)
-  while check.playing() is some(side) { check.answer(:only(side)) }
+  while check.playing() is some(ear) { check.answer(:ear(ear)) }
   check.pass() else panic("every ear was named")
 }
 

@@ -66,15 +66,15 @@ pub fn Session.start_check(edit self, edit rng: Rng) {
 
 // This step, `point` and `next_round` return false if the scene wasn't waiting for them.
 pub fn Session.answer_check(edit self, heard: Heard) -> Bool {
-  claim result == (old @scene is :check(check) and check.answers.size < 6)
+  claim result == (old @scene is :check(check) and check.answers.size < 8)
   claim if not result { identical(self, old self) }
 
-  // The pass is given exactly when this answer is the sixth right one. Until then it's recorded.
+  // The pass is given exactly when this answer is the eighth right one. Until then it's recorded.
   claim if result and old @scene is :check(was) {
-    if was.answers + [heard] == was.sides.map(side => Heard.only(side)) {
+    if was.answers + [heard] == was.ears.map(ear => Heard.ear(ear)) {
       @scene == :menu
     } else {
-      @scene is :check(now) and now.sides == was.sides and now.answers == was.answers + [heard]
+      @scene is :check(now) and now.ears == was.ears and now.answers == was.answers + [heard]
     }
   }
 

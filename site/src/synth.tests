@@ -146,6 +146,13 @@ test "a hum for one ear leaves the other silent, even straight after wind and th
   expect peak(other.left) == 0.0 and peak(other.right) > 0.05
 }
 
+test "a hum in both ears gives each the very samples that it would get alone" {
+  var (left, right, both) = (Synth(), Synth(), Synth())
+  heard = listen(edit both, hum_at(:both_ears))
+  expect heard.left == listen(edit left, hum_at(:one_ear(:left))).left
+  expect heard.right == listen(edit right, hum_at(:one_ear(:right))).right
+}
+
 test "a drifting kite moves without a break or a click" {
   var synth = Synth()
   _ = listen(edit synth, hum_at(:sky(Clues.at(-60))))

@@ -21,7 +21,8 @@
 }
 
 .ear {
-  width: min(11rem, 42vw);
+  width: min(11rem, 27vw);
   min-height: 3.8rem;
+  padding-inline: 0;
   font-size: 1.2rem;
 }

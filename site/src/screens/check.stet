@@ -7,11 +7,11 @@ pub view CheckScreen(check: Check) {
   match check.verdict() {
     :unfinished | :passed => <Question answered={check.answers.size}/>
     :reversed => <Retry title="Your headphones are on backward">
-      "Every hum came from the other side. Turn them around, and listen again."
+      "Left and right changed places. Turn the headphones around, and listen again."
     </Retry>
     :unclear => <Retry title="Left and right weren't clear">
-      "Each hum was in just one ear. Make sure that both earpieces work, that the volume is up, "
-      "and that mono and spatial audio are off in your device's settings."
+      "Each hum was in one ear or in both. Make sure that both earpieces work, that the volume is "
+      "up, and that mono and spatial audio are off in your device's settings."
     </Retry>
   }
 }
@@ -29,10 +29,11 @@ view Question(answered: Int) {
   </section>
   <section class="ground">
     <div class="buttons">
-      <Choice heard={:only(:left)} class="ear"><Icon name={icons.arrow_left}/>"Left"</Choice>
-      <Choice heard={:only(:right)} class="ear">"Right"<Icon name={icons.arrow_right}/></Choice>
+      <Choice heard={:ear(:left)} class="ear"><Icon name={icons.arrow_left}/>"Left"</Choice>
+      <Choice heard={:ear(:both)} class="ear"><Icon name={icons.arrow_up}/>"Both"</Choice>
+      <Choice heard={:ear(:right)} class="ear">"Right"<Icon name={icons.arrow_right}/></Choice>
     </div>
-    <Choice heard={:both_or_neither} class="ghost">"Both, or neither"</Choice>
+    <Choice heard={:nothing} class="ghost">"I hear nothing"</Choice>
   </section>
 }
 

@@ -6,26 +6,37 @@ with test_tabs, Speaker = Ears {}
 
 const passed = "Your headphones passed: left is left, and right is right."
 
-test "the check plays three hums in each ear with no wind, and naming them passes" {
+table key_for(ear: Str) -> Str {
+  "Left"  => "left"
+  "Right" => "right"
+  else    => "up"
+}
+
+table worn_backward(ear: Str) -> Str {
+  "Left"  => "Right"
+  "Right" => "Left"
+  else    => "Both"
+}
+
+test "the check plays three hums in each ear and two in both with no wind, and naming them passes" {
   tab = at_check()
-  var lefts = 0
-  for i in 0..6 {
-    expect tab.texts(role(:status)) == ["Headphone check: hum {i + 1} of 6"]
+  var ears = List<Text>()
+  for i in 0..8 {
+    expect tab.texts(role(:status)) == ["Headphone check: hum {i + 1} of 8"]
     expect tab.count(css(".lit")) == i and not heard().has_wind
-    if humming_ear() == :left { lefts += 1 }
+    ears.push(humming_ear())
     wait(600ms)
-    tab.press(humming_ear().name)
+    tab.press(key_for(humming_ear()))
   }
 
-  expect lefts == 3 and tab.is_visible(passed)
+  expect ears.sorted().join(" ") == "Both Both Left Left Left Right Right Right"
+  expect tab.is_visible(passed)
   expect heard().hum is none and heard().has_wind
 }
 
 test "headphones that are on backward are named as such, and pass once they're turned" {
   tab = at_check()
-  for _ in 0..6 {
-    choose(tab, if humming_ear() == :left { "Right" } else { "Left" })
-  }
+  for _ in 0..8 { choose(tab, worn_backward(humming_ear())) }
 
   expect tab.texts(role(:alert)) == ["Your headphones are on backward"]
   expect not tab.is_visible(passed) and heard().hum is none
@@ -36,8 +47,8 @@ test "headphones that are on backward are named as such, and pass once they're t
 
 test "one answer throughout doesn't pass" {
   tab = at_check()
-  label = each("Left", "Right", "Both, or neither")
-  for _ in 0..6 { choose(tab, label) }
+  label = each("Left", "Right", "Both", "I hear nothing")
+  for _ in 0..8 { choose(tab, label) }
   expect tab.texts(role(:alert)) == ["Left and right weren't clear"]
 }
 
@@ -49,14 +60,14 @@ test "a double click or a held key answers just one hum" {
   tab.key_down("right")
   wait(600ms)
   tab.key_repeat("right")
-  expect tab.texts(role(:status)) == ["Headphone check: hum 3 of 6"]
+  expect tab.texts(role(:status)) == ["Headphone check: hum 3 of 8"]
 }
 
 test "the arrow keys don't answer while they're setting the volume" {
   tab = at_check()
   wait(600ms)
   tab.press_in("Volume", "left")
-  expect tab.texts(role(:status)) == ["Headphone check: hum 1 of 6"]
+  expect tab.texts(role(:status)) == ["Headphone check: hum 1 of 8"]
 }
 
 test "a pass doesn't outlast a reload" {
@@ -72,7 +83,7 @@ test "checking again stops the wind, and a check that then fails closes the way 
   expect tab.is_visible("Night flight")
   choose(tab, "Check again")
   expect not heard().has_wind
-  for _ in 0..6 { choose(tab, "Left") }
+  for _ in 0..8 { choose(tab, "Left") }
   expect tab.texts(css("button")) == ["Check again"]
 }
 
@@ -82,8 +93,8 @@ test "checking again gives the hums in other orders" {
   var orders = Set<Text>()
   for _ in 0..5 {
     var order = ""
-    for _ in 0..6 {
-      order.add(humming_ear().name)
+    for _ in 0..8 {
+      order.add(humming_ear())
       choose(tab, "Left")
     }
 
@@ -101,5 +112,16 @@ test "with a dead right earpiece, taking silence for the right ear doesn't pass"
   }
 
   expect not tab.is_visible(passed)
+  expect tab.texts(role(:alert)) == ["Left and right weren't clear"]
+}
+
+test "hearing nothing never passes, and the page waits for the last hum to say so" {
+  tab = at_check()
+  unheard = each("Left", "Right", "Both")
+  for _ in 0..8 {
+    expect tab.count(role(:alert)) == 0
+    choose(tab, if humming_ear() == unheard { "I hear nothing" } else { humming_ear() })
+  }
+
   expect tab.texts(role(:alert)) == ["Left and right weren't clear"]
 }
