@@ -1,4 +1,4 @@
-import test_tabs { BrowserTab, css, role, wait }
+import test_tabs { BrowserTab, css, open_blank_tab, role, wait }
 import ../bearing { Bearing, describe }
 import ../player { Ears, at_menu, choose, drawn_at, heard, heard_clues, horizon, steer }
 import ../speaker { Speaker }
@@ -89,4 +89,35 @@ test "a double click on Stay doesn't answer the kite behind it" {
   expect tab.bounding_box("Stay").overlaps(tab.bounding_box(horizon))
   tab.double_click("Stay")
   expect tab.texts(css("h2")) == ["Where does it seem to be?"]
+}
+
+test "a kite waits while the volume is 0, and the set still ends with sixteen answers" {
+  set_time_limit(120s)
+  tab = open_blank_tab()
+  tab.add_touch_screen()
+  tab.visit("/")
+  tab.click("My headphones are on")
+  choose(tab, "That's comfortable")
+  player.pass_check(tab)
+  choose(tab, "Crosswind")
+  for round in 1..=16 {
+    wait(600ms)
+    if round == 5 {
+      hum = heard().hum
+      tab.type("Volume", "0")
+      tab.click(horizon)
+      tab.press_in(horizon, "enter")
+      tab.tap("It's there")
+      expect tab.texts(css("h2")) == ["Where does it seem to be?"]
+      expect tab.texts(role(:alert)) == ["The sound is off. Turn it up to go on."]
+      tab.type("Volume", "30")
+      expect heard().hum == hum and heard().volume == 30 and tab.count(role(:alert)) == 0
+    }
+
+    expect tab.texts(css(".progress"))[0].starts_with("Kite {round} of 16")
+    tab.press_in(horizon, "enter")
+    choose(tab, if round < 16 { "Next kite" } else { "See my chart" })
+  }
+
+  expect tab.count(css(".track i")) == 16
 }

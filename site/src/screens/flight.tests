@@ -183,3 +183,34 @@ test "a whole flight is even on both sides, and its summary adds up what was pla
   tab.click("Menu")
   expect tab.is_visible("Your best is {kites.sum(kite => kite.1)} of 800")
 }
+
+test "a drift waits while the volume is 0, and staying on the sound still earns every point" {
+  set_time_limit(120s)
+  tab = at_flight()
+  tab.set_frame_rate(50)
+  steer(tab, heard_clues().timing)
+  tab.press("enter")
+
+  // The kite sets off once the page has settled.
+  wait(500ms)
+  stay_on_the_sound(tab, 3000)
+  (hum, trail) = (heard().hum, line(tab, ".pointed"))
+  tab.type("Volume", "0")
+  wait(10s)
+  expect line(tab, ".pointed").size == trail.size
+  expect tab.texts(role(:alert)) == ["The sound is off. Turn it up to go on."]
+  tab.type("Volume", "50")
+  expect heard().hum == hum
+  tab.focus(horizon)
+  stay_on_the_sound(tab, 3900)
+  expect headline(tab) == drifting
+  stay_on_the_sound(tab, 200)
+  expect headline(tab) == "100 points" and line(tab, ".pointed") == line(tab, ".flown")
+}
+
+fn stay_on_the_sound(tab: BrowserTab, milliseconds: Int) {
+  for _ in 0..milliseconds by 20 {
+    steer(tab, heard_clues().timing)
+    wait(20ms)
+  }
+}
