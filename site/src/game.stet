@@ -16,15 +16,15 @@ var session = Session()
 pub live scene = @session.scene
 pub live aim = @session.aim
 pub live can_aim = @scene.can_aim()
+pub live volume = @session.volume
 
-pub var volume: Volume = 50
 pub var has_no_sound = false
 var is_visible = true
 
 live saved = storage.slot("logbook", Logbook())
 pub live logbook = @saved.value
 
-fn current_mix() -> Mix { @session.mix(@volume, @is_visible) }
+fn current_mix() -> Mix { @session.mix(@is_visible) }
 
 task play_mix {
   restart on current_mix()
@@ -59,7 +59,7 @@ pub action begin() {
   settle()
 }
 
-pub fn set_volume(percent: Volume) { @volume = percent }
+pub fn set_volume(percent: Volume) { @session.set_volume(percent) }
 
 pub fn start_check() {
   if settle.running { return }

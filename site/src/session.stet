@@ -1,4 +1,5 @@
-// One visit to the page: the scene, the beam and the pass, and every step that changes them.
+// One visit to the page: the scene, the beam, the volume and the pass, and every step that changes
+// them.
 import random { Rng }
 import ./bearing { Bearing }
 import ./crosswind { Crosswind }
@@ -12,6 +13,7 @@ import ./synth { Mix, Volume }
 pub type Session {
   pub readonly scene: Scene = :welcome,
   pub readonly aim: Bearing = 0,
+  pub readonly volume: Volume = 50,
   pass: Pass? = none,
 }
   // The menu and all that's beyond it need a pass, and there's none during a check.
@@ -22,6 +24,14 @@ pub type Session {
   claim every pub method except [answer_check, point, follow, next_round] {
     @scene == old @scene or is_unanswered(@scene)
   }
+  // While the volume is 0, no step takes an answer, marks a drift or gives the pass.
+  claim every pub method {
+    if old @volume == 0 {
+      (is_unanswered(@scene) or have_same_answers(@scene, old @scene))
+        and (@pass is none or @pass == old @pass)
+    }
+  }
+  claim every pub method except [set_volume] { @volume == old @volume }
 
 spec fn is_unanswered(scene: Scene) -> Bool {
   match scene {
@@ -32,15 +42,31 @@ spec fn is_unanswered(scene: Scene) -> Bool {
   }
 }
 
+spec fn have_same_answers(one: Scene, other: Scene) -> Bool {
+  match one {
+    :check(check) => other is :check(same) and same.answers == check.answers
+    :flight(flight) => other is :flight(same) and same.attempts == flight.attempts
+    :crosswind(crosswind) => other is :crosswind(same) and same.answers == crosswind.answers
+    else => false
+  }
+}
+
 pub fn Session.new() -> Session {
   claim result.scene == :welcome
 
   Session {}
 }
 
-pub fn Session.mix(self, volume: Volume, is_visible: Bool) -> Mix {
+// Nothing else changes, so turning it down and up again carries on with the same hum.
+pub fn Session.set_volume(edit self, volume: Volume) {
+  claim @volume == volume and @scene == old @scene and @aim == old @aim
+
+  @volume = volume
+}
+
+pub fn Session.mix(self, is_visible: Bool) -> Mix {
   claim if is_visible {
-    result.hum == @scene.hum(@aim) and result.volume == volume
+    result.hum == @scene.hum(@aim) and result.volume == @volume
   } else {
     result.volume == 0
   }
@@ -49,7 +75,7 @@ pub fn Session.mix(self, volume: Volume, is_visible: Bool) -> Mix {
   claim if @scene is :check(_) { not result.has_wind }
 
   if not is_visible { return Mix {} }
-  Mix { hum: @scene.hum(@aim), has_wind: @pass is not none, volume }
+  Mix { hum: @scene.hum(@aim), has_wind: @pass is not none, volume: @volume }
 }
 
 pub fn Session.begin(edit self) {
@@ -61,7 +87,7 @@ pub fn Session.begin(edit self) {
 pub fn Session.start_check(edit self, edit rng: Rng) {
   claim @scene is :check(_) and @pass is none
 
-  self = Session { scene: :check(Check(edit rng)) }
+  self = Session { scene: :check(Check(edit rng)), volume: @volume }
 }
 
 // This step, `point` and `next_round` return false if the scene wasn't waiting for them.
@@ -83,7 +109,12 @@ pub fn Session.answer_check(edit self, heard: Heard) -> Bool {
   var answered = copy check
   answered.answer(heard)
   pass = answered.pass()
-  self = Session { scene: if pass is none { :check(answered) } else { :menu }, pass }
+  self = Session {
+    scene: if pass is none { :check(answered) } else { :menu },
+    volume: @volume,
+    pass,
+  }
+
   true
 }
 
