@@ -14,7 +14,6 @@ It's written in Stet, whose pages are experimental. It has been tried only in Ch
 The brief leaves these open, so each is as it was first built.
 
 2. **Should high flutes carry timing that an ear can use?** Their wave repeats about every millisecond. For two of the three notes at 60°, and one at 45°, the samples match a lead in the wrong ear about as well as the true one (within 1%). Only a slow swell and breath tell them apart, so the high row may say "loudness" for nearly everyone. A fast flutter would carry timing, but would change the sound, and someone should hear it first.
-4. **Should a set count at no volume?** It does, and a crosswind that's answered in silence replaces the saved chart. Answers could be refused instead.
 5. **Should the drifts be even on both sides too?** Only the starts are. In 400 flights, the kites spent from 28% to 72% of the drift on the left. Mirrored pairs would make that half, but a player could then learn a path from its twin.
 6. **Should a damaged logbook keep its good half?** A bad best hides a good chart, and the other way round, and the player isn't told. The page never saves such a logbook itself. Each half could be read by itself.
 
@@ -34,6 +33,7 @@ Point with the mouse and click, or use ← → and Enter. Each key turns the bea
 |-|-|-|
 | **A headphone check comes before any scoring.** | A check has three hums for each ear and two for both, and asks for each where its answer is marked, with no wind. There's no verdict before the last hum. The pass is given exactly when all eight are named rightly, so one answer throughout never passes, and nor does someone with a dead earpiece who goes by sound and silence. A new check takes the pass away, and without it there's no menu, flight or crosswind. Headphones count as backward exactly when all six one-ear hums are swapped and the other two are named Both. | That the synth leaves the other ear silent, that a hum in both gives each ear the samples of a one-ear hum, that each button and key gives its own answer, that the order changes, and that a reload asks again. |
 | **The volume stays under a fixed ceiling.** | No sample that the synth writes is beyond a quarter of full scale (−12 dBFS). That's because a limiter checks every sample at run time. The compiler also lets only speaker.stet use Web Audio. | That the limiter isn't needed, and so doesn't distort, that speaker.stet doesn't take the sound over the ceiling, that no audio or video tag plays beside it, and that a hidden tab is silent. |
+| **Nothing is answered or marked while the page's volume is 0.** | At 0, no step takes an answer, marks a drift or gives the pass. Changing the volume changes nothing else, so the same hum carries on. The player counts as held up exactly when it's 0 and a hum or a kite is waiting to be answered or followed. The menu, Practice and going on from lanterns work at any volume. | That the slider sets that volume, that the page says "The sound is off. Turn it up to go on." when the player is held up, and that a drift then gets the rest of its time. |
 | **Each set has equal numbers of trials on both sides.** | A flight starts two low and two high kites on each side. A crosswind's clues are always on opposite sides, and each flute's timing is on the left four times and on the right four times. The sound that a set asks for is its current trial's, wherever the beam is, and each answer is the beam's direction, filed under that trial. No trial is skipped or answered twice, and adding a set with a kite still to answer never changes the best score or the saved chart. | That the speaker is told of each change, that the synth gives each place its delay and level, that each side has near and far kites alike, and that each set is shuffled afresh. |
 | **Conflicting clues measure preference, and are never marked wrong.** | A scored kite's two clues always agree. In a crosswind, any direction is accepted and kept as it was given, going on never depends on it, and adding the set to the logbook never changes the best score. A set has each conflict both ways round, and the same conflicts for both flutes. | That the screen passes no judgment. |
 

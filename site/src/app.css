@@ -15,3 +15,23 @@ h1 {
   letter-spacing: 0;
   color: var(--soft-ink);
 }
+
+/* It lies over the sky, so that nothing moves when it comes or goes. */
+.sound-off {
+  grid-area: sky;
+  z-index: 2;
+  place-self: start center;
+  padding: 0.3rem 0.9rem;
+  border: 1px solid var(--lantern);
+  border-radius: 2rem;
+  background: #0d1538;
+  color: var(--lantern);
+  pointer-events: none;
+}
+
+@media (max-height: 32rem) and (min-width: 44rem) {
+  .sound-off {
+    grid-area: bar;
+    align-self: center;
+  }
+}

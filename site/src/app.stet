@@ -44,6 +44,9 @@ view Page() {
       :flight(flight) => <FlightScreen flight={flight}/>
       :practice(practice) => <PracticeScreen practice={practice}/>
     }
+    if game.is_held_up {
+      <p class="sound-off" role="alert">"The sound is off. Turn it up to go on."</p>
+    }
     <dialog.ConfirmDialog/>
   </main>
 }

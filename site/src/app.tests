@@ -35,6 +35,30 @@ test "a browser that can't make sound says so, and can be tried again" {
   expect tab.is_visible("Volume")
 }
 
+test "at volume 0, the menu, Practice and going on from lanterns work, with no word of the sound" {
+  sound_is_off = "The sound is off. Turn it up to go on."
+  tab = at_menu()
+  tab.set_frame_rate(5)
+  choose(tab, each("Night flight", "Crosswind"))
+  wait(600ms)
+  tab.press("enter")
+  wait(8s)
+  tab.type("Volume", "0")
+  expect not tab.is_visible(sound_is_off)
+  tab.click("Next kite")
+  wait(600ms)
+  tab.press_in(horizon, "enter")
+  expect tab.has_text(css(".progress"), "Kite 2 of") and tab.count(css(".pointed")) == 0
+  expect tab.is_visible(sound_is_off)
+
+  tab.click("Menu")
+  tab.click("Leave")
+  expect not tab.is_visible(sound_is_off)
+  choose(tab, "Practice")
+  tab.press("right")
+  expect heard_clues() == Clues.at(2) and not tab.is_visible(sound_is_off)
+}
+
 // A set that came round again could be answered from memory.
 test "starting a set again gives other kites" {
   tab = at_menu()

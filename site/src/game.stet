@@ -17,6 +17,7 @@ pub live scene = @session.scene
 pub live aim = @session.aim
 pub live can_aim = @scene.can_aim()
 pub live volume = @session.volume
+pub live is_held_up = @session.is_held_up()
 
 pub var has_no_sound = false
 var is_visible = true
@@ -124,7 +125,7 @@ pub fn show_saved_chart() {
 
 // The drift goes by frames and not by a timer, so it waits while the tab is hidden.
 task drift {
-  run while @scene.is_drifting() and not settle.running and not leave.running
+  run while @scene.is_drifting() and not @is_held_up and not settle.running and not leave.running
 
   tick = F64(tick_milliseconds)
   var last_frame = await Window.next_frame(), owed = 0.0

@@ -59,6 +59,15 @@ pub fn Scene.can_aim(self) -> Bool {
   }
 }
 
+// Whether it can't go on until the player has listened to something.
+pub fn Scene.needs_hearing(self) -> Bool {
+  match self {
+    :check(check) => check.playing() is not none
+    :flight(_) | :crosswind(_) => @can_aim()
+    else => false
+  }
+}
+
 pub fn Scene.is_drifting(self) -> Bool { self is :flight(flight) and flight.stage() == :following }
 
 // Whether it's a set that has all of its answers, and so belongs in the logbook.

@@ -64,6 +64,19 @@ pub fn Session.set_volume(edit self, volume: Volume) {
   @volume = volume
 }
 
+// Whether the player has to turn the sound up to go on.
+pub fn Session.is_held_up(self) -> Bool {
+  claim result
+    == (@volume == 0 and match @scene {
+      :check(check) => check.answers.size < 8
+      :flight(flight) => flight.stage() is :finding | :following
+      :crosswind(crosswind) => crosswind.round < 16 and crosswind.answers.size == crosswind.round
+      else => false
+    })
+
+  @volume == 0 and @scene.needs_hearing()
+}
+
 pub fn Session.mix(self, is_visible: Bool) -> Mix {
   claim if is_visible {
     result.hum == @scene.hum(@aim) and result.volume == @volume
@@ -90,9 +103,10 @@ pub fn Session.start_check(edit self, edit rng: Rng) {
   self = Session { scene: :check(Check(edit rng)), volume: @volume }
 }
 
-// This step, `point` and `next_round` return false if the scene wasn't waiting for them.
+// This step, `point` and `next_round` return false if the scene wasn't waiting for them. This and
+// `point` also do while the sound is off.
 pub fn Session.answer_check(edit self, heard: Heard) -> Bool {
-  claim result == (old @scene is :check(check) and check.answers.size < 8)
+  claim result == (@volume > 0 and old @scene is :check(check) and check.answers.size < 8)
   claim if not result { identical(self, old self) }
 
   // The pass is given exactly when this answer is the eighth right one. Until then it's recorded.
@@ -105,7 +119,7 @@ pub fn Session.answer_check(edit self, heard: Heard) -> Bool {
   }
 
   :check(check) = @scene else return false
-  if check.playing() is none { return false }
+  if check.playing() is none or @is_held_up() { return false }
   var answered = copy check
   answered.answer(heard)
   pass = answered.pass()
@@ -177,8 +191,8 @@ pub fn Session.point(edit self) -> Bool {
   claim never panics
   claim @aim == old @aim
   claim result == match old @scene {
-    :flight(was) => was.stage() == :finding
-    :crosswind(was) => not was.is_finished() and was.revealed() is none
+    :flight(was) => @volume > 0 and was.stage() == :finding
+    :crosswind(was) => @volume > 0 and not was.is_finished() and was.revealed() is none
     else => false
   }
 
@@ -195,7 +209,7 @@ pub fn Session.point(edit self) -> Bool {
       and heard.place == :sky(answer.clues)
   }
 
-  if not @scene.can_aim() or @scene.is_drifting() { return false }
+  if not @scene.can_aim() or @scene.is_drifting() or @is_held_up() { return false }
   match edit @scene {
     :flight(flight) => flight.point(@aim)
     :crosswind(crosswind) => crosswind.point(@aim)
@@ -215,12 +229,13 @@ fn after_pointing(flight: Flight, aim: Bearing) -> Flight {
 // One tick of a drift, at which the beam's direction is noted.
 pub fn Session.follow(edit self) {
   claim @aim == old @aim
-  claim if old @scene is :flight(was) {
+  claim if @volume > 0 and old @scene is :flight(was) {
     @scene == :flight(after_following(was, @aim))
   } else {
     identical(self, old self)
   }
 
+  if @is_held_up() { return }
   if edit @scene is :flight(flight) { flight.follow(@aim) }
 }
 

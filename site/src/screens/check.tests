@@ -125,3 +125,18 @@ test "hearing nothing never passes, and the page waits for the last hum to say s
 
   expect tab.texts(role(:alert)) == ["Left and right weren't clear"]
 }
+
+test "no button or key answers a hum while the volume is 0" {
+  tab = at_check()
+  for _ in 0..7 { choose(tab, humming_ear()) }
+  hum = heard().hum
+  tab.type("Volume", "0")
+  for label in ["Left", "Right", "Both", "I hear nothing"] { choose(tab, label) }
+  for key in ["left", "right", "up"] { tab.press(key) }
+  expect tab.texts(role(:status)) == ["Headphone check: hum 8 of 8"]
+  expect tab.texts(role(:alert)) == ["The sound is off. Turn it up to go on."]
+  tab.type("Volume", "1")
+  expect heard().hum == hum and tab.count(role(:alert)) == 0
+  tab.click(humming_ear())
+  expect tab.is_visible(passed) and heard().volume == 1
+}
