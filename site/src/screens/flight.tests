@@ -214,3 +214,32 @@ fn stay_on_the_sound(tab: BrowserTab, milliseconds: Int) {
     wait(20ms)
   }
 }
+
+// The window is 1280 wide, so 40° is 261 pixels from its middle.
+test "the mouse steers a drift from just under the horizon, where a click answers nothing" {
+  tab = at_flight()
+  tab.press("enter")
+  wait(1s)
+  tab.point_at(horizon, 379.0, 200.0)
+  expect drawn_at(tab, ".beam") == -40
+  tab.point_at(css(".ground"), 901.0, 4.0)
+  expect drawn_at(tab, ".beam") == 40
+  wait(7s)
+  expect line(tab, ".pointed")[140] == 40
+
+  tab.click("Next kite")
+  wait(600ms)
+  tab.point_at(css(".ground"), 901.0, 4.0)
+  tab.pointer_down()
+  tab.pointer_up()
+  expect headline(tab) == finding and drawn_at(tab, ".beam") == 0
+}
+
+test "a click on one of the ruler's numbers is on the ground, and answers nothing" {
+  tab = at_flight()
+  number = tab.bounding_box(css(".ruler span", text: "0°"))
+  tab.point_at(css("main"), number.x + number.width / 2.0, number.y + number.height / 2.0)
+  tab.pointer_down()
+  tab.pointer_up()
+  expect headline(tab) == finding
+}
