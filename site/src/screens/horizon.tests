@@ -61,3 +61,34 @@ test "the keyboard can point at every bearing" {
     expect tab.attribute(horizon, "aria-valuenow") == "{side * degrees}"
   }
 }
+
+// Moves the mouse to each tick of the ruler, at depths from the ruler's to the window's foot.
+fn sweep_ground(tab: BrowserTab, at_each: fn(Int)) {
+  ground = tab.bounding_box(css(".ground"))
+  for depth in [3.0, 16.0, ground.height / 2.0, ground.height - 2.0] {
+    for bearing in -90..=90 by 15 {
+      tab.point_at(css("main"), ground.width * (0.5 + F64(bearing) / 196.0), ground.y + depth)
+      at_each(bearing)
+    }
+  }
+}
+
+test "all over the ground, the mouse does nothing until a drift, and then steers" {
+  set_time_limit(120s)
+  (width, height) = each((390, 760), (760, 390), (1280, 760))
+  tab = at_menu()
+  tab.resize(width, height)
+  choose(tab, "Night flight")
+  wait(600ms)
+  sweep_ground(tab, _ => {
+    tab.pointer_down()
+    tab.pointer_up()
+    expect answered_kite(tab) is none and tab.attribute(horizon, "aria-valuenow") == "0"
+  })
+
+  tab.click(horizon)
+  wait(1s)
+  sweep_ground(tab, bearing => {
+    expect tab.attribute(horizon, "aria-valuenow") == "{bearing}"
+  })
+}
