@@ -25,7 +25,7 @@ Set a gentle volume, and pass the headphone check by saying where each of eight 
 - **Night flight.** Point to each of eight hidden kites, and then follow it for seven seconds as it drifts. Lanterns then show where it really went, beside your own trail. Finding and following are each worth 50 points, less one for each degree that you were off.
 - **Crosswind.** For sixteen kites, timing says one side and loudness says the other. Point to wherever it seems to be. A chart then shows how far your answers went toward each clue, for low flutes and for high ones.
 
-Point with the mouse and click, or use ← → and Enter. Each key turns the beam 2°, or 1° with Shift. On a touch screen, slide the beam and tap "It's there". The browser remembers your best flight and your latest chart.
+Point with the mouse and click, or use ← → and Enter. Each key turns the beam 2°, or 1° with Shift. During a drift, the mouse steers over the ground too. On a touch screen, slide the beam and tap "It's there". The browser remembers your best flight and your latest chart.
 
 ## The rules, and how they're kept
 
@@ -89,7 +89,7 @@ test/listen.py records Chromium's real output at full volume. It passes the head
 - Timing follows Woodworth's formula, up to 0.66 ms, and loudness follows the same curve, up to 15 dB. A real head shades low notes far less than that. Both flutes get the same clues here, so that a difference on the chart comes from the listener.
 - Low flutes are 196 to 785 Hz, and high ones are three octaves up. That's on either side of about 1,400 Hz, where ears stop following the timing of each wave.
 - An answer beyond a clue counts as an answer at it.
-- Answers are ignored for half a second after each step, so that a double click can't answer a hum unheard. A click answers only if it began in the sky.
+- Answers are ignored for half a second after each step, so that a double click can't answer a hum unheard. A click answers only if it began in the sky, and the ruler's numbers are on the ground.
 
 ## The code
 

@@ -1,3 +1,4 @@
+import ../art/sky_map { bearing_under }
 import ../bearing { describe }
 import ../flight { Flight, kite_count }
 import ../game
@@ -12,7 +13,16 @@ pub view FlightScreen(flight: Flight) {
   <Horizon>
     if flight.attempt() is some(attempt) { <Trails attempt={attempt}/> }
   </Horizon>
-  <section class="ground">
+  <section
+    class="ground"
+    class.steering={@stage == :following}
+    // The ground is as wide as the sky, so a mouse that dips under the horizon keeps its bearing.
+    on.pointermove={
+      if @stage == :following and not event.touch {
+        game.aim_at(bearing_under(event.x, event.width))
+      }
+    }
+  >
     if flight.hum() is some(hum) {
       <p class="progress">
         "Kite {flight.round + 1} of {kite_count} · {hum.flute.label} · Score {flight.points()}"

@@ -134,6 +134,11 @@ test "a finger slides the beam, and answers by the button" {
   expect headline(tab) == finding
   tab.tap("It's there")
   expect headline(tab) == drifting and drawn_at(tab, ".found") == -49
+
+  // A thumb that rests on the ground doesn't pull the beam away.
+  tab.finger_down(css(".ground"), 900.0, 100.0)
+  tab.finger_move(css(".ground"), 940.0, 100.0)
+  expect drawn_at(tab, ".beam") == -49
 }
 
 data Tally { kites: Int = 0, finding: Int = 0, following: Int = 0 }

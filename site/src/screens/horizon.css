@@ -23,6 +23,9 @@
 /* The beam shows the focus, since a ring round the whole sky would spoil the night. */
 .horizon:focus-visible .beam { background-size: 4px 100%, auto }
 
+/* The ruler belongs to the sky but hangs over the ground, where a press is no answer. */
+.ruler { pointer-events: none }
+
 .ruler span {
   position: absolute;
   top: 100%;

@@ -1,0 +1,4 @@
+.steering {
+  cursor: crosshair;
+  user-select: none;
+}
