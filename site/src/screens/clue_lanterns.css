@@ -28,8 +28,17 @@ i {
   box-shadow: 0 0 2rem 0.3rem color-mix(in srgb, currentColor 70%, transparent);
 }
 
+/* Near either end of the sky, a label slides in from its lantern just far enough to stay whole. */
 span {
+  translate: clamp(50% + 2px - var(--across), 0px, 100cqw - var(--across) - 50% - 2px);
   padding-inline: 0.5rem;
   border-radius: 1rem;
   background: #0d1538;
+}
+
+@media (max-height: 32rem) {
+  i {
+    width: 1.3rem;
+    height: 1.6rem;
+  }
 }

@@ -6,3 +6,7 @@
   color: var(--firefly);
   font-size: 0.9rem;
 }
+
+@media (max-height: 32rem) {
+  .pointed { top: 6% }
+}

@@ -16,7 +16,7 @@ pub view FlightSummary(flight: Flight) {
     <Ruler/>
     <Listener aim={none}/>
     for i, attempt in @attempts key i {
-      <Found attempt={attempt} height={82.0 - 17.0 * F64(i % 4)} order={i}/>
+      <Found attempt={attempt} height={86.0 - 19.0 * F64(i % 4)} order={i}/>
     }
   </section>
   <section class="ground">
@@ -55,6 +55,7 @@ view Found(attempt: Attempt, height: F64, order: Int) {
     bearing={attempt.kite.start}
     height={height}
     class="found"
+    class.left={attempt.kite.start < 0}
     style.animation-delay="{120 * order}ms"
   >
     <b>"{attempt.points()}"</b>

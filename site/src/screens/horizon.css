@@ -1,4 +1,5 @@
 .horizon {
+  container-type: inline-size;
   z-index: 1;
   cursor: crosshair;
   touch-action: none;

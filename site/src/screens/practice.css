@@ -23,3 +23,18 @@
   background: var(--ink);
   color: #0b1230;
 }
+
+/* A low sky only just fits the kite, both labels and the listener, one above the other. */
+@media (max-height: 32rem) {
+  .rig {
+    position: absolute;
+    inset: -13% 0 13%;
+    pointer-events: none;
+  }
+
+  .steered {
+    --kite-width: 3.2rem;
+
+    margin-bottom: 0.6rem;
+  }
+}

@@ -11,10 +11,12 @@ pub view PracticeScreen(practice: Practice) {
   live clues = practice.clues(game.aim)
 
   <Horizon>
-    <Aloft bearing={game.aim} height={66.0} class="steered">
-      <LitKite flute={practice.flute}/>
-    </Aloft>
-    if practice.mode != :both { <ClueLanterns clues={@clues} height={36.0}/> }
+    <div class="rig">
+      <Aloft bearing={game.aim} height={66.0} class="steered">
+        <LitKite flute={practice.flute}/>
+      </Aloft>
+      if practice.mode != :both { <ClueLanterns clues={@clues} height={36.0}/> }
+    </div>
   </Horizon>
   <section class="ground">
     <p>"Steer the kite across the sky, and hear it move."</p>
