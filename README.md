@@ -22,7 +22,7 @@ The brief leaves these open, so each is as it was first built.
 Set a gentle volume, and pass the headphone check by saying where each of eight hums is: Left (←), Right (→) or Both (↑). "I hear nothing" is an answer too, but never passes. Then there are three things to do.
 
 - **Practice.** Steer a lit kite and hear it move. Try each clue alone, or set them against each other.
-- **Night flight.** Point to each of eight hidden kites, and then follow it for seven seconds as it drifts. Lanterns then show where it really went, beside your own trail. Finding and following are each worth 50 points, less one for each degree that you were off.
+- **Night flight.** Point to each of eight hidden kites, and then follow it for seven seconds as it drifts. Lanterns then show where it really went, beside your own trail, with time running up the sky. Finding and following are each worth 50 points, less one for each degree that you were off.
 - **Crosswind.** For sixteen kites, timing says one side and loudness says the other. Point to wherever it seems to be. A chart then shows how far your answers went toward each clue, for low flutes and for high ones.
 
 Point with the mouse and click, or use ← → and Enter. Each key turns the beam 2°, or 1° with Shift. During a drift, the mouse steers over the ground too. On a touch screen, slide the beam and tap "It's there". The browser remembers your best flight and your latest chart.

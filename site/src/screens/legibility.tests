@@ -107,3 +107,34 @@ test "the summary's scores can be read at each size, however near its kites begi
     }
   }
 }
+
+test "a kite's lanterns mark the start and the end as time, and say which trail is the player's" {
+  set_time_limit(120s)
+  (side, aim) = each((-1, 90), (1, -90), (1, 0))
+  tab = at_menu()
+  tab.set_frame_rate(5)
+  choose(tab, "Night flight")
+  loop {
+    wait(600ms)
+    steer(tab, aim)
+    tab.press("enter")
+    wait(1s)
+    expect tab.count(css(".moment")) == 0
+    wait(7s)
+    if side * heard_clues().timing > 0 { break }
+    tab.click("Next kite")
+  }
+
+  expect tab.texts(css(".time")) == ["End: 7 seconds", "Start: 0 seconds"]
+  expect tab.texts(css(".yours")) == ["Your trail is the green line"]
+  for (width, height) in sizes {
+    tab.resize(width, height)
+    expect_legible(tab, ".moment span")
+    expect (tab.bounding_box(css(".end .time")).x > F64(width / 2)) == (side < 0)
+
+    // Each line runs through that end of the player's trail.
+    (start, end) = (tab.bounding_box(css(".start")), tab.bounding_box(css(".end")))
+    ends = tab.bounding_boxes(css(".firefly")).map(dot => dot.y + dot.height / 2.0)
+    expect ends[0].is_near(start.y, 1.0) and ends[1].is_near(end.y + end.height, 1.0)
+  }
+}

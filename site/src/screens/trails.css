@@ -50,3 +50,39 @@ i {
 .lantern.first i { scale: 1.7 }
 
 .revealed { animation: kindle 0.6s 0.55s both }
+
+/* The words go above the end's line and below the start's, where no trail can cross them. */
+.moment {
+  position: absolute;
+  inset-inline: 0;
+  display: flex;
+  justify-content: space-between;
+  border: 0 dashed var(--edge);
+  font-size: 0.8rem;
+  line-height: 1.4;
+  white-space: nowrap;
+  pointer-events: none;
+  animation: kindle 0.9s both;
+}
+
+.mirrored { flex-direction: row-reverse }
+.end { padding: 0 0.4rem 0.45rem; border-bottom-width: 1px }
+.start { padding: 0.8rem 0.4rem 0; border-top-width: 1px }
+
+span {
+  display: flex;
+  align-items: center;
+  gap: 0.3rem;
+  padding-inline: 0.45rem;
+  border-radius: 1rem;
+  background: #0d1538;
+}
+
+.yours { color: var(--firefly) }
+
+.yours::before {
+  content: "";
+  width: 0.8rem;
+  height: 2.5px;
+  background: currentColor;
+}

@@ -2,7 +2,7 @@
 import ../art/lit_kite { LitKite }
 import ../art/sky_map { across }
 import ../bearing { Bearing }
-import ../kite { drift_ticks }
+import ../kite { drift_ticks, tick_milliseconds }
 import ../score { Attempt }
 import ./horizon { Aloft }
 
@@ -23,7 +23,21 @@ pub view Trails(attempt: Attempt) {
   if @pointed.last() is some(latest) {
     <Aloft bearing={latest} height={height_at(attempt.trace.size)} class="firefly"><i></i></Aloft>
   }
-  if attempt.is_complete() { <Lanterns attempt={attempt}/> }
+  if attempt.is_complete() {
+    <Key is_on_right={attempt.kite.end < 0}/>
+    <Lanterns attempt={attempt}/>
+  }
+}
+
+// The times keep to the side that the kite doesn't end on, so they mustn't show before it's lit.
+view Key(is_on_right: Bool) {
+  <div class="moment end" class.mirrored={is_on_right} style.bottom="{height_at(drift_ticks)}%">
+    <span class="time">"End: {drift_ticks * tick_milliseconds / 1000} seconds"</span>
+  </div>
+  <div class="moment start" class.mirrored={is_on_right} style.top="{100.0 - height_at(0)}%">
+    <span class="time">"Start: 0 seconds"</span>
+    <span class="yours">"Your trail is the green line"</span>
+  </div>
 }
 
 view Lanterns(attempt: Attempt) {
