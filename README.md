@@ -9,14 +9,6 @@ It's written in Stet, whose pages are experimental. It has been tried only in Ch
     stet test --thorough --scripts    # runs the tests (some need Chromium, and one Python)
     stet release                      # writes site/dist, to be served over https
 
-## Questions for the owner
-
-The brief leaves these open, so each is as it was first built.
-
-2. **Should high flutes carry timing that an ear can use?** Their wave repeats about every millisecond. For two of the three notes at 60°, and one at 45°, the samples match a lead in the wrong ear about as well as the true one (within 1%). Only a slow swell and breath tell them apart, so the high row may say "loudness" for nearly everyone. A fast flutter would carry timing, but would change the sound, and someone should hear it first.
-5. **Should the drifts be even on both sides too?** Only the starts are. In 400 flights, the kites spent from 28% to 72% of the drift on the left. Mirrored pairs would make that half, but a player could then learn a path from its twin.
-6. **Should a damaged logbook keep its good half?** A bad best hides a good chart, and the other way round, and the player isn't told. The page never saves such a logbook itself. Each half could be read by itself.
-
 ## How to play
 
 Set a gentle volume, and pass the headphone check by saying where each of eight hums is: Left (←), Right (→) or Both (↑). "I hear nothing" is an answer too, but never passes. Then there are three things to do.
@@ -72,22 +64,27 @@ If saved text breaks either rule, all of it is set aside. The page then opens wi
 ### Where the proofs stop
 Every step of the game is a method of `Session`, whose claims cover any that's added later. Claims in app.stet and game.stet cover the page's handlers and tasks: the speaker only gets a mix that a session gave, only one task saves, and each kind of answer has one way in. A press that names an ear or points is passed on once, unless the page is still settling. These rest on Stet's experimental model of a page.
 
-Nothing that's drawn is proved, and nor is which handler a control calls. Page tests play by ear, from what's sent to the speaker, and read back the figures and drawings. The synth's tests measure the delay and the level in its samples, for every conflict on every flute and note.
+Nothing that's drawn is proved, and nor is which handler a control calls. Page tests play by ear, from what's sent to the speaker, and read back the figures and drawings. At 390×760, 760×390 and 1280×760, they check that the clues' labels, the summary's scores and the lanterns' labels are whole and clear, and that the ground steers a drift but never answers. The synth's tests measure the delay and the level in its samples, for every conflict on every flute and note.
 
 test/listen.py records Chromium's real output at full volume. It passes the headphone check by ear, and measures the delay and the level of both flutes in Practice, of a hidden kite and of a crosswind's round. No sample of the whole visit may reach the ceiling, even with a low flute square to one ear and the wind blowing.
 
 ## What it can't know
 
 - The ceiling limits the signal. How loud that is depends on your device and your headphones.
-- The check catches swapped channels. It catches mono and dead ones only if the listener says what they hear, and doesn't guess. Well-spaced loudspeakers can pass it.
+- The page knows only its own volume. It can't tell that a device is muted, or too quiet to hear, and a set that's answered like that still counts.
+- The check catches swapped, mono and dead channels, short of lucky guesses. Guessing three, three and two passes one time in 560, or one time in 10 with one working earpiece. Well-spaced loudspeakers can pass it.
+- A pass lasts until a reload or a new check, so it outlasts unplugging the headphones.
 - The chart is no hearing test. It rests on eight answers for each flute, and someone who always points timidly will seem to trust both clues.
 
 ## Choices that the brief left open
 
-- A trial's side is where its kite starts. It may drift across the middle afterward.
+- The check may be retried freely.
+- Only a kite's start counts as its side. It may drift across the middle afterward, so a flight's drifts needn't be even.
+- At volume 0 the beam still moves. Turning it up carries on at once, with no pause.
+- A damaged logbook is set aside whole, even if half of it is good, and the player isn't told.
 - Twenty times a second, the beam is marked against the place that's being played, and then the sound moves on. No allowance is made for the time that a listener, or a wireless headset, takes to catch up.
 - Timing follows Woodworth's formula, up to 0.66 ms, and loudness follows the same curve, up to 15 dB. A real head shades low notes far less than that. Both flutes get the same clues here, so that a difference on the chart comes from the listener.
-- Low flutes are 196 to 785 Hz, and high ones are three octaves up. That's on either side of about 1,400 Hz, where ears stop following the timing of each wave.
+- Low flutes are 196 to 785 Hz, and high ones are three octaves up. That's on either side of about 1,400 Hz, where ears stop following the timing of each wave. So a high flute's timing is a weak clue, and it's left so, since that's what the chart is meant to show.
 - An answer beyond a clue counts as an answer at it.
 - Answers are ignored for half a second after each step, so that a double click can't answer a hum unheard. A click answers only if it began in the sky, and the ruler's numbers are on the ground.
 
