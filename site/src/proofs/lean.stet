@@ -85,7 +85,5 @@ proof fn one_spot_bears_out_both(answers: [Answer], flute: Flute, spot: Bearing)
   require answers.all(answer => answer.pointed == spot)
   claim is_borne_out(answers, flute, :both)
 
-  prove every one in answers { 99 <= one.lean() + reversed(one).lean() <= 101 } by {
-    a_favorite_spot_is_no_lean(one, reversed(one))
-  }
+  prove every one in answers { 99 <= one.lean() + reversed(one).lean() <= 101 }
 }
