@@ -17,7 +17,24 @@ Set a gentle volume, and pass the headphone check by saying where each of eight 
 - **Night flight.** Point to each of eight hidden kites, and then follow it for seven seconds as it drifts. Lanterns then show where it really went, beside your own trail, with time running up the sky. Finding and following are each worth 50 points, less one for each degree that you were off.
 - **Crosswind.** For sixteen kites, timing says one side and loudness says the other. Point to wherever it seems to be. A chart then shows how far your answers went toward each clue, for low flutes and for high ones.
 
-Point with the mouse and click, or use ← → and Enter. Each key turns the beam 2°, or 1° with Shift. During a drift, the mouse steers over the ground too. On a touch screen, slide the beam and tap "It's there". The browser remembers your best flight and your latest chart.
+Point with the mouse and click, or use ← → and Enter. Each key turns the beam 2°, or 1° with Shift. During a drift, the mouse steers over the ground too. On a touch screen, slide the beam and tap "It's there".
+
+### Listeners
+The welcome screen asks who's listening, with the last listener already chosen. At first there's one, "Me". Listeners can be added (up to 30), renamed and removed. A name is trimmed, has 1 to 24 characters, and differs from the others, ignoring case. A refusal says why. Removing asks first, and takes that listener's record with it. The only listener can't be removed.
+
+"Change listener", on the menu, returns to the welcome screen and takes the pass away, whoever is then chosen. Nothing done in another tab changes who's playing in this one. If they're removed there, their unfinished set is filed under nobody, and the page says so.
+
+### The logbook
+Each listener has their own best flight and their latest 20 whole crosswinds, and a 21st drops the oldest. Each set opens its own chart, and has a tick, "Count this set". The ticked sets make the combined chart that heads the logbook.
+
+"Download my answers" saves all of the listener's kept sets as kite-answers.csv, with a line for each answer:
+
+    set,finished,counted,kite,flute,timing_deg,loudness_deg,pointed_deg,lean_percent
+    2,2027-01-09T20:15:07Z,yes,16,high,60,-30,-30,0
+
+Sets are numbered from 1, oldest first, and kites in the order played. `finished` is UTC, and left is negative.
+
+A logbook from before there were listeners becomes Me's, with the same best. Its chart is a ticked set, listed as "Earlier", whose `finished` is empty.
 
 ## The rules, and how they're kept
 
@@ -53,6 +70,12 @@ It's proved that each lean is as defined, that each flute's average is of its ow
 The sentence that reports this, the rows, and the average's bounds of 40 and 60 are only tested.
 
 Someone who points at random, evenly along the horizon, is still told that they trust one clue, for at least one flute, in about 8% of sets. They're told that they trust both clues, for at least one flute, in about 11%.
+
+### The combined chart
+It uses just the listener's ticked sets, and with none it asks for one and states nothing. For each flute:
+- The average is of all their answers' leans, and each dot is one set's average.
+- Each of the four pairs is the unrounded mean of every lean for that conflict and its reverse, across those sets. The average picks the finding, and these pairs must bear it out, by the bounds above.
+- "Both clues" also needs at least three quarters of the sets' own pairs to be from 30 to 70. Otherwise enough random pointing would average out to "both".
 
 ### What's saved
 A set is saved as soon as it has its last answer. Between its first answer and its last, the Menu button asks before leaving it, and so does the browser before a reload, where it allows that. Which sets are due to be saved or asked about is proved, and so is what the logbook keeps of one. That the page then saves or asks is only tested.
