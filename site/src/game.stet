@@ -157,7 +157,9 @@ pub action leave() {
   detail = "A set only counts once it's finished."
   is_sure = not @scene.is_midway()
     or await dialog.confirm(leave_question, detail: detail, accept: "Leave", decline: "Stay")
-  if is_sure { @session.go_to_menu() }
+
+  // The question would hand the focus back to the Menu button, where Enter would ask it again.
+  if is_sure { @session.go_to_menu() } else { Window.focus("horizon") }
 
   // Staying settles too, since the question's buttons lie over the sky.
   settle()

@@ -69,6 +69,25 @@ test "leaving after an answer asks first" {
   expect tab.texts(css("h2")) == ["You heard it straight ahead"]
 }
 
+test "after staying, the keys go back to the kite" {
+  tab = at_crosswind()
+  tab.press("enter")
+  is_lit = each(true, false)
+  if not is_lit { choose(tab, "Next kite") }
+  tab.press_in("Menu", "enter")
+  wait(1s)
+  match each("click", "enter", "escape") {
+    "click" => tab.click("Stay")
+    key => tab.press_in("Stay", key)
+  }
+
+  wait(600ms)
+  expect tab.is_focused(horizon)
+  tab.press("enter")
+  expect tab.texts(css("h2"))
+    == [if is_lit { "Where does it seem to be?" } else { "You heard it straight ahead" }]
+}
+
 test "sliding off the Menu button into the sky doesn't answer" {
   tab = at_crosswind()
   tab.hover("Menu")
