@@ -69,13 +69,18 @@ It's proved that each lean is as defined, that each flute's average is of its ow
 
 The sentence that reports this, the rows, and the average's bounds of 40 and 60 are only tested.
 
-Someone who points at random, evenly along the horizon, is still told that they trust one clue, for at least one flute, in about 8% of sets. They're told that they trust both clues, for at least one flute, in about 11%.
-
 ### The combined chart
 It uses just the listener's ticked sets, and with none it asks for one and states nothing. For each flute:
 - The average is of all their answers' leans, and each dot is one set's average.
 - Each of the four pairs is the unrounded mean of every lean for that conflict and its reverse, across those sets. The average picks the finding, and these pairs must bear it out, by the bounds above.
 - "Both clues" also needs at least three quarters of the sets' own pairs to be from 30 to 70. Otherwise enough random pointing would average out to "both".
+
+Someone who points at random, evenly along the horizon, is still sometimes given a finding for at least one flute. These figures are from a simulation, and a test keeps the code near them.
+
+| Random pointing is told that it trusts | After 1 set | After 5 | After 20 |
+|-|-|-|-|
+| One clue | 7.5% | 5.1% | 0.13% |
+| Both clues | 11.2% | 3.0% | about 0.001% |
 
 ### What's saved
 A set is saved as soon as it has its last answer. Between its first answer and its last, the Menu button asks before leaving it, and so does the browser before a reload, where it allows that. Which sets are due to be saved or asked about is proved, and so is what the logbook keeps of one. That the page then saves or asks is only tested.

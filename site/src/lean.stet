@@ -78,7 +78,7 @@ spec fn lean_for(answer: Answer, flute: Flute) -> Int {
   if answer.flute == flute { answer.lean() } else { 0 }
 }
 
-spec fn total_lean(answers: [Answer], flute: Flute) -> Int {
+pub spec fn total_lean(answers: [Answer], flute: Flute) -> Int {
   answers.sum(answer => lean_for(answer, flute))
 }
 
@@ -150,14 +150,14 @@ pub fn clear_trust(answers: [Answer], flute: Flute) -> Trust? {
 }
 
 // A conflict and its reverse make a pair, in which a liking for either side cancels out.
-fn Answer.pairs_with(self, other: Answer) -> Bool {
+pub fn Answer.pairs_with(self, other: Answer) -> Bool {
   @flute == other.flute
     and @clues.timing == other.clues.loudness
     and @clues.loudness == other.clues.timing
 }
 
 // `total` is twice the pair's lean.
-table bears_out(found: Trust, total: Int) -> Bool {
+pub table bears_out(found: Trust, total: Int) -> Bool {
   :loudness | 0..=89    => true
   :both     | 60..=140  => true
   :timing   | 111..=200 => true
@@ -167,8 +167,11 @@ table bears_out(found: Trust, total: Int) -> Bool {
 // The chart's finding in a sentence, or none if either flute has no answers.
 pub fn finding(answers: [Answer]) -> Text? {
   if Flute.all.any(flute => average_lean(answers, flute) is none) { return none }
-  low = clear_trust(answers, :low)
-  high = clear_trust(answers, :high)
+  in_words(clear_trust(answers, :low), clear_trust(answers, :high))
+}
+
+// Each flute's finding is none if it has no clear lean.
+pub fn in_words(low: Trust?, high: Trust?) -> Text {
   if low is none and high is none {
     return "There's no clear lean for either low or high flutes."
   }

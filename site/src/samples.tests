@@ -1,7 +1,10 @@
 // Values that several files' tests start from.
 import json
 import random
+import ./clues { Clues }
+import ./flute { Flute }
 import ./headphones { Check, Pass }
+import ./lean { Answer }
 
 pub fn a_pass() -> Pass {
   var rng = random.new(1)
@@ -9,6 +12,38 @@ pub fn a_pass() -> Pass {
   while check.playing() is some(ear) { check.answer(:ear(ear)) }
   check.pass() else panic("every ear was named")
 }
+
+// A whole crosswind's answers, by a listener who points where the closure says.
+pub fn answered(listener: fn(Flute, Clues) -> Int) -> List<Answer> {
+  var answers = List<Answer>()
+  for (left, right) in [(-30, 30), (-45, 45), (-30, 60), (-60, 30)] {
+    for (timing, loudness) in [(left, right), (right, left)] {
+      clues = Clues { timing, loudness }
+      for flute in Flute.all {
+        answers.push(Answer { flute, clues, pointed: listener(flute, clues) })
+      }
+    }
+  }
+
+  answers
+}
+
+// In each of these, high flutes are answered at loudness. Low ones are answered at timing in T, at
+// loudness in L, and straight ahead in Z. A is T, apart from the pair whose clues are both 30° out,
+// which is answered at loudness.
+pub type Sample = t | l | z | a
+
+pub fn Sample.pointed(self, flute: Flute, clues: Clues) -> Int {
+  if flute == :high { return clues.loudness }
+  match self {
+    :a if clues.timing.abs() == 30 and clues.loudness.abs() == 30 => clues.loudness
+    :t | :a => clues.timing
+    :l => clues.loudness
+    :z => 0
+  }
+}
+
+pub fn Sample.answers(self) -> List<Answer> { answered((flute, clues) => @pointed(flute, clues)) }
 
 // A whole crosswind as the first release saved it, by a listener who pointed at timing for low
 // flutes and at loudness for high ones.
