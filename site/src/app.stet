@@ -8,6 +8,7 @@ import ./screens/check { CheckScreen }
 import ./screens/crosswind { CrosswindScreen }
 import ./screens/flight { FlightScreen }
 import ./screens/flight_summary { FlightSummary }
+import ./screens/logbook { LogbookScreen }
 import ./screens/menu { Menu }
 import ./screens/practice { PracticeScreen }
 import ./screens/volume { VolumeScreen, VolumeSlider }
@@ -18,9 +19,9 @@ import ./speaker { Speaker, WebAudio }
 with Speaker = WebAudio {}
 
 // These cover every handler and task on the page, including any that's added later. Nothing is
-// played but a mix that a session gave, and only one task saves.
+// played but a mix that a session gave, and only a finished set or a tick saves.
 claim before Speaker.play(mix) { Session.mix returned mix }
-claim never uses Storage.set except [game.save]
+claim never uses Storage.set except [game.save, game.count_set]
 
 // Each kind of answer has one way in, which waits for the page to settle.
 claim never uses Session.answer_check except [game.answer_check]
@@ -37,7 +38,8 @@ view Page() {
       :volume => <VolumeScreen/>
       :check(check) => <CheckScreen check={check}/>
       :menu => <Menu/>
-      :saved_chart => <ChartScreen answers={game.logbook.chart}/>
+      :logbook => <LogbookScreen logbook={game.logbook}/>
+      :saved_chart(serial) => <ChartScreen answers={game.logbook.set(serial)?.answers else []}/>
       :crosswind(crosswind) if crosswind.is_finished() => <ChartScreen answers={crosswind.answers}/>
       :crosswind(crosswind) => <CrosswindScreen crosswind={crosswind}/>
       :flight(flight) if flight.stage() == :finished => <FlightSummary flight={flight}/>

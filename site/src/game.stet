@@ -2,6 +2,7 @@
 import random { Rng }
 import router
 import storage
+import time { UnixSeconds }
 import widgets/dialog
 import ./bearing { Bearing, turned }
 import ./headphones { Heard }
@@ -111,16 +112,26 @@ pub fn next_round() {
 task save {
   run while @scene.is_complete()
 
+  now = UnixSeconds.of(Clock.now())
   match copy @scene {
     :flight(flight) => @saved.change(it => it.add_flight(flight))
-    :crosswind(crosswind) => @saved.change(it => it.add_crosswind(crosswind))
+    :crosswind(crosswind) => @saved.change(it => it.add_crosswind(crosswind, now))
     else => panic("only a set can be complete")
   }
 }
 
-pub fn show_saved_chart() {
-  @session.show_saved_chart()
+pub fn show_logbook() {
+  @session.show_logbook()
   settle()
+}
+
+pub fn show_saved_chart(serial: Size) {
+  @session.show_saved_chart(serial)
+  settle()
+}
+
+pub fn count_set(serial: Size, is_counted: Bool) {
+  @saved.change(it => it.count_set(serial, is_counted))
 }
 
 // The drift goes by frames and not by a timer, so it waits while the tab is hidden.

@@ -36,5 +36,5 @@ test "wherever a set is left, its answers have been saved or the player is asked
   expect is_asked_on_leaving(tab, each(Exit.all)) == (0 < answers < kites)
   kept = json.decode<Logbook>(tab.stored(:local, "logbook") else "\{}")
   expect (kept.best_points is not none) == (set == "Night flight" and answers == kites)
-  expect kept.chart.size == if set == "Crosswind" and answers == kites { 16 } else { 0 }
+  expect kept.sets.size == Int(set == "Crosswind" and answers == kites)
 }

@@ -1,5 +1,5 @@
 import random
-import ./samples { a_pass, a_saved_chart, saved_answer, saved_logbook }
+import ./samples { Sample, a_pass, a_saved_chart, saved_answer, saved_logbook }
 
 // A whole flight, flown without moving the beam.
 fn flown_at(aim: i8) -> Flight {
@@ -24,9 +24,11 @@ test "the better of two flights is kept, whichever came first" {
 
 fn is_read(text: Str) -> Bool { json.try_decode<Logbook>(text) is not none }
 
-test "what the first release saved is still read, and is written just as it was" {
-  text = saved_logbook(each(0, 512, 800), a_saved_chart())
-  expect json.encode(json.decode<Logbook>(text)) == text
+test "what the first release saved is still read, with its chart as a ticked set of no time" {
+  best = each(0, 512, 800)
+  logbook = json.decode_saved<Logbook>(saved_logbook(best, a_saved_chart()))
+  expect logbook.best_points == some(best)
+  expect logbook.sets == [KeptSet { answers: Sample.t.answers(), finished: none, is_counted: true }]
 }
 
 test "a best that no flight could earn is refused" {

@@ -1,7 +1,8 @@
 // A player for page tests, who knows only what the page shows and what it plays.
-import test_tabs { BrowserTab, css, open_tab, wait }
+import test_tabs { BrowserTab, css, open_tab, role, wait }
 import ./clues { Clues }
 import ./flute { Flute }
+import ./samples { Sample }
 import ./speaker { Speaker }
 import ./synth { Mix }
 
@@ -89,4 +90,29 @@ pub fn play_crosswind(tab: BrowserTab, listener: fn(Flute, Clues) -> Int) {
     tab.press("enter")
     choose(tab, if round < 16 { "Next kite" } else { "See my chart" })
   }
+}
+
+// These two start at the menu. This one ends there too.
+pub fn kept_sets(tab: BrowserTab) -> Int {
+  choose(tab, "See my logbook")
+  count = tab.count(role(:checkbox))
+  choose(tab, "Menu")
+  count
+}
+
+pub fn open_newest_set(tab: BrowserTab) {
+  choose(tab, "See my logbook")
+  open_set(tab, 1)
+}
+
+// The logbook's rows count from 1, at the top.
+pub fn open_set(tab: BrowserTab, row: Int) { choose(tab, css("tbody tr:nth-child({row}) button")) }
+
+pub fn tick(row: Int) -> Text { css("tbody tr:nth-child({row}) input") }
+
+// Plays a crosswind from the menu, and comes back there.
+pub fn play(tab: BrowserTab, sample: Sample) {
+  choose(tab, "Crosswind")
+  play_crosswind(tab, (flute, clues) => sample.pointed(flute, clues))
+  choose(tab, "Menu")
 }

@@ -15,7 +15,8 @@ pub type Scene =
   | practice(Practice)
   | flight(Flight)
   | crosswind(Crosswind)
-  | saved_chart
+  | logbook
+  | saved_chart(serial: Size)
 
 pub fn Scene.hum(self, aim: Bearing) -> Hum? {
   // A trial is played as its set asks, wherever the beam is, so aiming gives nothing away.
@@ -23,7 +24,7 @@ pub fn Scene.hum(self, aim: Bearing) -> Hum? {
   claim if self is :flight(flight) { result == flight.hum() }
   claim if self is :crosswind(crosswind) { result == crosswind.hum() }
   claim if self is :practice(practice) { result == practice.hum(aim) }
-  claim if self is :welcome | :menu | :saved_chart { result is none }
+  claim if self is :welcome | :menu | :logbook | :saved_chart(_) { result is none }
 
   // Clues conflict only where there's no score.
   claim if result is some(hum) and hum.place is :sky(clues) and clues.timing != clues.loudness {
@@ -31,7 +32,7 @@ pub fn Scene.hum(self, aim: Bearing) -> Hum? {
   }
 
   match self {
-    :welcome | :menu | :saved_chart => none
+    :welcome | :menu | :logbook | :saved_chart(_) => none
     :volume => Hum { flute: :low, note: :a, place: :sky(Clues.at(0)) }
     :check(check) => check.hum()
     :practice(practice) => practice.hum(aim)

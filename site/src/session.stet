@@ -132,17 +132,23 @@ pub fn Session.answer_check(edit self, heard: Heard) -> Bool {
   true
 }
 
-// Each of the next five steps does nothing without a pass.
+// Each of the next six steps does nothing without a pass.
 pub fn Session.go_to_menu(edit self) {
   claim @scene == if @pass is none { old @scene } else { :menu }
 
   if @pass is not none { @enter(:menu) }
 }
 
-pub fn Session.show_saved_chart(edit self) {
-  claim @scene == if @pass is none { old @scene } else { :saved_chart }
+pub fn Session.show_logbook(edit self) {
+  claim @scene == if @pass is none { old @scene } else { :logbook }
 
-  if @pass is not none { @enter(:saved_chart) }
+  if @pass is not none { @enter(:logbook) }
+}
+
+pub fn Session.show_saved_chart(edit self, serial: Size) {
+  claim @scene == if @pass is none { old @scene } else { :saved_chart(serial) }
+
+  if @pass is not none { @enter(:saved_chart(serial)) }
 }
 
 // The beam stays where it is, so that one mode can be compared with another.

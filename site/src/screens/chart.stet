@@ -48,6 +48,7 @@ pub view ChartScreen(answers: [Answer]) {
     </p>
     <div class="buttons">
       <button on.click={game.start_crosswind()}>"Measure again"</button>
+      <button class="primary" on.click={game.show_logbook()}>"See my logbook"</button>
     </div>
   </section>
 }

@@ -1,6 +1,9 @@
 import test_tabs { BrowserTab, css, wait }
 import ../clues { Clues }
-import ../player { Ears, at_menu, choose, heard, pass_check, play_crosswind, reload_to_check }
+import ../player {
+  Ears, at_menu, choose, heard, kept_sets, open_newest_set, pass_check, play_crosswind,
+  reload_to_check,
+}
 import ../samples { a_saved_chart, saved_answer, saved_logbook }
 import ../speaker { Speaker }
 
@@ -49,7 +52,7 @@ test "the last chart outlasts a reload and an abandoned set, and leaves the best
   set_time_limit(120s)
   tab = at_menu()
   tab.store(:local, "logbook", `{"best_points": 512}`)
-  expect not tab.is_visible("See my last chart")
+  expect kept_sets(tab) == 0
   choose(tab, "Crosswind")
   play_crosswind(tab, (_, _) => 0)
   choose(tab, "Measure again")
@@ -58,7 +61,7 @@ test "the last chart outlasts a reload and an abandoned set, and leaves the best
   reload_to_check(tab)
   pass_check(tab)
   expect tab.is_visible("Your best is 512 of 800")
-  tab.click("See my last chart")
+  open_newest_set(tab)
   expect tab.texts(css("h2"))
     == ["You trust both clues about equally for low and high flutes alike."]
   expect dots(tab, "low") == [33, 33, 50, 50, 50, 50, 67, 67]
@@ -97,7 +100,7 @@ test "two tabs that play at the same time keep each other's results" {
   best = "Your best is {flying.texts(css("h2"))[0].replace(" points", "")}"
   for tab in [flying, measuring] {
     choose(tab, "Menu")
-    expect tab.is_visible(best) and tab.is_visible("See my last chart")
+    expect tab.is_visible(best) and kept_sets(tab) == 1
   }
 }
 
@@ -105,7 +108,7 @@ test "a saved chart is shown until another tab clears it" {
   tab = at_menu()
   tab.store(:local, "logbook", saved_logbook(800, a_saved_chart()))
   expect tab.is_visible("Your best is 800 of 800")
-  tab.click("See my last chart")
+  open_newest_set(tab)
   expect tab.texts(css("h2")) == ["You trust timing for low flutes, and loudness for high ones."]
   tab.store(:local, "logbook", "\{}")
   expect tab.texts(css("h2")) == ["There aren't enough answers for a chart."]
@@ -121,10 +124,10 @@ test "a saved logbook that breaks a rule is set aside, and not shown" {
   )
   tab = at_menu()
   tab.store(:local, "logbook", text)
-  expect tab.is_visible("Eight kites, scored") and not tab.is_visible("See my last chart")
+  expect tab.is_visible("Eight kites, scored") and kept_sets(tab) == 0
   reload_to_check(tab)
   pass_check(tab)
-  expect tab.is_visible("Eight kites, scored") and not tab.is_visible("See my last chart")
+  expect tab.is_visible("Eight kites, scored") and kept_sets(tab) == 0
 }
 
 test "a finished set is saved over a logbook that was set aside, whose text is kept" {
@@ -134,7 +137,7 @@ test "a finished set is saved over a logbook that was set aside, whose text is k
   choose(tab, "Crosswind")
   play_crosswind(tab, (_, _) => 0)
   choose(tab, "Menu")
-  expect tab.is_visible("Eight kites, scored") and tab.is_visible("See my last chart")
+  expect tab.is_visible("Eight kites, scored") and kept_sets(tab) == 1
   expect tab.stored(:local, "logbook.unread") == saved_logbook(99999, [])
 }
 
@@ -149,7 +152,7 @@ test "a crosswind outlasts a reload at its last lanterns" {
 
   reload_to_check(tab)
   pass_check(tab)
-  expect tab.is_visible("See my last chart")
+  expect kept_sets(tab) == 1
 }
 
 test "the browser asks before a reload throws an answer away" {
@@ -193,7 +196,7 @@ test "one pair that goes the other way leaves its flute with no clear lean, also
   shown = tab.texts(css("figure"))
   reload_to_check(tab)
   pass_check(tab)
-  tab.click("See my last chart")
+  open_newest_set(tab)
   expect tab.texts(css("figure")) == shown
 }
 
@@ -244,7 +247,7 @@ test "just the flutes with no clear lean are marked, and only then is it called 
   if not is_high_clear { chart[1] = saved_answer("high", -30, 30, -30) }
   tab = at_menu()
   tab.store(:local, "logbook", saved_logbook(0, chart))
-  tab.click("See my last chart")
+  open_newest_set(tab)
   expect tab.texts(css("h2")) == [headline]
   expect tab.has_text(css(".flute.low"), "Unsettled: no clear lean") != is_low_clear
   expect tab.has_text(css(".flute.high"), "Unsettled: no clear lean") != is_high_clear

@@ -39,9 +39,7 @@ pub view Menu() {
   <section class="ground">
     <p role="status">"Your headphones passed: left is left, and right is right."</p>
     <div class="buttons">
-      if not game.logbook.chart.is_empty() {
-        <button on.click={game.show_saved_chart()}>"See my last chart"</button>
-      }
+      <button on.click={game.show_logbook()}>"See my logbook"</button>
       <button on.click={game.start_check()}>"Check again"</button>
     </div>
   </section>
