@@ -115,6 +115,18 @@ pub fn Logbook.set(self, serial: Size) -> KeptSet? {
   @sets.get(serial - @dropped)
 }
 
+// What the combined chart is from.
+pub fn Logbook.counted_sets(self) -> List<List<Answer>> {
+  claim result == @sets.filter(set => set.is_counted).map(set => set.answers)
+
+  var counted = List<List<Answer>>()
+  for set in @sets {
+    if set.is_counted { counted.push(set.answers) }
+  }
+
+  counted
+}
+
 // Nothing happens if that set has been dropped.
 pub fn Logbook.count_set(edit self, serial: Size, is_counted: Bool) {
   claim @best_points == old @best_points and @dropped == old @dropped

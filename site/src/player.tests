@@ -116,3 +116,14 @@ pub fn play(tab: BrowserTab, sample: Sample) {
   play_crosswind(tab, (flute, clues) => sample.pointed(flute, clues))
   choose(tab, "Menu")
 }
+
+// How far across its track a chart's mark is drawn, as a percentage.
+pub fn left_of(tab: BrowserTab, selector: Str) -> Int {
+  style = tab.attribute(css(selector), "style") else panic("{selector} has no style")
+  style.cut(':').1?.cut('%').0.trim().to_int() else panic("{selector}'s style begins otherwise")
+}
+
+pub fn dots(tab: BrowserTab, flute: Str) -> List<Int> {
+  count = tab.count(css(".flute.{flute} i"))
+  List.filled_by(count, i => left_of(tab, ".flute.{flute} i:nth-of-type({i + 1})")).sorted()
+}

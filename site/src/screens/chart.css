@@ -13,7 +13,9 @@ figure {
   animation: kindle 0.6s;
 }
 
-h2 { font-size: clamp(1.3rem, 3vw, 1.8rem) }
+h2, h3 { font-size: clamp(1.3rem, 3vw, 1.8rem) }
+
+.source { max-width: none }
 
 .axis {
   display: grid;

@@ -1,8 +1,9 @@
-// Which clue the listener trusts: a row for each flute, and a dot for each answer.
+// Which clue the listener trusts: a row for each flute, and a dot for each answer or each set.
 import ../art/lit_kite { LitKite }
+import ../combined { combined_average, combined_trust, set_averages }
 import ../flute { Flute }
 import ../game
-import ../lean { Answer, Lean, average_lean, clear_trust, finding, leans }
+import ../lean { Answer, Lean, average_lean, clear_trust, finding, in_words, leans }
 
 pub view ChartScreen(answers: [Answer]) {
   live unsettled = Flute.all.filter(flute => {
@@ -18,17 +19,14 @@ pub view ChartScreen(answers: [Answer]) {
         if average_lean(answers, flute) is some(average) {
           <Row
             flute={flute}
+            dot="answer"
             leans={leans(answers, flute)}
             average={average}
             is_unsettled={@unsettled.has(flute)}
           />
         }
       }
-      <div class="axis" aria-hidden="true">
-        <b class="loudness">"← Loudness"</b>
-        <span>"Both"</span>
-        <b class="timing">"Timing →"</b>
-      </div>
+      <Axis/>
       <figcaption>
         "Each dot is where you pointed, between the two clues. The kite is their average."
       </figcaption>
@@ -53,7 +51,43 @@ pub view ChartScreen(answers: [Answer]) {
   </section>
 }
 
-view Row(flute: Flute, leans: [Lean], average: Lean, is_unsettled: Bool) {
+pub view CombinedChart(sets: [List<Answer>]) {
+  live low = combined_trust(sets, :low)
+  live high = combined_trust(sets, :high)
+
+  <figure>
+    <p class="source">"Combined chart, from {sets.size.with_noun("set", "sets")}"</p>
+    <h3>{in_words(@low, @high)}</h3>
+    for (flute, found) in [(Flute.high, @high), (Flute.low, @low)] key flute {
+      if combined_average(sets, flute) is some(average) {
+        <Row
+          flute={flute}
+          dot="set"
+          leans={set_averages(sets, flute)}
+          average={average}
+          is_unsettled={found is none}
+        />
+      }
+    }
+    <Axis/>
+    <figcaption>
+      "Each dot is one set's average. The kite is the average of all their answers."
+      if @low is none or @high is none {
+        " It's common to find no clear lean, and another set may help."
+      }
+    </figcaption>
+  </figure>
+}
+
+view Axis() {
+  <div class="axis" aria-hidden="true">
+    <b class="loudness">"← Loudness"</b>
+    <span>"Both"</span>
+    <b class="timing">"Timing →"</b>
+  </div>
+}
+
+view Row(flute: Flute, dot: Str, leans: [Lean], average: Lean, is_unsettled: Bool) {
   <div class="flute {flute.name}" class.unsettled={is_unsettled}>
     <p>
       <b>"{flute.label}s"</b>
@@ -62,7 +96,7 @@ view Row(flute: Flute, leans: [Lean], average: Lean, is_unsettled: Bool) {
     <div
       class="track"
       role="img"
-      aria-label="Each answer's lean toward timing: {leans.map(lean => "{lean}%").join(", ")}"
+      aria-label="Each {dot}'s lean toward timing: {leans.map(lean => "{lean}%").join(", ")}"
     >
       <div class="average" style.left="{average}%"><LitKite flute={flute}/></div>
       // Each dot has a height of its own, so that equal answers don't hide each other.

@@ -1,23 +1,13 @@
 import test_tabs { BrowserTab, css, wait }
 import ../clues { Clues }
 import ../player {
-  Ears, at_menu, choose, heard, kept_sets, open_newest_set, pass_check, play_crosswind,
-  reload_to_check,
+  Ears, at_menu, choose, dots, heard, left_of, kept_sets, open_newest_set, pass_check,
+  play_crosswind, reload_to_check,
 }
 import ../samples { a_saved_chart, saved_answer, saved_logbook }
 import ../speaker { Speaker }
 
 with test_tabs, Speaker = Ears {}
-
-// How far across its track a mark is drawn, as a percentage.
-fn left_of(tab: BrowserTab, selector: Str) -> Int {
-  style = tab.attribute(css(selector), "style") else panic("{selector} has no style")
-  style.cut(':').1?.cut('%').0.trim().to_int() else panic("{selector}'s style begins otherwise")
-}
-
-fn dots(tab: BrowserTab, flute: Str) -> List<Int> {
-  List.filled_by(8, i => left_of(tab, ".flute.{flute} i:nth-of-type({i + 1})")).sorted()
-}
 
 // This listener points 20° toward timing for low flutes, and 30° toward loudness for high ones.
 // With timing at 30, 45, 60 and 30, and loudness at -30, -45, -30 and -60, that's 50/60, 65/90,

@@ -1,4 +1,4 @@
-// The listener's kept sets, each of which can be opened, and counted or left out.
+// The listener's combined chart, and their kept sets, each of which can be opened or left out.
 import fields
 import locale
 import extra/data_table
@@ -6,18 +6,30 @@ import ../flute { Flute }
 import ../game
 import ../lean { average_lean }
 import ../logbook { KeptSet, Logbook, max_sets }
+import ./chart { CombinedChart }
 
 pub view LogbookScreen(logbook: Logbook) {
+  live counted = logbook.counted_sets()
+
   <section class="sky centered">
     <h2 tabindex="-1" autofocus>"Your logbook"</h2>
+    <div class="combined">
+      if not @counted.is_empty() {
+        <CombinedChart sets={@counted}/>
+      } else if logbook.sets.is_empty() {
+        <p>"There are no sets yet. Play a crosswind to begin your combined chart."</p>
+      } else {
+        <p>"No sets are counted. Tick one to see your combined chart."</p>
+      }
+    </div>
   </section>
   <section class="ground">
-    <div class="sets">
-      if not logbook.sets.is_empty() { <Sets logbook={logbook}/> }
-      <p>"The logbook keeps your latest {max_sets} crosswinds. One more drops the oldest."</p>
-    </div>
     <div class="buttons">
       <button on.click={game.start_crosswind()}>"Play a crosswind"</button>
+    </div>
+    <div class="sets">
+      <p>"The logbook keeps your latest {max_sets} crosswinds. One more drops the oldest."</p>
+      if not logbook.sets.is_empty() { <Sets logbook={logbook}/> }
     </div>
   </section>
 }
@@ -61,9 +73,7 @@ view Sets(logbook: Logbook) {
   <data_table.Table table={@table} label="Your sets, newest first">
     view cell(line, field) {
       match field {
-        "finished" => <button class="link" on.click={game.show_saved_chart(line.serial)}>
-          {line.finished}
-        </button>
+        "finished" => <button on.click={game.show_saved_chart(line.serial)}>{line.finished}</button>
         "is_counted" => <label>
           <input
             type="checkbox"

@@ -1,8 +1,10 @@
-import test_tabs { BrowserTab, css, open_blank_tab }
+import test_tabs { BrowserTab, css, open_blank_tab, role, wait }
 import ../player {
-  Ears, at_menu, choose, open_set, pass_check, play, play_crosswind, reload_to_check, tick,
+  Ears, at_menu, choose, dots, left_of, open_set, pass_check, play, play_crosswind, reload_to_check,
+  tick,
 }
-import ../samples { a_saved_chart, saved_logbook }
+import ../lean { Trust }
+import ../samples { Sample, a_saved_chart, saved_logbook }
 import ../speaker { Speaker }
 
 with test_tabs, Speaker = Ears {}
@@ -46,4 +48,117 @@ test "a crosswind's chart leads on to the logbook, where its tick starts on and 
   pass_check(tab)
   choose(tab, "See my logbook")
   expect tab.is_checked(tick(1)) and not tab.is_checked(tick(2))
+}
+
+table headline(low: Trust?) -> Str {
+  none            => "There's no clear lean for low flutes, and you trust loudness for high ones."
+  some(:timing)   => "You trust timing for low flutes, and loudness for high ones."
+  some(:both)     => "You trust both clues about equally for low flutes, and loudness for high ones."
+  some(:loudness) => "You trust loudness for low and high flutes alike."
+}
+
+// Reads the combined chart back, in which high flutes are always at loudness.
+fn expect_chart(tab: BrowserTab, from: Str, timing: Int, low: Trust?) {
+  var lines: List<Text> = [
+    "Combined chart, from {from}",
+    headline(low),
+    "High flutes 100% loudness, 0% timing",
+    "Low flutes {100 - timing}% loudness, {timing}% timing",
+  ]
+  if low is none { lines.push("Unsettled: no clear lean") }
+  expect tab.texts(css("figure :is(h3, p)")) == lines
+  expect left_of(tab, ".flute.low .average") == timing
+  expect tab.has_text(css("figcaption"), "another set may help") == (low is none)
+}
+
+// Plays these sets, starting from any screen that has a Menu button, and opens the logbook.
+fn add_sets(tab: BrowserTab, samples: [Sample]) {
+  if tab.count(role(:button, "Menu")) == 1 { choose(tab, "Menu") }
+  for sample in samples { play(tab, sample) }
+  choose(tab, "See my logbook")
+}
+
+fn reload_to_logbook(tab: BrowserTab) {
+  reload_to_check(tab)
+  pass_check(tab)
+  choose(tab, "See my logbook")
+}
+
+test "an empty logbook asks for a set, and states nothing" {
+  tab = at_menu()
+  choose(tab, "See my logbook")
+  expect tab.texts(css(".combined"))
+    == ["There are no sets yet. Play a crosswind to begin your combined chart."]
+  choose(tab, "Play a crosswind")
+  expect tab.texts(css(".progress"))[0].starts_with("Kite 1 of 16")
+}
+
+test "sets add up to a finding that the first didn't give, and that one keeps its own chart" {
+  set_time_limit(120s)
+  tab = at_menu()
+  add_sets(tab, [:a])
+  expect_chart(tab, "1 set", 75, none)
+  add_sets(tab, [:t])
+  expect_chart(tab, "2 sets", 88, none)
+  add_sets(tab, [:t])
+  expect_chart(tab, "3 sets", 92, :timing)
+  expect dots(tab, "low") == [75, 100, 100] and dots(tab, "high") == [0, 0, 0]
+  open_set(tab, 3)
+  expect tab.texts(css(".flute.low p"))
+    == ["Low flutes 25% loudness, 75% timing", "Unsettled: no clear lean"]
+}
+
+test "only ticked sets are counted, and with none there's no finding" {
+  set_time_limit(120s)
+  tab = at_menu()
+  add_sets(tab, [:a, :t, :t])
+  tab.click(tick(3))
+  expect_chart(tab, "2 sets", 100, :timing)
+  reload_to_logbook(tab)
+  expect_chart(tab, "2 sets", 100, :timing)
+  expect dots(tab, "low") == [100, 100]
+  for row in [1, 2] { tab.click(tick(row)) }
+  expect tab.texts(css(".combined"))
+    == ["No sets are counted. Tick one to see your combined chart."]
+  expect column(tab, 2) == ["100% timing", "100% timing", "75% timing"]
+  tab.click(tick(3))
+  expect_chart(tab, "1 set", 75, none)
+}
+
+test "opposite sets don't average out to both clues, until enough others bear that out" {
+  set_time_limit(120s)
+  tab = at_menu()
+  add_sets(tab, [:t, :l])
+  expect_chart(tab, "2 sets", 50, none)
+  add_sets(tab, List.filled(5, Sample.z))
+  expect_chart(tab, "7 sets", 50, none)
+  add_sets(tab, [:z])
+  expect_chart(tab, "8 sets", 50, :both)
+}
+
+test "a 21st whole set drops the oldest, and fifteen answers change nothing" {
+  set_time_limit(120s)
+  tab = at_menu()
+  add_sets(tab, [Sample.l] + List.filled(19, Sample.t))
+  expect_chart(tab, "20 sets", 95, :timing)
+  expect tab.is_visible("The logbook keeps your latest 20 crosswinds. One more drops the oldest.")
+
+  before = tab.screen()
+  choose(tab, "Play a crosswind")
+  for _ in 0..2 * 15 {
+    wait(600ms)
+    tab.press("enter")
+  }
+
+  choose(tab, "Menu")
+  tab.click("Leave")
+  choose(tab, "See my logbook")
+  expect tab.screen() == before
+
+  add_sets(tab, [:t])
+  expect_chart(tab, "20 sets", 100, :timing)
+  expect column(tab, 2) == List.filled(20, Text("100% timing"))
+  tab.click(tick(20))
+  expect not tab.is_checked(tick(20)) and tab.is_checked(tick(19))
+  expect_chart(tab, "19 sets", 100, :timing)
 }
