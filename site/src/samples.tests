@@ -72,3 +72,8 @@ pub fn saved_answer(flute: Str, timing: Int, loudness: Int, pointed: Int) -> Tex
 pub fn saved_logbook(best_points: Int, chart: [Text]) -> Text {
   "\{\"best_points\":{best_points},\"chart\":[{chart.join(",")}]}"
 }
+
+pub fn saved_set(answers: [Answer], finished: Int) -> Text {
+  saved = answers.map(it => saved_answer(it.flute.name, it.clues.timing, it.clues.loudness, it.pointed))
+  "\{\"answers\":[{saved.join(",")}],\"finished\":{finished}}"
+}

@@ -1,7 +1,9 @@
 // The listener's combined chart, and their kept sets, each of which can be opened or left out.
+import browser
 import fields
 import locale
 import extra/data_table
+import ../download { answers_csv }
 import ../flute { Flute }
 import ../game
 import ../lean { average_lean }
@@ -26,6 +28,11 @@ pub view LogbookScreen(logbook: Logbook) {
   <section class="ground">
     <div class="buttons">
       <button on.click={game.start_crosswind()}>"Play a crosswind"</button>
+      if not logbook.sets.is_empty() {
+        <button on.click={Files.download(File([answers_csv(logbook.sets)], download.file_name))}>
+          "Download my answers"
+        </button>
+      }
     </div>
     <div class="sets">
       <p>"The logbook keeps your latest {max_sets} crosswinds. One more drops the oldest."</p>

@@ -1,26 +1,33 @@
+import clock { FakeClock }
 import test_tabs { BrowserTab, css, open_blank_tab, role, wait }
 import ../player {
-  Ears, at_menu, choose, dots, left_of, open_set, pass_check, play, play_crosswind, reload_to_check,
-  tick,
+  Ears, at_menu, choose, dots, heard, heard_clues, left_of, steer, open_set, pass_check, play,
+  play_crosswind, reload_to_check, tick,
 }
 import ../lean { Trust }
-import ../samples { Sample, a_saved_chart, saved_logbook }
+import ../samples { Sample, a_saved_chart, saved_answer, saved_logbook }
 import ../speaker { Speaker }
 
 with test_tabs, Speaker = Ears {}
 
 fn column(tab: BrowserTab, number: Int) -> List<Text> { tab.texts(css("td:nth-child({number})")) }
 
-// A test's clock starts just after 09:00 UTC on 1 March 2027.
-test "sets are listed newest first, in local time, and each opens its own chart" {
-  set_time_limit(120s)
+// Opens the menu in a browser that's ten hours behind UTC, and has a logbook of the first releases.
+fn upgraded_in_honolulu(saved: Str) -> BrowserTab {
   tab = open_blank_tab()
   tab.set_time_zone("Pacific/Honolulu")
-  tab.store(:local, "logbook", saved_logbook(0, a_saved_chart()))
+  tab.store(:local, "logbook", saved)
   tab.visit("/")
   tab.click("My headphones are on")
   choose(tab, "That's comfortable")
   pass_check(tab)
+  tab
+}
+
+// A test's clock starts just after 09:00 UTC on 1 March 2027.
+test "sets are listed newest first, in local time, and each opens its own chart" {
+  set_time_limit(120s)
+  tab = upgraded_in_honolulu(saved_logbook(0, a_saved_chart()))
   play(tab, :a)
   choose(tab, "See my logbook")
   expect column(tab, 1) == ["Feb 28, 2027, 11:00 PM", "Earlier"]
@@ -89,6 +96,7 @@ test "an empty logbook asks for a set, and states nothing" {
   choose(tab, "See my logbook")
   expect tab.texts(css(".combined"))
     == ["There are no sets yet. Play a crosswind to begin your combined chart."]
+  expect not tab.is_visible("Download my answers")
   choose(tab, "Play a crosswind")
   expect tab.texts(css(".progress"))[0].starts_with("Kite 1 of 16")
 }
@@ -161,4 +169,62 @@ test "a 21st whole set drops the oldest, and fifteen answers change nothing" {
   tab.click(tick(20))
   expect not tab.is_checked(tick(20)) and tab.is_checked(tick(19))
   expect_chart(tab, "19 sets", 100, :timing)
+}
+
+// Set A, which begins with a low flute whose timing is 30° left and whose loudness is 30° right.
+fn earlier_logbook() -> Text {
+  chart = Sample.a.answers().map(it => {
+    saved_answer(it.flute.name, it.clues.timing, it.clues.loudness, it.pointed)
+  })
+
+  saved_logbook(612, chart)
+}
+
+test "a logbook of the first releases keeps its best, and its chart becomes one set, just once" {
+  set_time_limit(120s)
+  tab = upgraded_in_honolulu(earlier_logbook())
+  expect tab.is_visible("Your best is 612 of 800")
+  choose(tab, "See my logbook")
+  expect column(tab, 1) == ["Earlier"] and column(tab, 2) == ["75% timing"]
+  expect_chart(tab, "1 set", 75, none)
+  add_sets(tab, [:t])
+  reload_to_logbook(tab)
+  expect column(tab, 2) == ["100% timing", "75% timing"]
+  expect_chart(tab, "2 sets", 88, none)
+  choose(tab, "Menu")
+  expect tab.is_visible("Your best is 612 of 800")
+}
+
+const finish_ms = 1_799_525_707_000
+
+test "the download has every answer of every kept set, in the order played"
+    with Clock = FakeClock { ms: finish_ms - 600_000 } {
+  set_time_limit(120s)
+  tab = upgraded_in_honolulu(earlier_logbook())
+  choose(tab, "Crosswind")
+  var played = List<Text>()
+  for kite in 1..=16 {
+    wait(if kite < 16 { 600ms } else { Moment.from_ms(finish_ms + 700) - Clock.now() })
+    (flute, clues) = ((heard().hum else panic("a kite is humming")).flute, heard_clues())
+    (pointed, lean) = if flute == :low { (clues.timing, 100) } else { (clues.loudness, 0) }
+    played.push(
+      "2,2027-01-09T20:15:07Z,yes,{kite},{flute.name},{clues.timing},{clues.loudness},{pointed},{lean}"
+    )
+    steer(tab, pointed)
+    tab.press("enter")
+    choose(tab, if kite < 16 { "Next kite" } else { "See my chart" })
+  }
+
+  choose(tab, "See my logbook")
+  tab.click(tick(2))
+  tab.click("Download my answers")
+  expect tab.downloads().map(file => file.name) == ["kite-answers.csv"]
+  lines = tab.downloads()[0].text().lines().map(line => Text(line))
+  expect lines.size == 1 + 32 and lines[17..] == played
+  expect lines[..3] == [
+    "set,finished,counted,kite,flute,timing_deg,loudness_deg,pointed_deg,lean_percent",
+    "1,,no,1,low,-30,30,30,0",
+    "1,,no,2,high,-30,30,30,0",
+  ]
+  expect lines[15] == "1,,no,15,low,30,-60,30,100"
 }
