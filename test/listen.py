@@ -203,6 +203,15 @@ def practice(tab):
     settle()
 
 
+def change_the_listener(tab):
+    """This starts the synth again, and the first one mustn't go on playing beside it."""
+    tab.click("Change listener")
+    tab.click("My headphones are on")
+    turn_it_right_up(tab)
+    tab.click("That's comfortable")
+    pass_the_check_by_ear(tab)
+
+
 def hear_a_hidden_kite(tab):
     tab.click("Night flight")
     flute = tab.text_matching(r"Kite 1 of 8 · (\w+ flute)")[1]
@@ -254,6 +263,7 @@ def main():
             turn_it_right_up(tab)
             tab.click("That's comfortable")
             pass_the_check_by_ear(tab)
+            change_the_listener(tab)
             practice(tab)
             hear_a_hidden_kite(tab)
             hear_a_conflict(tab)

@@ -59,6 +59,18 @@ test "at volume 0, the menu, Practice and going on from lanterns work, with no w
   expect heard_clues() == Clues.at(2) and not tab.is_visible(sound_is_off)
 }
 
+test "changing the listener silences the page and takes the pass away, but keeps the volume" {
+  tab = at_menu()
+  tab.type("Volume", "30")
+  choose(tab, "Change listener")
+  expect heard().hum is none and not heard().has_wind
+  choose(tab, "My headphones are on")
+  choose(tab, "That's comfortable")
+  expect tab.is_visible("Headphone check: hum 1 of 8") and heard().volume == 30
+  pass_check(tab)
+  expect tab.is_visible("Crosswind")
+}
+
 // A set that came round again could be answered from memory.
 test "starting a set again gives other kites" {
   tab = at_menu()

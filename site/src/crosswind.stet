@@ -6,6 +6,7 @@ import ./flute { Flute, Note }
 import ./headphones { Pass }
 import ./kite { any_note }
 import ./lean { Answer, Conflict, answers_to, is_whole_set, times_asked }
+import ./listener { ListenerId }
 import ./synth { Hum }
 
 pub const round_count = 16
@@ -56,10 +57,10 @@ pub type Crosswind {
   claim every i, answer in @answers {
     answer.flute == @rounds[i].flute and answer.clues == @rounds[i].clues
   }
-  claim every method { @rounds == old @rounds }
+  claim every method { @rounds == old @rounds and @pass == old @pass }
 
 pub fn Crosswind.new(pass: Pass, edit rng: Rng) -> Crosswind {
-  claim result.answers.is_empty()
+  claim result.answers.is_empty() and result.listener() == pass.listener()
 
   var rounds = rounds_for(edit rng, :low) + rounds_for(edit rng, :high)
   prove is_even_handed(rounds)
@@ -108,6 +109,9 @@ fn both_ways(edit rng: Rng, flute: Flute, left: Bearing, right: Bearing) -> List
     Round { flute, note, clues: Clues { timing: right, loudness: left } },
   ]
 }
+
+// Whoever passed the check that it began with.
+pub fn Crosswind.listener(self) -> ListenerId { @pass.listener() }
 
 pub fn Crosswind.is_finished(self) -> Bool {
   claim result == (@round == 16)

@@ -5,6 +5,7 @@ import ./clues { Clues }
 import ./flute { Flute }
 import ./headphones { Pass }
 import ./kite { Kite, drift_ticks, launch }
+import ./listener { ListenerId }
 import ./score { Attempt, degrees_strayed }
 import ./synth { Hum }
 
@@ -42,9 +43,10 @@ pub type Flight {
   claim every method {
     @kites == old @kites and every i in 0..old @round { @attempts[i] == (old @attempts)[i] }
   }
+  claim every method { @pass == old @pass }
 
 pub fn Flight.new(pass: Pass, edit rng: Rng) -> Flight {
-  claim result.attempts.is_empty()
+  claim result.attempts.is_empty() and result.listener() == pass.listener()
 
   var kites = launch_four(edit rng, :low) + launch_four(edit rng, :high)
   prove is_even_handed(kites)
@@ -63,6 +65,9 @@ fn launch_four(edit rng: Rng, flute: Flute) -> List<Kite> {
     launch(edit rng, flute, :right, :far),
   ]
 }
+
+// Whoever passed the check that it began with.
+pub fn Flight.listener(self) -> ListenerId { @pass.listener() }
 
 // The attempt on the kite that's flying.
 pub fn Flight.attempt(self) -> Attempt? {

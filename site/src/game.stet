@@ -7,6 +7,7 @@ import widgets/dialog
 import ./bearing { Bearing, turned }
 import ./headphones { Heard }
 import ./kite { tick_milliseconds }
+import ./listener { first_listener }
 import ./logbook { Logbook }
 import ./practice { Practice }
 import ./session { Session }
@@ -57,9 +58,11 @@ pub action begin() {
 
   @has_no_sound = await Speaker.start() is not :started
   if @has_no_sound { return }
-  @session.begin()
+  @session.begin(first_listener)
   settle()
 }
+
+pub fn change_listener() { @session.change_listener() }
 
 pub fn set_volume(percent: Volume) { @session.set_volume(percent) }
 

@@ -2,6 +2,7 @@
 import random { Rng }
 import ./bearing { Side }
 import ./head { Place }
+import ./listener { ListenerId }
 import ./synth { Hum }
 
 pub const hum_count = 8
@@ -10,17 +11,22 @@ pub type Ear = left | right | both
 pub type Heard = ear(Ear) | nothing
 pub type Verdict = unfinished | passed | reversed | unclear
 
-pub type Check { pub readonly ears: List<Ear>, pub readonly answers: List<Heard> = [] }
+pub type Check {
+  pub readonly listener: ListenerId,
+  pub readonly ears: List<Ear>,
+  pub readonly answers: List<Heard> = [],
+}
   claim @ears.size == 8 and @answers.size <= 8
   claim @ears.count(ear => ear == :left) == 3 and @ears.count(ear => ear == :right) == 3
   claim @ears.count(ear => ear == :both) == 2
+  claim every method { @listener == old @listener }
 
-pub fn Check.new(edit rng: Rng) -> Check {
-  claim result.answers.is_empty()
+pub fn Check.new(listener: ListenerId, edit rng: Rng) -> Check {
+  claim result.answers.is_empty() and result.listener == listener
 
   var ears: List<Ear> = [:left, :left, :left, :right, :right, :right, :both, :both]
   rng.shuffle(edit ears)
-  Check { ears }
+  Check { listener, ears }
 }
 
 // The ear that's being asked about, or none once every hum has been answered.
@@ -84,9 +90,12 @@ pub type Pass { check: Check }
 
 pub fn Check.pass(self) -> Pass? {
   claim (result is not none) == (@verdict() == :passed)
+  claim if result is some(pass) { pass.listener() == @listener }
 
   if @verdict() == :passed { Pass { check: self } } else { none }
 }
+
+pub fn Pass.listener(self) -> ListenerId { @check.listener }
 
 // Someone who can't tell their ears apart, and so gives one answer throughout, never passes.
 pub proof fn one_answer_never_passes(check: Check, heard: Heard) {

@@ -1,6 +1,6 @@
 fn answered(seed: Int, reply: fn(Int, Ear) -> Heard) -> Check {
   var rng = random.new(seed)
-  var check = Check(edit rng)
+  var check = Check(listener.first_listener, edit rng)
   while check.playing() is some(ear) {
     expect check.verdict() == :unfinished and check.pass() is none
     check.answer(reply(check.answers.size, ear))

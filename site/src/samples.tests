@@ -5,10 +5,11 @@ import ./clues { Clues }
 import ./flute { Flute }
 import ./headphones { Check, Pass }
 import ./lean { Answer }
+import ./listener { ListenerId, first_listener }
 
-pub fn a_pass() -> Pass {
+pub fn a_pass(listener: ListenerId = first_listener) -> Pass {
   var rng = random.new(1)
-  var check = Check(edit rng)
+  var check = Check(listener, edit rng)
   while check.playing() is some(ear) { check.answer(:ear(ear)) }
   check.pass() else panic("every ear was named")
 }

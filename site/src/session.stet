@@ -1,16 +1,18 @@
-// One visit to the page: the scene, the beam, the volume and the pass, and every step that changes
-// them.
+// One visit to the page: the listener, the scene, the beam, the volume and the pass, and every step
+// that changes them.
 import random { Rng }
 import ./bearing { Bearing }
 import ./crosswind { Crosswind }
 import ./flight { Flight }
 import ./headphones { Check, Heard, Pass }
+import ./listener { ListenerId, first_listener }
 import ./practice { Practice }
 import ./scene { Scene }
 import ./synth { Mix, Volume }
 
 // This is never saved, since the headphones may be on differently next time.
 pub type Session {
+  pub readonly listener: ListenerId = first_listener,
   pub readonly scene: Scene = :welcome,
   pub readonly aim: Bearing = 0,
   pub readonly volume: Volume = 50,
@@ -18,8 +20,18 @@ pub type Session {
 }
   // The menu and all that's beyond it need a pass, and there's none during a check.
   claim (@pass is none) == (@scene is :welcome | :volume | :check(_))
-  // Only an answer in a check can give the pass, and only a new check takes it away.
-  claim every pub method except [answer_check, start_check] { @pass == old @pass }
+  // Only an answer in a check can give the pass, and only a new check or a change of listener takes
+  // it away.
+  claim every pub method except [answer_check, start_check, change_listener] { @pass == old @pass }
+  // Nobody plays on another listener's check, and who's playing is only settled at the welcome.
+  claim if @pass is some(pass) { pass.listener() == @listener }
+  claim match @scene {
+    :check(check) => check.listener == @listener
+    :flight(flight) => flight.listener() == @listener
+    :crosswind(crosswind) => crosswind.listener() == @listener
+    else => true
+  }
+  claim every pub method except [begin] { @listener == old @listener }
   // Every other step leaves a check or a set as it is, or starts on something that has no answers.
   claim every pub method except [answer_check, point, follow, next_round] {
     @scene == old @scene or is_unanswered(@scene)
@@ -91,16 +103,27 @@ pub fn Session.mix(self, is_visible: Bool) -> Mix {
   Mix { hum: @scene.hum(@aim), has_wind: @pass is not none, volume: @volume }
 }
 
-pub fn Session.begin(edit self) {
-  claim @scene == if old @scene == :welcome { :volume } else { old @scene }
+pub fn Session.begin(edit self, listener: ListenerId) {
+  claim if old @scene == :welcome {
+    @scene == :volume and @listener == listener
+  } else {
+    identical(self, old self)
+  }
 
-  if @scene == :welcome { @scene = :volume }
+  if @scene == :welcome { self = Session { listener, scene: :volume, volume: @volume } }
+}
+
+// The pass goes even if the same listener is chosen again.
+pub fn Session.change_listener(edit self) {
+  claim @scene == :welcome and @pass is none
+
+  self = Session { listener: @listener, volume: @volume }
 }
 
 pub fn Session.start_check(edit self, edit rng: Rng) {
   claim @scene is :check(_) and @pass is none
 
-  self = Session { scene: :check(Check(edit rng)), volume: @volume }
+  self = Session { listener: @listener, scene: :check(Check(@listener, edit rng)), volume: @volume }
 }
 
 // This step, `point` and `next_round` return false if the scene wasn't waiting for them. This and
@@ -124,6 +147,7 @@ pub fn Session.answer_check(edit self, heard: Heard) -> Bool {
   answered.answer(heard)
   pass = answered.pass()
   self = Session {
+    listener: @listener,
     scene: if pass is none { :check(answered) } else { :menu },
     volume: @volume,
     pass,
