@@ -1,4 +1,4 @@
-// Connects the session to the page: the clock, the speaker and the saved logbook.
+// Connects the session to the page: the clock, the speaker and the saved logbooks.
 import random { Rng }
 import router
 import storage
@@ -10,6 +10,7 @@ import ./kite { tick_milliseconds }
 import ./listener { first_listener }
 import ./logbook { Logbook }
 import ./practice { Practice }
+import ./roster { Roster }
 import ./session { Session }
 import ./speaker { Speaker }
 import ./synth { Mix, Volume }
@@ -24,8 +25,12 @@ pub live is_held_up = @session.is_held_up()
 pub var has_no_sound = false
 var is_visible = true
 
-live saved = storage.slot("logbook", Logbook())
-pub live logbook = @saved.value
+// Until the roster is first saved, it's just Me, with the logbook from before there were listeners.
+// It has a key of its own, so that a tab that still has that release open can't overwrite it.
+live earlier = storage.slot("logbook", Logbook())
+live saved = storage.slot("listeners", Roster(@earlier.value))
+pub live roster = @saved.value
+pub live logbook = @roster.logbook_of(@session.listener)
 
 fn current_mix() -> Mix { @session.mix(@is_visible) }
 
@@ -117,8 +122,8 @@ task save {
 
   now = UnixSeconds.of(Clock.now())
   match copy @scene {
-    :flight(flight) => @saved.change(it => it.add_flight(flight))
-    :crosswind(crosswind) => @saved.change(it => it.add_crosswind(crosswind, now))
+    :flight(flight) => @saved.change(it => it.file_flight(flight))
+    :crosswind(crosswind) => @saved.change(it => it.file_crosswind(crosswind, now))
     else => panic("only a set can be complete")
   }
 }
@@ -134,7 +139,8 @@ pub fn show_saved_chart(serial: Size) {
 }
 
 pub fn count_set(serial: Size, is_counted: Bool) {
-  @saved.change(it => it.count_set(serial, is_counted))
+  id = copy @session.listener
+  @saved.change(it => it.count_set(id, serial, is_counted))
 }
 
 // The drift goes by frames and not by a timer, so it waits while the tab is hidden.

@@ -34,7 +34,11 @@ test "wherever a set is left, its answers have been saved or the player is asked
 
   answers = presses.ceil_div(2)
   expect is_asked_on_leaving(tab, each(Exit.all)) == (0 < answers < kites)
-  kept = json.decode<Logbook>(tab.stored(:local, "logbook") else "\{}")
+  kept = match tab.stored(:local, "listeners") {
+    some(text) => json.decode<Roster>(text).logbook_of(first_listener)
+    none => Logbook()
+  }
+
   expect (kept.best_points is not none) == (set == "Night flight" and answers == kites)
   expect kept.sets.size == Int(set == "Crosswind" and answers == kites)
 }

@@ -1,6 +1,9 @@
 // Everyone who shares this browser, each with a name and a logbook.
 import json { Json }
+import time { UnixSeconds }
 import unicode
+import ./crosswind { Crosswind }
+import ./flight { Flight }
 import ./listener { ListenerId, Name, first_listener }
 import ./logbook { Logbook }
 
@@ -113,4 +116,61 @@ pub fn Roster.remove(edit self, id: ListenerId) {
   if not @listeners.has(id) { return }
   if @listeners.size == 1 { fail Refusal.only_listener }
   @listeners.retain((other, _) => other != id)
+}
+
+// A set goes to whoever passed the check for it, or to nobody if they've been removed.
+pub fn Roster.file_flight(edit self, flight: Flight) {
+  claim changes_only(flight.listener(), old self, self)
+  claim match (old @listeners).get(flight.listener()) {
+    some(was) => @listeners.get(flight.listener()) == with_flight(was, flight)
+    none => identical(self, old self)
+  }
+
+  if edit @listeners.get(flight.listener()) is some(it) { it.logbook.add_flight(flight) }
+}
+
+pub fn Roster.file_crosswind(edit self, crosswind: Crosswind, finished: UnixSeconds) {
+  claim changes_only(crosswind.listener(), old self, self)
+  claim match (old @listeners).get(crosswind.listener()) {
+    some(was) => @listeners.get(crosswind.listener()) == with_crosswind(was, crosswind, finished)
+    none => identical(self, old self)
+  }
+
+  if edit @listeners.get(crosswind.listener()) is some(it) {
+    it.logbook.add_crosswind(crosswind, finished)
+  }
+}
+
+// A claim can't make a call that edits, so these two make it on a copy.
+fn with_flight(listener: Listener, flight: Flight) -> Listener {
+  var after = copy listener
+  after.logbook.add_flight(flight)
+  after
+}
+
+fn with_crosswind(listener: Listener, crosswind: Crosswind, finished: UnixSeconds) -> Listener {
+  var after = copy listener
+  after.logbook.add_crosswind(crosswind, finished)
+  after
+}
+
+pub fn Roster.count_set(edit self, id: ListenerId, serial: Size, is_counted: Bool) {
+  claim changes_only(id, old self, self) and @listeners.has(id) == old @listeners.has(id)
+
+  if edit @listeners.get(id) is some(it) { it.logbook.count_set(serial, is_counted) }
+}
+
+// Someone who has been removed has an empty one.
+pub fn Roster.logbook_of(self, id: ListenerId) -> Logbook {
+  claim match @listeners.get(id) {
+    some(listener) => result == listener.logbook
+    none => result.best_points is none and result.sets.is_empty()
+  }
+
+  @listeners.get(id)?.logbook else Logbook()
+}
+
+// Reading is strict, but it never turns away what the page saved.
+pub proof fn reads_back(roster: Roster) {
+  claim json.try_decode<Roster>(json.encode(roster)) == roster
 }

@@ -1,4 +1,5 @@
-import ./samples { a_saved_chart, saved_logbook }
+import random
+import ./samples { a_pass, a_saved_chart, saved_logbook }
 
 fn names(roster: Roster) -> List<Text> { roster.listeners.values().map(it => it.name) }
 
@@ -63,4 +64,21 @@ test "saved listeners that break a rule aren't read" {
   name = each("", "ME", "b".repeat(25))
   expect json.try_decode<Roster>(text.replace(`"name":"Ana"`, "\"name\":\"{name}\"")) is none
   expect json.try_decode<Roster>(`{"listeners":{}}`) is none
+}
+
+test "a set is filed under whoever passed its check, and under nobody once they've gone" {
+  var rng = random.new(1)
+  var crosswind = Crosswind(a_pass(listener: ListenerId("Ana")), edit rng)
+  for _ in 0..16 {
+    crosswind.point(0)
+    crosswind.next()
+  }
+
+  var roster = with_listeners(["Ana", "Bo"])
+  roster.file_crosswind(crosswind, UnixSeconds(0))
+  expect roster.listeners.values().map(it => it.logbook.sets.size) == [0, 1, 0]
+  roster.remove(ListenerId("Ana"))
+  roster.add(newcomer, "Ana")
+  roster.file_crosswind(crosswind, UnixSeconds(0))
+  expect roster.listeners.values().map(it => it.logbook.sets.size) == [0, 0, 0]
 }

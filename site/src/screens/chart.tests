@@ -4,7 +4,7 @@ import ../player {
   Ears, at_menu, choose, dots, heard, left_of, kept_sets, open_newest_set, pass_check,
   play_crosswind, reload_to_check,
 }
-import ../samples { a_saved_chart, saved_answer, saved_logbook }
+import ../samples { a_saved_chart, saved_answer, saved_logbook, saved_roster }
 import ../speaker { Speaker }
 
 with test_tabs, Speaker = Ears {}
@@ -66,7 +66,7 @@ test "a set ends in its own chart, even if the storage is full or another tab th
   own: List<Text> = ["You trust both clues about equally for low and high flutes alike."]
   expect tab.texts(css("h2")) == own
   tab.set_storage_full(false)
-  tab.store(:local, "logbook", saved_logbook(0, a_saved_chart()))
+  tab.store(:local, "listeners", saved_roster(["Me"], [:t]))
   expect tab.texts(css("h2")) == own
 }
 
@@ -122,13 +122,17 @@ test "a saved logbook that breaks a rule is set aside, and not shown" {
 
 test "a finished set is saved over a logbook that was set aside, whose text is kept" {
   set_time_limit(120s)
+  (key, text, kept_under) = each(
+    ("logbook", saved_logbook(99999, []), "logbook"),
+    ("listeners", `{"listeners":{}}`, "listeners.unread"),
+  )
   tab = at_menu()
-  tab.store(:local, "logbook", saved_logbook(99999, []))
+  tab.store(:local, key, text)
   choose(tab, "Crosswind")
   play_crosswind(tab, (_, _) => 0)
   choose(tab, "Menu")
   expect tab.is_visible("Eight kites, scored") and kept_sets(tab) == 1
-  expect tab.stored(:local, "logbook.unread") == saved_logbook(99999, [])
+  expect tab.stored(:local, kept_under) == text
 }
 
 test "a crosswind outlasts a reload at its last lanterns" {

@@ -228,3 +228,12 @@ test "the download has every answer of every kept set, in the order played"
   ]
   expect lines[15] == "1,,no,15,low,30,-60,30,100"
 }
+
+test "a tab that still has an earlier release open can't undo what's been saved since" {
+  set_time_limit(120s)
+  tab = upgraded_in_honolulu(earlier_logbook())
+  play(tab, :t)
+  tab.store(:local, "logbook", saved_logbook(0, []))
+  reload_to_logbook(tab)
+  expect column(tab, 2) == ["100% timing", "75% timing"]
+}
