@@ -96,7 +96,11 @@ button.primary {
   box-shadow: 0 0 1.5rem rgb(255 170 70 / 0.3);
 }
 
-dialog { background: #131c45 }
+dialog, .floating-panel { background: #131c45 }
+
+/* A listener's name is shown as it was typed, and may be too wide for a line. */
+.name { white-space: pre-wrap }
+.name, dialog h2 { overflow-wrap: anywhere }
 
 .buttons {
   display: flex;

@@ -3,6 +3,7 @@ import widgets/dialog
 import ./art/scenery { Scenery }
 import ./game
 import ./headphones { Ear }
+import ./roster { Roster }
 import ./screens/chart { ChartScreen }
 import ./screens/check { CheckScreen }
 import ./screens/crosswind { CrosswindScreen }
@@ -19,9 +20,14 @@ import ./speaker { Speaker, WebAudio }
 with Speaker = WebAudio {}
 
 // These cover every handler and task on the page, including any that's added later. Nothing is
-// played but a mix that a session gave, and only a finished set or a tick saves.
+// played but a mix that a session gave, and only these steps save.
 claim before Speaker.play(mix) { Session.mix returned mix }
-claim never uses Storage.set except [game.save, game.count_set]
+claim never uses Storage.set except [game.save, game.count_set, game.begin, game.add_listener, game.rename_listener, game.remove_listener]
+
+// Only one task files a set, and nobody is removed without a yes.
+claim never uses Roster.file_flight except [game.save]
+claim never uses Roster.file_crosswind except [game.save]
+claim before Roster.remove(_, _) { dialog.confirm returned true }
 
 // Each kind of answer has one way in, which waits for the page to settle.
 claim never uses Session.answer_check except [game.answer_check]

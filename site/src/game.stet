@@ -1,4 +1,5 @@
 // Connects the session to the page: the clock, the speaker and the saved logbooks.
+import page
 import random { Rng }
 import router
 import storage
@@ -7,10 +8,10 @@ import widgets/dialog
 import ./bearing { Bearing, turned }
 import ./headphones { Heard }
 import ./kite { tick_milliseconds }
-import ./listener { first_listener }
+import ./listener { ListenerId, first_listener }
 import ./logbook { Logbook }
 import ./practice { Practice }
-import ./roster { Roster }
+import ./roster { Refusal, Roster }
 import ./session { Session }
 import ./speaker { Speaker }
 import ./synth { Mix, Volume }
@@ -31,6 +32,12 @@ live earlier = storage.slot("logbook", Logbook())
 live saved = storage.slot("listeners", Roster(@earlier.value))
 pub live roster = @saved.value
 pub live logbook = @roster.logbook_of(@session.listener)
+pub live listener_name = @roster.name_of(@session.listener)
+
+// The last listener is only read as the page opens, so another tab can't change who's chosen here.
+live last_listener = storage.slot("last-listener", first_listener, shows_notice: false)
+var wanted = @last_listener.value
+pub live chosen = @roster.nearest_to(@wanted)
 
 fn current_mix() -> Mix { @session.mix(@is_visible) }
 
@@ -63,11 +70,42 @@ pub action begin() {
 
   @has_no_sound = await Speaker.start() is not :started
   if @has_no_sound { return }
-  @session.begin(first_listener)
+  @session.begin(@chosen)
+  @last_listener.set(@chosen)
   settle()
 }
 
-pub fn change_listener() { @session.change_listener() }
+pub fn change_listener() {
+  @session.change_listener()
+  Window.focus("who")
+}
+
+pub fn choose_listener(id: ListenerId) { @wanted = id }
+
+pub fn add_listener(typed: Str) {
+  id = ListenerId(page.uuid())
+  @saved.change(it => it.add(id, typed))
+  choose_listener(id)
+}
+
+pub fn rename_listener(id: ListenerId, typed: Str) { @saved.change(it => it.rename(id, typed)) }
+
+pub fn remove_listener(id: ListenerId) {
+  name = copy @roster.name_of(id) else return
+  if @roster.listeners.size == 1 { fail Refusal.only_listener }
+  is_sure = await dialog.confirm(
+    "Remove {name}?",
+    detail: "Their best flight and their sets go too, and can't be brought back.",
+    accept: "Remove listener",
+    decline: "Keep",
+    is_destructive: true,
+  )
+  if not is_sure { return }
+  @saved.change(it => it.remove(id))
+
+  // The first listener's record began as this one, which mustn't outlast them.
+  if id == first_listener and not @saved.has_failed { _ = Storage.set(:local, "logbook", none) }
+}
 
 pub fn set_volume(percent: Volume) { @session.set_volume(percent) }
 

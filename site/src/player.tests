@@ -44,10 +44,14 @@ pub fn pass_check(tab: BrowserTab) {
 
 // The page mutes itself as it goes out of sight, and a test's speaker can't be reached from a page
 // that's unloading. So this hides the tab first.
-pub fn reload_to_check(tab: BrowserTab) {
+pub fn reload(tab: BrowserTab) {
   tab.hide()
   tab.reload()
   tab.show()
+}
+
+pub fn reload_to_check(tab: BrowserTab) {
+  reload(tab)
   tab.click("My headphones are on")
   choose(tab, "That's comfortable")
 }
@@ -126,4 +130,22 @@ pub fn left_of(tab: BrowserTab, selector: Str) -> Int {
 pub fn dots(tab: BrowserTab, flute: Str) -> List<Int> {
   count = tab.count(css(".flute.{flute} i"))
   List.filled_by(count, i => left_of(tab, ".flute.{flute} i:nth-of-type({i + 1})")).sorted()
+}
+
+// These three start at the welcome screen.
+pub fn add_listener(tab: BrowserTab, name: Str) {
+  choose(tab, "Add")
+  tab.type("Name", name)
+  tab.press("enter")
+}
+
+pub fn pick(tab: BrowserTab, name: Str) {
+  choose(tab, css("#who"))
+  choose(tab, role(:option, name))
+}
+
+pub fn go_to_menu(tab: BrowserTab) {
+  choose(tab, "My headphones are on")
+  choose(tab, "That's comfortable")
+  pass_check(tab)
 }

@@ -58,6 +58,18 @@ spec fn may_be_named(roster: Roster, id: ListenerId, name: Str) -> Bool {
   }
 }
 
+pub fn Roster.is_full(self) -> Bool { @listeners.size == max_listeners }
+
+pub fn Roster.name_of(self, id: ListenerId) -> Text? { @listeners.get(id)?.name }
+
+// The welcome screen always has someone chosen, even if the one who was wanted has been removed.
+pub fn Roster.nearest_to(self, wanted: ListenerId) -> ListenerId {
+  claim @listeners.has(result)
+  claim if @listeners.has(wanted) { result == wanted }
+
+  if @listeners.has(wanted) { wanted } else { @listeners.keys()[0] }
+}
+
 // A listener's own name isn't in their way, so they can change just its case.
 fn Roster.name_for(self, id: ListenerId, typed: Str) -> Name {
   trimmed = unicode.trim(typed)
@@ -85,7 +97,7 @@ pub fn Roster.add(edit self, id: ListenerId, typed: Str) {
       and added.logbook.sets.is_empty()
   }
 
-  if @listeners.size == max_listeners { fail Refusal.full }
+  if @is_full() { fail Refusal.full }
   name = @name_for(id, typed)
   @listeners[id] = Listener { name, logbook: Logbook() }
 }

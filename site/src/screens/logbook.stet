@@ -14,7 +14,9 @@ pub view LogbookScreen(logbook: Logbook) {
   live counted = logbook.counted_sets()
 
   <section class="sky centered">
-    <h2 tabindex="-1" autofocus>"Your logbook"</h2>
+    <h2 tabindex="-1" autofocus>
+      if game.listener_name is some(name) { "Logbook for " <bdi class="name">{name}</bdi> } else { "Logbook" }
+    </h2>
     <div class="combined">
       if not @counted.is_empty() {
         <CombinedChart sets={@counted}/>

@@ -2,6 +2,7 @@ import icons { Icon }
 import ../art/listener { Listener }
 import ../art/lit_kite { LitKite }
 import ../game
+import ./who { Who }
 
 pub view Welcome() {
   <section class="sky centered">
@@ -18,6 +19,7 @@ pub view Welcome() {
     <p>
       "Point to each one in the dark, follow it as it drifts, and learn which clue your ears trust."
     </p>
+    <Who/>
     <button class="primary" autofocus on.click={game.begin()}>
       <Icon name={icons.headphones}/>"My headphones are on"
     </button>

@@ -1,0 +1,95 @@
+// Who's listening: choosing a listener, and adding, renaming and removing them.
+import icons { Icon }
+import widgets/dialog
+import widgets/menus
+import ../game
+import ../listener { ListenerId }
+import ../roster { Refusal }
+
+type Naming = add | rename(ListenerId)
+
+pub view Who() {
+  var naming: Naming? = none
+  var refusal: Refusal? = none
+  live chosen_name = game.roster.name_of(game.chosen) else panic("someone is always chosen")
+
+  fn name(next: Naming) {
+    @refusal = if next == :add and game.roster.is_full() { Refusal.full } else { none }
+    if @refusal is none { @naming = next }
+  }
+
+  fn remove() {
+    @refusal = none
+    await game.remove_listener(game.chosen) catch why { @refusal = why }
+  }
+
+  <div class="who" role="group" aria-labelledby="who-asks">
+    <span id="who-asks">"Who's listening?"</span>
+    <menus.Select
+      id="who"
+      class="chosen"
+      aria-labelledby="who-asks who"
+      popup_label="Listeners"
+      popup_class="listeners"
+    >
+      view label() {
+        <bdi class="name">{@chosen_name}</bdi>
+        <Icon name={icons.chevron_down}/>
+      }
+      for id, listener in game.roster.listeners {
+        <menus.Option
+          selected={id == game.chosen}
+          on.click={
+            @refusal = none
+            game.choose_listener(id)
+          }
+        >
+          <bdi class="name">{listener.name}</bdi>
+        </menus.Option>
+      }
+    </menus.Select>
+    <div class="changes">
+      <button class="ghost" on.click={name(:add)}>"Add"</button>
+      <button class="ghost" on.click={name(:rename(game.chosen))}>"Rename"</button>
+      <button class="ghost" on.click={await remove()}>"Remove"</button>
+    </div>
+    if @refusal is some(why) { <p class="refusal" role="alert">{why.reason}</p> }
+  </div>
+  if @naming is some(what) { <NameDialog naming={what} on.close={@naming = none}/> }
+}
+
+view NameDialog(naming: Naming, on.close) {
+  var typed = if naming is :rename(id) { game.roster.name_of(id) else "" } else { "" }
+  var refusal: Refusal? = none
+  live title = if naming == :add { "Add a listener" } else { "Rename this listener" }
+
+  fn save() {
+    match naming {
+      :add => game.add_listener(@typed)
+      :rename(id) => game.rename_listener(id, @typed)
+    }
+
+    on.close()
+  }
+
+  <dialog.Dialog aria-label={@title} on.close={on.close()}>
+    <form on.submit={save() catch why { @refusal = why }}>
+      <h2>{@title}</h2>
+      <label>
+        "Name"
+        <input
+          autofocus
+          autocomplete="off"
+          aria-invalid={@refusal is not none}
+          value={edit @typed}
+          on.input={@refusal = none}
+        />
+      </label>
+      if @refusal is some(why) { <p class="refusal" role="alert">{why.reason}</p> }
+      <footer>
+        <button type="button" on.click={on.close()}>"Cancel"</button>
+        <button class="primary">"Save"</button>
+      </footer>
+    </form>
+  </dialog.Dialog>
+}
