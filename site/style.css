@@ -19,10 +19,11 @@
   background: #060a18;
 }
 
-/* The scenery and each screen share one grid: a bar, the sky, and the ground under the horizon. */
+/* The scenery and each screen share one grid: a bar, a row that's empty unless it has a notice, the
+   sky, and the ground under the horizon. */
 .night {
   display: grid;
-  grid-template: "bar" 3.5rem "sky" minmax(min-content, 1fr) "ground" minmax(15.5rem, auto) / 100%;
+  grid-template: "bar" 3.5rem "notice" auto "sky" minmax(min-content, 1fr) "ground" minmax(15.5rem, auto) / 100%;
   min-height: 100dvh;
   overflow: clip;
   color: var(--ink);
@@ -136,7 +137,7 @@ dialog, .floating-panel { background: #131c45 }
 
 /* A phone on its side has the widest horizon, and little height to spare for words. */
 @media (max-height: 32rem) {
-  .night { grid-template-rows: 2.8rem minmax(min-content, 1fr) minmax(8.5rem, auto) }
+  .night { grid-template-rows: 2.8rem auto minmax(min-content, 1fr) minmax(8.5rem, auto) }
   .sky { min-height: 8rem }
   .centered { gap: 0.5rem }
 

@@ -16,6 +16,19 @@ h1 {
   color: var(--soft-ink);
 }
 
+.removed {
+  grid-area: notice;
+  z-index: 1;
+  max-width: none;
+  margin-bottom: 0.3rem;
+  padding: 0.15rem 1rem;
+  border-block: 1px solid var(--lantern);
+  background: #0d1538;
+  color: var(--lantern);
+  font-size: 0.9rem;
+  text-align: center;
+}
+
 /* It lies over the sky, so that nothing moves when it comes or goes. */
 .sound-off {
   grid-area: sky;

@@ -39,6 +39,11 @@ view Page() {
   <main class="night dark" on.keydown={press(event)}>
     <Scenery/>
     if game.scene is not (:welcome | :volume) { <Bar/> }
+    if game.scene != :welcome and game.listener_name is none {
+      <p class="removed" role="alert">
+        "This listener was removed in another tab, so any set played here is filed under nobody."
+      </p>
+    }
     match game.scene {
       :welcome => <Welcome/>
       :volume => <VolumeScreen/>

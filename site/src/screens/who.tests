@@ -1,6 +1,9 @@
 import test_tabs { BrowserTab, css, open_blank_tab, open_tab, role, wait }
-import ../player { Ears, add_listener, choose, go_to_menu, kept_sets, pick, play, reload }
-import ../samples { a_saved_chart, saved_logbook, saved_roster }
+import ../player {
+  Ears, add_listener, choose, go_to_menu, heard_clues, kept_sets, open_set, pick, play, reload,
+  steer, tick,
+}
+import ../samples { Sample, a_saved_chart, saved_logbook, saved_roster }
 import ../speaker { Speaker }
 
 with test_tabs, Speaker = Ears {}
@@ -131,4 +134,151 @@ test "listeners can be added, renamed, chosen and removed by keyboard" {
   go_to_menu(tab)
   tab.press_in("Change listener", "enter")
   expect tab.is_focused(css("#who"))
+}
+
+const removed =
+  "This listener was removed in another tab, so any set played here is filed under nobody."
+
+// Answers this many of a crosswind's kites, each at its timing clue.
+fn answer_kites(tab: BrowserTab, count: Int) {
+  // The tabs share one speaker, so this has it play this tab's hum again.
+  tab.hide()
+  tab.show()
+  for _ in 0..count {
+    wait(600ms)
+    steer(tab, heard_clues().timing)
+    press_all(tab, ["enter", "enter"])
+  }
+}
+
+// Each set's percentages, low and then high, from the menu and back.
+fn percentages(tab: BrowserTab) -> List<Text> {
+  choose(tab, "See my logbook")
+  shown = tab.texts(css("td:is(:nth-child(2), :nth-child(3))"))
+  choose(tab, "Menu")
+  shown
+}
+
+fn change_to(tab: BrowserTab, name: Str) {
+  choose(tab, "Change listener")
+  pick(tab, name)
+  go_to_menu(tab)
+}
+
+fn remove(tab: BrowserTab, name: Str) {
+  pick(tab, name)
+  choose(tab, "Remove")
+  choose(tab, "Remove listener")
+}
+
+test "two listeners in two tabs each get just their own set" {
+  set_time_limit(120s)
+  first = opened_with("listeners", saved_roster(["Ana", "Bo"], []))
+  go_to_menu(first)
+  choose(first, "Crosswind")
+  answer_kites(first, 8)
+
+  second = open_tab("/")
+  pick(second, "Bo")
+  go_to_menu(second)
+  play(second, :z)
+  answer_kites(first, 8)
+  choose(first, "Menu")
+  expect first.texts(css(".playing")) == ["Listening: Ana"]
+
+  reload(first)
+  expect chosen(first) == "Bo"
+  go_to_menu(first)
+  expect percentages(first) == ["50% timing", "0% timing"]
+  change_to(first, "Ana")
+  expect percentages(first) == ["100% timing", "100% timing"]
+
+  choose(first, "Change listener")
+  remove(first, "Bo")
+  add_listener(first, "Bo")
+  go_to_menu(first)
+  expect kept_sets(first) == 0
+  change_to(first, "Ana")
+  expect percentages(first) == ["100% timing", "100% timing"]
+}
+
+test "a listener who's removed in another tab is told so, and nobody gets their set" {
+  set_time_limit(120s)
+  first = opened_with("listeners", saved_roster(["Ana", "Bo"], []))
+  name = each("Ana", "Bo")
+  pick(first, name)
+  go_to_menu(first)
+  choose(first, "Crosswind")
+  answer_kites(first, 8)
+  expect first.count(role(:alert)) == 0
+
+  second = open_tab("/")
+  remove(second, name)
+  add_listener(second, name)
+  saved = second.stored(:local, "listeners")
+  expect first.texts(role(:alert)) == [removed]
+  answer_kites(first, 8)
+  expect first.texts(role(:alert)) == [removed] and first.count(css(".track i")) == 16
+  expect first.stored(:local, "listeners") == saved
+
+  choose(first, "Menu")
+  expect first.count(css(".playing")) == 0 and kept_sets(first) == 0
+  change_to(first, name)
+  expect first.count(role(:alert)) == 0 and kept_sets(first) == 0
+}
+
+test "a tab that slept through its listener's removal doesn't bring them back" {
+  set_time_limit(120s)
+  tab = opened_with("listeners", saved_roster(["Ana", "Bo"], []))
+  pick(tab, "Bo")
+  go_to_menu(tab)
+  choose(tab, "Crosswind")
+  answer_kites(tab, 15)
+  tab.store(:local, "listeners", saved_roster(["Ana"], []), is_heard: false)
+  answer_kites(tab, 1)
+  expect tab.texts(role(:alert)) == [removed]
+  choose(tab, "Menu")
+  choose(tab, "Change listener")
+  expect listed(tab) == ["Ana"]
+  go_to_menu(tab)
+  expect kept_sets(tab) == 0
+}
+
+test "a best flight and a tick change only the record of the listener who's playing" {
+  set_time_limit(120s)
+  first = opened_with("listeners", saved_roster(["Ana", "Bo"], [:t]))
+  first.set_frame_rate(5)
+  pick(first, "Bo")
+  go_to_menu(first)
+  second = open_tab("/")
+  pick(second, "Ana")
+  go_to_menu(second)
+
+  choose(first, "Night flight")
+  for _ in 0..8 {
+    press_all(first, ["enter"])
+    wait(8s)
+    first.press("enter")
+  }
+
+  best = "Your best is {first.texts(css("h2"))[0].replace(" points", "")}"
+  choose(first, "Menu")
+  expect first.is_visible(best) and second.is_visible("Eight kites, scored")
+  for tab in [first, second] { choose(tab, "See my logbook") }
+  first.click(tick(1))
+  expect first.texts(css("h2")) == ["Logbook for Bo"] and not first.is_checked(tick(1))
+  expect second.texts(css("h2")) == ["Logbook for Ana"] and second.is_checked(tick(1))
+}
+
+test "an open chart stays that set's while another tab adds sets and drops the oldest" {
+  set_time_limit(120s)
+  samples = [Sample.l, Sample.a] + List.filled(18, Sample.t)
+  (first, second) = (opened_with("listeners", saved_roster(["Ana"], samples)), open_tab("/"))
+  for tab in [first, second] { go_to_menu(tab) }
+  choose(first, "See my logbook")
+  open_set(first, 19)
+  play(second, :z)
+  expect first.texts(css(".flute.low p"))[0] == "Low flutes 25% loudness, 75% timing"
+  play(second, :z)
+  expect first.texts(css("h2")) == ["There aren't enough answers for a chart."]
 }
