@@ -84,7 +84,7 @@ button {
   border-radius: 2rem;
 }
 
-button:not(.primary, .ghost, .plain, .danger, .segmented *) {
+button:not(.primary, .ghost, .plain, .danger, .segmented *, [role=option]) {
   border: 1px solid var(--edge);
   background: rgb(52 68 128 / 0.55);
 
@@ -97,7 +97,7 @@ button.primary {
   box-shadow: 0 0 1.5rem rgb(255 170 70 / 0.3);
 }
 
-dialog, .floating-panel { background: #131c45 }
+dialog { background: #131c45 }
 
 /* A listener's name is shown as it was typed, and may be too wide for a line. */
 .name { white-space: pre-wrap }

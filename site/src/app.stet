@@ -22,7 +22,15 @@ with Speaker = WebAudio {}
 // These cover every handler and task on the page, including any that's added later. Nothing is
 // played but a mix that a session gave, and only these steps save.
 claim before Speaker.play(mix) { Session.mix returned mix }
-claim never uses Storage.set except [game.save, game.count_set, game.begin, game.add_listener, game.rename_listener, game.remove_listener]
+
+claim never uses Storage.set except [
+  game.save,
+  game.count_set,
+  game.begin,
+  game.add_listener,
+  game.rename_listener,
+  game.remove_listener,
+]
 
 // Only one task files a set, and nobody is removed without a yes.
 claim never uses Roster.file_flight except [game.save]

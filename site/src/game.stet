@@ -167,6 +167,8 @@ task save {
 }
 
 pub fn show_logbook() {
+  // Coming back from a set's chart keeps the listener's place in the list.
+  if @scene is :saved_chart(serial) { Window.focus("set-{serial}") }
   @session.show_logbook()
   settle()
 }

@@ -75,7 +75,8 @@ pub fn saved_logbook(best_points: Int, chart: [Text]) -> Text {
 }
 
 pub fn saved_set(answers: [Answer], finished: Int) -> Text {
-  saved = answers.map(it => saved_answer(it.flute.name, it.clues.timing, it.clues.loudness, it.pointed))
+  saved =
+    answers.map(it => saved_answer(it.flute.name, it.clues.timing, it.clues.loudness, it.pointed))
   "\{\"answers\":[{saved.join(",")}],\"finished\":{finished}}"
 }
 

@@ -1,6 +1,7 @@
-// Words in the sky have to be whole, and clear of what's drawn there.
-import test_tabs { BoundingBox, BrowserTab, css, wait }
-import ../player { Ears, at_menu, choose, heard_clues, horizon, steer }
+// Words in the sky have to be whole, and clear of what's drawn there. So do names and the logbook.
+import test_tabs { BoundingBox, BrowserTab, css, open_blank_tab, role, wait }
+import ../player { Ears, at_menu, choose, go_to_menu, heard_clues, horizon, steer, tick }
+import ../samples { Sample, saved_roster }
 import ../speaker { Speaker }
 
 with test_tabs, Speaker = Ears {}
@@ -137,4 +138,86 @@ test "a kite's lanterns mark the start and the end as time, and say which trail 
     ends = tab.bounding_boxes(css(".firefly")).map(dot => dot.y + dot.height / 2.0)
     expect ends[0].is_near(start.y, 1.0) and ends[1].is_near(end.y + end.height, 1.0)
   }
+}
+
+// Opens the page for listeners whose names are as wide as Latin letters get.
+fn crowded(width: Int, height: Int, listeners: Int, sets: [Sample]) -> BrowserTab {
+  tab = open_blank_tab()
+  tab.resize(width, height)
+  names = List.filled_by(listeners, i => "W".repeat(22) + i.zero_pad(2))
+  tab.store(:local, "listeners", saved_roster(names, sets))
+  tab.visit("/")
+  tab
+}
+
+// Each match is inside the frame, holds all of its words and touches no other.
+fn expect_whole(tab: BrowserTab, selector: Str, frame: BoundingBox) {
+  boxes = tab.bounding_boxes(css(selector))
+  expect not tab.overflows_horizontally(css("html, {selector}"))
+  expect boxes.filter(box => not is_within(box, frame)) == []
+  expect boxes.all(box => boxes.count(other => other.overlaps(box)) == 1)
+}
+
+test "thirty long names fit the welcome screen, its questions and the menu, at each size" {
+  set_time_limit(120s)
+  (width, height) = each(sizes)
+  window = BoundingBox { x: 0.0, y: 0.0, width: F64(width), height: F64(height) }
+  tab = crowded(width, height, 30, [])
+  choose(tab, "Add")
+  expect_whole(tab, "h1, p, button, #who-asks", window)
+
+  choose(tab, css("#who"))
+  expect not tab.overflows_horizontally(css("[role=listbox], [role=option]"))
+  tab.press("end")
+  wait(1s)
+  expect_whole(tab, "[role=option]:focus", window)
+  tab.press("enter")
+  expect tab.texts(css("#who")) == ["W".repeat(22) + "29"]
+
+  for question in ["Rename", "Remove"] {
+    choose(tab, question)
+    wait(1s)
+    expect_whole(tab, "dialog", window)
+    expect_whole(tab, "dialog :is(h2, button)", tab.bounding_box(css("dialog")))
+    tab.press("escape")
+  }
+
+  go_to_menu(tab)
+  expect_whole(tab, "p, button", window)
+}
+
+test "a logbook of twenty sets is whole at each size, and a tick doesn't move its rows" {
+  set_time_limit(120s)
+  (width, height) = each(sizes)
+  tab = crowded(width, height, 1, [Sample.t, Sample.l] + List.filled(18, Sample.z))
+  go_to_menu(tab)
+  choose(tab, "See my logbook")
+  wait(2s)
+  expect_whole(tab, "h2, figure, .buttons button, .sets", tab.bounding_box(css("main")))
+  expect_whole(tab, "h2, .moon", tab.bounding_box(css("main")))
+  expect_whole(tab, "figure :is(h3, p, .axis, figcaption)", tab.bounding_box(css("figure")))
+  expect_whole(tab, ".sets :is(button, label)", tab.bounding_box(css(".sets")))
+  expect not tab.overflows_horizontally(css(".sets div, td"))
+  expect tab.count(css(".flute.low i")) == 20 and tab.count(role(:checkbox)) == 20
+
+  // The finding goes from both clues to no clear lean, then to timing, and then away.
+  sky = tab.bounding_box(css(".sky")).height
+  for row in 1..=20 {
+    tab.click(tick(row))
+    expect tab.bounding_box(css(".sky")).height == sky
+  }
+}
+
+test "the notice of a removal leaves a round whole, and the horizon where it was" {
+  (width, height) = each(sizes)
+  tab = crowded(width, height, 1, [])
+  go_to_menu(tab)
+  choose(tab, "Crosswind")
+  wait(600ms)
+  tab.press("enter")
+  ground = tab.bounding_box(css(".ground"))
+  tab.store(:local, "listeners", saved_roster(["Bo"], []).replace(`"me"`, `"bo"`))
+  expect tab.bounding_box(css(".ground")) == ground
+  expect_whole(tab, ".bar, .removed, .sky", tab.bounding_box(css("main")))
+  expect_legible(tab, ".clue span")
 }

@@ -3,25 +3,30 @@
   padding-block: 0 1rem;
 }
 
+/* The margin keeps a long name off the moon. */
+h2 { margin-inline: calc(5vw + 2.5rem) }
+
 .combined {
   display: grid;
-  place-items: center;
+  place-items: start center;
   width: 100%;
 }
 
-/* The table takes its colors from these variables. */
+.combined p { align-self: center }
+
+/* There's room for the tallest chart, so that a tick doesn't move the rows under the pointer. */
+.steady { min-height: calc(23rem + 2 * clamp(4.2rem, 11vh, 5.6rem)) }
+
 .sets {
   --background: #0b1230;
   --border: var(--edge);
-  --muted: #17224f;
-  --accent: #17224f;
   --muted-foreground: var(--soft-ink);
 
   display: grid;
   grid-template-columns: 100%;
   gap: 0.7rem;
   width: min(100%, 48rem);
-  padding: 1rem 1.3rem;
+  padding: 1rem clamp(0.8rem, 3vw, 1.3rem);
   border: 1px solid var(--edge);
   border-radius: 1.2rem;
   background: var(--background);
@@ -29,4 +34,26 @@
 
 .sets p { max-width: none }
 
-label { white-space: nowrap }
+.sets :global(tr) { --row-background: var(--background) }
+.sets :global(th) { background: var(--background) }
+
+@media (max-width: 40rem) {
+  .ground { padding-inline: 0.5rem }
+
+  .sets :global(:is(th, td)) {
+    min-width: 0;
+    padding-inline: 0.35rem;
+    font-size: 0.85rem;
+    white-space: normal;
+  }
+
+  .sets button {
+    height: auto;
+    padding-inline: 0.6rem;
+    border-radius: 0.8rem;
+    font-size: inherit;
+    white-space: normal;
+  }
+
+  label { font-size: inherit }
+}

@@ -15,9 +15,13 @@ pub view LogbookScreen(logbook: Logbook) {
 
   <section class="sky centered">
     <h2 tabindex="-1" autofocus>
-      if game.listener_name is some(name) { "Logbook for " <bdi class="name">{name}</bdi> } else { "Logbook" }
+      if game.listener_name is some(name) {
+        "Logbook for " <bdi class="name">{name}</bdi>
+      } else {
+        "Logbook"
+      }
     </h2>
-    <div class="combined">
+    <div class="combined" class.steady={not logbook.sets.is_empty()}>
       if not @counted.is_empty() {
         <CombinedChart sets={@counted}/>
       } else if logbook.sets.is_empty() {
@@ -79,10 +83,12 @@ view Sets(logbook: Logbook) {
   ]
   live table = data_table.table(newest_first(logbook), line => "{line.serial}", @columns)
 
-  <data_table.Table table={@table} label="Your sets, newest first">
+  <data_table.Table table={@table} label="Your sets, newest first" cards={false}>
     view cell(line, field) {
       match field {
-        "finished" => <button on.click={game.show_saved_chart(line.serial)}>{line.finished}</button>
+        "finished" => <button id="set-{line.serial}" on.click={game.show_saved_chart(line.serial)}>
+          {line.finished}
+        </button>
         "is_counted" => <label>
           <input
             type="checkbox"

@@ -5,7 +5,7 @@ import ../player {
   play_crosswind, reload_to_check, tick,
 }
 import ../lean { Trust }
-import ../samples { Sample, a_saved_chart, saved_answer, saved_logbook }
+import ../samples { Sample, a_saved_chart, saved_answer, saved_logbook, saved_roster }
 import ../speaker { Speaker }
 
 with test_tabs, Speaker = Ears {}
@@ -236,4 +236,21 @@ test "a tab that still has an earlier release open can't undo what's been saved 
   tab.store(:local, "logbook", saved_logbook(0, []))
   reload_to_logbook(tab)
   expect column(tab, 2) == ["100% timing", "75% timing"]
+}
+
+test "the logbook works by keyboard, and coming back from a set keeps its place" {
+  tab = at_menu()
+  tab.store(:local, "listeners", saved_roster(["Me"], [:a, :t, :t]))
+  tab.press_in("See my logbook", "enter")
+  for key in ["tab", "tab", "enter"] { tab.press(key) }
+  expect tab.downloads().size == 1
+
+  // The table takes the focus, and then each row's button and its tick do.
+  for _ in 0..1 + 3 * 2 { tab.press("tab") }
+  tab.press("space")
+  expect_chart(tab, "2 sets", 100, :timing)
+  for key in ["shift+tab", "enter"] { tab.press(key) }
+  expect tab.texts(css(".flute.low p"))[0] == "Low flutes 25% loudness, 75% timing"
+  for key in ["tab", "tab", "enter"] { tab.press(key) }
+  expect tab.is_focused(css("tbody tr:nth-child(3) button"))
 }

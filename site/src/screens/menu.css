@@ -63,3 +63,29 @@ small {
 
   strong { font-size: 1.3rem }
 }
+
+.playing .name { color: var(--ink) }
+
+@media (max-width: 40rem) {
+  .sky { padding-bottom: 4rem }
+  .ground { padding-top: 1.2rem }
+}
+
+/* On a phone on its side, the choices make room for the listener's name and buttons. */
+@media (max-height: 32rem) {
+  .sky { padding-block: 0 3.5rem }
+  .ground { padding-top: 0.8rem }
+  .playing { flex-basis: 100%; max-width: none }
+
+  .choice {
+    grid-template: auto 1fr auto / auto;
+    gap: 0.2rem;
+    padding: 0.6rem 0.8rem;
+    font-size: 0.9rem;
+  }
+
+  .choice :global(.kite) { display: none }
+
+  strong { font-size: 1.3rem }
+  small { font-size: 0.8rem }
+}

@@ -37,7 +37,9 @@ pub view Menu() {
     <Listener aim={none}/>
   </section>
   <section class="ground">
-    if game.listener_name is some(name) { <p class="playing">"Listening: " <bdi class="name">{name}</bdi></p> }
+    if game.listener_name is some(name) {
+      <p class="playing">"Listening: " <bdi class="name">{name}</bdi></p>
+    }
     <p role="status">"Your headphones passed: left is left, and right is right."</p>
     <div class="buttons">
       <button on.click={game.show_logbook()}>"See my logbook"</button>

@@ -39,4 +39,6 @@ em {
 
 @media (max-height: 32rem) {
   .third { display: none }
+  .sky { padding-block: 0 3.5rem }
+  .ground { padding-top: 0.8rem }
 }

@@ -18,26 +18,23 @@ pub view Who() {
     if @refusal is none { @naming = next }
   }
 
-  fn remove() {
+  action remove() {
+    skip if running
+
     @refusal = none
     await game.remove_listener(game.chosen) catch why { @refusal = why }
   }
 
   <div class="who" role="group" aria-labelledby="who-asks">
     <span id="who-asks">"Who's listening?"</span>
-    <menus.Select
-      id="who"
-      class="chosen"
-      aria-labelledby="who-asks who"
-      popup_label="Listeners"
-      popup_class="listeners"
-    >
+    <menus.Select id="who" class="chosen" aria-labelledby="who-asks who" popup_label="Listeners">
       view label() {
         <bdi class="name">{@chosen_name}</bdi>
         <Icon name={icons.chevron_down}/>
       }
       for id, listener in game.roster.listeners {
         <menus.Option
+          class="option"
           selected={id == game.chosen}
           on.click={
             @refusal = none
@@ -49,12 +46,12 @@ pub view Who() {
       }
     </menus.Select>
     <div class="changes">
-      <button class="ghost" on.click={name(:add)}>"Add"</button>
-      <button class="ghost" on.click={name(:rename(game.chosen))}>"Rename"</button>
-      <button class="ghost" on.click={await remove()}>"Remove"</button>
+      <button on.click={name(:add)}>"Add"</button>
+      <button on.click={name(:rename(game.chosen))}>"Rename"</button>
+      <button on.click={remove()}>"Remove"</button>
     </div>
-    if @refusal is some(why) { <p class="refusal" role="alert">{why.reason}</p> }
   </div>
+  if @refusal is some(why) { <p class="refusal" role="alert">{why.reason}</p> }
   if @naming is some(what) { <NameDialog naming={what} on.close={@naming = none}/> }
 }
 
