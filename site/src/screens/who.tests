@@ -282,3 +282,14 @@ test "an open chart stays that set's while another tab adds sets and drops the o
   play(second, :z)
   expect first.texts(css("h2")) == ["There aren't enough answers for a chart."]
 }
+
+test "while the storage is full, the page says so, and a new listener lasts for the visit" {
+  set_time_limit(120s)
+  tab = opened_with("listeners", saved_roster(["Ana"], [:t]))
+  tab.set_storage_full(true)
+  add_listener(tab, "Bo")
+  expect tab.is_visible("Your changes couldn't be saved on this device.")
+  go_to_menu(tab)
+  play(tab, :z)
+  expect tab.texts(css(".playing")) == ["Listening: Bo"] and kept_sets(tab) == 1
+}
