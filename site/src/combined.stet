@@ -14,10 +14,27 @@ pub fn combined_average(sets: [List<Answer>], flute: Flute) -> Lean? {
   claim if result is some(average) { -count < 2 * (count * average - total) <= count }
   claim if sets.size == 1 { result == average_lean(sets[0], flute) }
 
+  proof pooled_totals(sets, flute)
   average_lean(pooled(sets), flute)
 }
 
+proof fn pooled_totals(sets: [List<Answer>], flute: Flute) {
+  spec all = sets.flat_map(set => set)
+  claim answers_to(all, flute) == sets.sum(set => answers_to(set, flute))
+  claim total_lean(all, flute) == sets.sum(set => total_lean(set, flute))
+
+  if sets.size > 0 {
+    prove identical(all, sets[0] + sets[1..].flat_map(set => set))
+    pooled_totals(sets[1..], flute)
+  }
+}
+
 pub fn set_averages(sets: [List<Answer>], flute: Flute) -> List<Lean> {
+  claim if sets.all(set => answers_to(set, flute) > 0) {
+    result.size == sets.size
+      and every i, set in sets { average_lean(set, flute) == some(result[i]) }
+  }
+
   sets.filter_map(set => average_lean(set, flute))
 }
 
@@ -28,16 +45,14 @@ spec fn is_in_pair(one: Answer, other: Answer) -> Bool {
     and (first == second or (first.timing == second.loudness and first.loudness == second.timing))
 }
 
-// Whether the mean of each of this flute's pairs, over all of these answers, bears a finding out.
-spec fn are_means_in_range(answers: [Answer], flute: Flute, found: Trust) -> Bool {
-  every one in answers {
-    count = answers.count(other => is_in_pair(one, other))
-    total = answers.sum(other => if is_in_pair(one, other) { Int(other.lean()) } else { 0 })
-    one.flute != flute or match found {
-      :timing => total > 55 * count
-      :loudness => total < 45 * count
-      :both => 30 * count <= total <= 70 * count
-    }
+// Whether the mean of every lean for this answer's conflict and its reverse bears a finding out.
+spec fn is_mean_in_range(answers: [Answer], one: Answer, found: Trust) -> Bool {
+  count = answers.count(other => is_in_pair(one, other))
+  total = answers.filter(other => is_in_pair(one, other)).sum(other => Int(other.lean()))
+  match found {
+    :timing => total > 55 * count
+    :loudness => total < 45 * count
+    :both => 30 * count <= total <= 70 * count
   }
 }
 
@@ -53,7 +68,7 @@ spec fn pairs_from_30_to_70(set: [Answer], flute: Flute) -> Int {
 }
 
 spec fn do_sets_bear_out(sets: [List<Answer>], flute: Flute, found: Trust) -> Bool {
-  are_means_in_range(pooled(sets), flute, found)
+  pooled(sets).all(one => one.flute != flute or is_mean_in_range(pooled(sets), one, found))
     and if found == :both {
       4 * sets.sum(set => pairs_from_30_to_70(set, flute)) >= 3 * (4 * sets.size)
     }
@@ -86,6 +101,8 @@ pub fn combined_trust(sets: [List<Answer>], flute: Flute) -> Trust? {
 
 // The mean is of the pair that `one` is in. Its bounds are multiplied up, so that it isn't rounded.
 fn does_mean_bear_out(answers: [Answer], one: Answer, found: Trust) -> Bool {
+  claim result == is_mean_in_range(answers, one, found)
+
   pair = answers.filter(other => {
     one.pairs_with(other) or (other.flute == one.flute and other.clues == one.clues)
   })
@@ -99,9 +116,50 @@ fn does_mean_bear_out(answers: [Answer], one: Answer, found: Trust) -> Bool {
 }
 
 fn even_pairs(set: [Answer], flute: Flute) -> Int {
+  claim result == pairs_from_30_to_70(set, flute)
+
   set.count(one => {
     one.flute == flute
       and one.clues.timing < 0
       and set.all(other => not one.pairs_with(other) or bears_out(:both, one.lean() + other.lean()))
   })
+}
+
+// Adding sets up mustn't turn them round. If each gives the same finding on its own chart, their
+// combined chart never states another.
+pub proof fn agreeing_sets_are_never_contradicted(
+  sets: [List<Answer>],
+  flute: Flute,
+  found: Trust,
+) {
+  require every set in sets {
+    answers_to(set, flute) == 8 and clear_trust(set, flute) == found
+  }
+
+  claim if combined_trust(sets, flute) is some(together) { together == found }
+
+  agreeing_totals(sets, flute, found)
+}
+
+// These are the totals of eight leans whose average, once it's rounded, picks the finding.
+spec fn are_totals_for(found: Trust, total: Int, set_count: Int) -> Bool {
+  match found {
+    :loudness => total <= 315 * set_count
+    :both => 316 * set_count <= total <= 483 * set_count
+    :timing => total >= 484 * set_count
+  }
+}
+
+proof fn agreeing_totals(sets: [List<Answer>], flute: Flute, found: Trust) {
+  require every set in sets {
+    answers_to(set, flute) == 8 and clear_trust(set, flute) == found
+  }
+
+  claim sets.sum(set => answers_to(set, flute)) == 8 * sets.size
+  claim are_totals_for(found, sets.sum(set => total_lean(set, flute)), sets.size)
+
+  if sets.size > 0 {
+    prove are_totals_for(found, total_lean(sets[0], flute), 1)
+    agreeing_totals(sets[1..], flute, found)
+  }
 }

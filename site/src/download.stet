@@ -1,6 +1,6 @@
 // A listener's answers as CSV. No cell has text that anyone typed, so none can run as a formula.
 import csv
-import time { UnixSeconds }
+import time
 import ./logbook { KeptSet }
 
 pub const file_name = "kite-answers.csv"
@@ -30,7 +30,7 @@ pub fn answers_csv(sets: [KeptSet]) -> Text {
   out.take_text()
 }
 
-fn in_utc(second: UnixSeconds) -> Text { time.Timestamp.of(second.moment()).format_fixed(0) }
+fn in_utc(moment: Moment) -> Text { time.Timestamp.of(moment.round_down(1s)).format_fixed(0) }
 
-expect in_utc(UnixSeconds(0)) == "1970-01-01T00:00:00Z"
-expect in_utc(UnixSeconds.of(Moment.from_ms(1_799_525_707_999))) == "2027-01-09T20:15:07Z"
+expect in_utc(Moment.epoch()) == "1970-01-01T00:00:00Z"
+expect in_utc(Moment.from_ms(1_799_525_707_999)) == "2027-01-09T20:15:07Z"

@@ -3,7 +3,6 @@ import page
 import random { Rng }
 import router
 import storage
-import time { UnixSeconds }
 import widgets/dialog
 import ./bearing { Bearing, turned }
 import ./headphones { Heard }
@@ -158,7 +157,7 @@ pub fn next_round() {
 task save {
   run while @scene.is_complete()
 
-  now = UnixSeconds.of(Clock.now())
+  now = Clock.now()
   match copy @scene {
     :flight(flight) => @saved.change(it => it.file_flight(flight))
     :crosswind(crosswind) => @saved.change(it => it.file_crosswind(crosswind, now))

@@ -1,6 +1,5 @@
 // What the browser remembers of a listener: their best flight, and their latest crosswinds.
 import json { Json }
-import time { UnixSeconds }
 import ./crosswind { Crosswind }
 import ./flight { Flight }
 import ./lean { Answer, is_whole_set }
@@ -11,7 +10,7 @@ pub const max_sets = 20
 // written it. A set has no `finished` if it's from before the time was kept.
 pub type KeptSet {
   pub readonly answers: List<Answer>,
-  pub readonly finished: UnixSeconds? = none,
+  pub readonly finished: Moment? = none,
   pub readonly is_counted: Bool = true,
 }
   // allow(slow-guard): a set's answers are only compared once it's known to have sixteen.
@@ -78,7 +77,7 @@ pub fn Logbook.add_flight(edit self, flight: Flight) {
   if flight.is_complete() { @best_points = max(flight.points(), @best_points else 0) }
 }
 
-pub fn Logbook.add_crosswind(edit self, crosswind: Crosswind, finished: UnixSeconds) {
+pub fn Logbook.add_crosswind(edit self, crosswind: Crosswind, finished: Moment) {
   // It's added once, and ticked. The only set that goes is the oldest, to make room for a 21st.
   spec gone = Int(old @sets.size == 20)
   claim if crosswind.answers.size == 16 {

@@ -1,6 +1,5 @@
 // Everyone who shares this browser, each with a name and a logbook.
 import json { Json }
-import time { UnixSeconds }
 import unicode
 import ./crosswind { Crosswind }
 import ./flight { Flight }
@@ -141,7 +140,7 @@ pub fn Roster.file_flight(edit self, flight: Flight) {
   if edit @listeners.get(flight.listener()) is some(it) { it.logbook.add_flight(flight) }
 }
 
-pub fn Roster.file_crosswind(edit self, crosswind: Crosswind, finished: UnixSeconds) {
+pub fn Roster.file_crosswind(edit self, crosswind: Crosswind, finished: Moment) {
   claim changes_only(crosswind.listener(), old self, self)
   claim match (old @listeners).get(crosswind.listener()) {
     some(was) => @listeners.get(crosswind.listener()) == with_crosswind(was, crosswind, finished)
@@ -160,7 +159,7 @@ fn with_flight(listener: Listener, flight: Flight) -> Listener {
   after
 }
 
-fn with_crosswind(listener: Listener, crosswind: Crosswind, finished: UnixSeconds) -> Listener {
+fn with_crosswind(listener: Listener, crosswind: Crosswind, finished: Moment) -> Listener {
   var after = copy listener
   after.logbook.add_crosswind(crosswind, finished)
   after

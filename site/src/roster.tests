@@ -75,10 +75,10 @@ test "a set is filed under whoever passed its check, and under nobody once they'
   }
 
   var roster = with_listeners(["Ana", "Bo"])
-  roster.file_crosswind(crosswind, UnixSeconds(0))
+  roster.file_crosswind(crosswind, Moment.epoch())
   expect roster.listeners.values().map(it => it.logbook.sets.size) == [0, 1, 0]
   roster.remove(ListenerId("Ana"))
   roster.add(newcomer, "Ana")
-  roster.file_crosswind(crosswind, UnixSeconds(0))
+  roster.file_crosswind(crosswind, Moment.epoch())
   expect roster.listeners.values().map(it => it.logbook.sets.size) == [0, 0, 0]
 }

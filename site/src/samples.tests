@@ -74,15 +74,15 @@ pub fn saved_logbook(best_points: Int, chart: [Text]) -> Text {
   "\{\"best_points\":{best_points},\"chart\":[{chart.join(",")}]}"
 }
 
-pub fn saved_set(answers: [Answer], finished: Int) -> Text {
+pub fn saved_set(answers: [Answer], finished: Str) -> Text {
   saved =
     answers.map(it => saved_answer(it.flute.name, it.clues.timing, it.clues.loudness, it.pointed))
-  "\{\"answers\":[{saved.join(",")}],\"finished\":{finished}}"
+  "\{\"answers\":[{saved.join(",")}],\"finished\":\"{finished}\"}"
 }
 
 // Listeners with these names, each of whom has these sets. The first has the first listener's id.
 pub fn saved_roster(names: [Text], samples: [Sample]) -> Text {
-  sets = samples.map(sample => saved_set(sample.answers(), 1_798_670_000)).join(",")
+  sets = samples.map(sample => saved_set(sample.answers(), "2026-12-30T22:33:20Z")).join(",")
   logbook = "\{\"stet_version\":2,\"sets\":[{sets}]}"
   listeners = List.filled_by(names.size, i => {
     id = if i == 0 { Text(first_listener) } else { "listener-{i}" }

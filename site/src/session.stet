@@ -25,12 +25,7 @@ pub type Session {
   claim every pub method except [answer_check, start_check, change_listener] { @pass == old @pass }
   // Nobody plays on another listener's check, and who's playing is only settled at the welcome.
   claim if @pass is some(pass) { pass.listener() == @listener }
-  claim match @scene {
-    :check(check) => check.listener == @listener
-    :flight(flight) => flight.listener() == @listener
-    :crosswind(crosswind) => crosswind.listener() == @listener
-    else => true
-  }
+  claim is_played_by(@scene, @listener)
   claim every pub method except [begin] { @listener == old @listener }
   // Every other step leaves a check or a set as it is, or starts on something that has no answers.
   claim every pub method except [answer_check, point, follow, next_round] {
@@ -44,6 +39,15 @@ pub type Session {
     }
   }
   claim every pub method except [set_volume] { @volume == old @volume }
+
+spec fn is_played_by(scene: Scene, listener: ListenerId) -> Bool {
+  match scene {
+    :check(check) => check.listener == listener
+    :flight(flight) => flight.listener() == listener
+    :crosswind(crosswind) => crosswind.listener() == listener
+    else => true
+  }
+}
 
 spec fn is_unanswered(scene: Scene) -> Bool {
   match scene {
@@ -204,6 +208,7 @@ pub fn Session.start_crosswind(edit self, edit rng: Rng) {
 
 fn Session.enter(edit self, take next: Scene) {
   proved require @pass is not none and next is not (:welcome | :volume | :check(_))
+  proved require is_played_by(next, @listener)
 
   @scene = next
   @aim = 0

@@ -66,7 +66,7 @@ fn newest_first(logbook: Logbook) -> List<Line> {
 }
 
 fn finish_time(set: KeptSet) -> Text {
-  if set.finished is some(finished) { locale.date_time(finished.moment()) } else { "Earlier" }
+  if set.finished is some(finished) { locale.date_time(finished) } else { "Earlier" }
 }
 
 fn percentage(set: KeptSet, flute: Flute) -> Text {
