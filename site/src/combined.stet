@@ -158,8 +158,5 @@ proof fn agreeing_totals(sets: [List<Answer>], flute: Flute, found: Trust) {
   claim sets.sum(set => answers_to(set, flute)) == 8 * sets.size
   claim are_totals_for(found, sets.sum(set => total_lean(set, flute)), sets.size)
 
-  if sets.size > 0 {
-    prove are_totals_for(found, total_lean(sets[0], flute), 1)
-    agreeing_totals(sets[1..], flute, found)
-  }
+  if sets.size > 0 { agreeing_totals(sets[1..], flute, found) }
 }
