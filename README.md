@@ -40,11 +40,14 @@ A logbook from before there were listeners becomes Me's, with the same best. Its
 
 | Rule | Proved | Only tested |
 |-|-|-|
-| **A headphone check comes before any scoring.** | A check has three hums for each ear and two for both, and asks for each where its answer is marked, with no wind. There's no verdict before the last hum. The pass is given exactly when all eight are named rightly, so one answer throughout never passes, and nor does someone with a dead earpiece who goes by sound and silence. A new check takes the pass away, and without it there's no menu, flight or crosswind. Headphones count as backward exactly when all six one-ear hums are swapped and the other two are named Both. | That the synth leaves the other ear silent, that a hum in both gives each ear the samples of a one-ear hum, that each button and key gives its own answer, that the order changes, and that a reload asks again. |
+| **A headphone check comes before any scoring.** | A check has three hums for each ear and two for both, and asks for each where its answer is marked, with no wind. There's no verdict before the last hum. The pass is given exactly when all eight are named rightly, so one answer throughout never passes, and nor does someone with a dead earpiece who goes by sound and silence. A new check or a change of listener takes the pass away, and without it there's no menu, logbook, flight or crosswind. Headphones count as backward exactly when all six one-ear hums are swapped and the other two are named Both. | That the synth leaves the other ear silent, that a hum in both gives each ear the samples of a one-ear hum, that each button and key gives its own answer, that the order changes, and that a reload asks again. |
 | **The volume stays under a fixed ceiling.** | No sample that the synth writes is beyond a quarter of full scale (−12 dBFS). That's because a limiter checks every sample at run time. The compiler also lets only speaker.stet use Web Audio. | That the limiter isn't needed, and so doesn't distort, that speaker.stet doesn't take the sound over the ceiling, that no audio or video tag plays beside it, and that a hidden tab is silent. |
 | **Nothing is answered or marked while the page's volume is 0.** | At 0, no step takes an answer, marks a drift or gives the pass. Changing the volume changes nothing else, so the same hum carries on. The player counts as held up exactly when it's 0 and a hum or a kite is waiting to be answered or followed. The menu, Practice and going on from lanterns work at any volume. | That the slider sets that volume, that the page says "The sound is off. Turn it up to go on." when the player is held up, and that a drift then gets the rest of its time. |
-| **Each set has equal numbers of trials on both sides.** | A flight starts two low and two high kites on each side. A crosswind's clues are always on opposite sides, and each flute's timing is on the left four times and on the right four times. The sound that a set asks for is its current trial's, wherever the beam is, and each answer is the beam's direction, filed under that trial. No trial is skipped or answered twice, and adding a set with a kite still to answer never changes the best score or the saved chart. | That the speaker is told of each change, that the synth gives each place its delay and level, that each side has near and far kites alike, and that each set is shuffled afresh. |
+| **Each set has equal numbers of trials on both sides.** | A flight starts two low and two high kites on each side. A crosswind's clues are always on opposite sides, and each flute's timing is on the left four times and on the right four times. The sound that a set asks for is its current trial's, wherever the beam is, and each answer is the beam's direction, filed under that trial. No trial is skipped or answered twice, and adding a set with a kite still to answer never changes a logbook. | That the speaker is told of each change, that the synth gives each place its delay and level, that each side has near and far kites alike, and that each set is shuffled afresh. |
 | **Conflicting clues measure preference, and are never marked wrong.** | A scored kite's two clues always agree. In a crosswind, any direction is accepted and kept as it was given, going on never depends on it, and adding the set to the logbook never changes the best score. A set has each conflict both ways round, and the same conflicts for both flutes. | That the screen passes no judgment. |
+| **Nobody plays on another listener's headphone check.** | The check, the pass and the set that are under way all belong to the listener who's playing. That listener changes only on leaving the welcome screen, where there's no pass. | That it's the listener who was chosen there, that the menu names them, and that another tab changes nothing here. |
+| **A whole set is filed once, under the listener who passed the check and played it.** | A set carries its check's listener. Filing it adds it to that listener's logbook and changes nobody else's, and changes nothing if they've been removed. A crosswind is added as one ticked set, and only the oldest of 20 goes to make room. Only one task files sets. | That this task runs just once for each set, that a new listener never gets a removed one's id, which is random, and that the page says when the listener has been removed. |
+| **A combined chart comes from just that listener's ticked sets.** | Looking a listener up gives their own logbook, and the sets that it counts are exactly its ticked ones. Ticking a set in a logbook changes only that tick, and no tick changes another listener's record. From one set, the combined averages and findings are that set's own. | That the page draws and ticks the logbook of the listener who's playing. |
 
 ### The score
 It's proved that finding and following each earn 50 points less the miss, down to nothing, and that those misses are the degrees between the beam and the sound that the flight was asking for, averaged over the drift for following. So staying on the sound earns 100, and a nearer attempt never earns less. A flight's total adds up just the kites that have been lit, the summary's misses are each flute's averages, and adding a flight to the logbook, once its last kite is lit, keeps the greater of its total and the best so far.
@@ -75,6 +78,8 @@ It uses just the listener's ticked sets, and with none it asks for one and state
 - Each of the four pairs is the unrounded mean of every lean for that conflict and its reverse, across those sets. The average picks the finding, and these pairs must bear it out, by the bounds above.
 - "Both clues" also needs at least three quarters of the sets' own pairs to be from 30 to 70. Otherwise enough random pointing would average out to "both".
 
+It's proved that the average and the dots are as described, and that from two sets or more the average's finding is given exactly when these rules bear it out. From one set it's that set's own finding, and from none there's none. If every set gives the same finding on its own chart, the combined chart never states another. That the rules above give the same for one set, unless it's forged, is only tested, against a plain model. So are the chart's words and its drawing.
+
 Someone who points at random, evenly along the horizon, is still sometimes given a finding for at least one flute. These figures are from a simulation, and a test keeps the code near them.
 
 | Random pointing is told that it trusts | After 1 set | After 5 | After 20 |
@@ -85,31 +90,42 @@ Someone who points at random, evenly along the horizon, is still sometimes given
 ### What's saved
 A set is saved as soon as it has its last answer. Between its first answer and its last, the Menu button asks before leaving it, and so does the browser before a reload, where it allows that. Which sets are due to be saved or asked about is proved, and so is what the logbook keeps of one. That the page then saves or asks is only tested.
 
-A logbook's best is from 0 to 800, and its chart is either empty or a whole set: eight answers for each flute, with each conflict both ways round and the same for both flutes. That's proved of whatever the page makes, and checked at run time of whatever it reads. It's also proved that a logbook which keeps these rules reads back as it was written.
+There are 1 to 30 listeners, whose names have 1 to 24 characters and differ, ignoring case. A logbook's best is from 0 to 800, and it has at most 20 sets. Each is whole: eight answers for each flute, with each conflict both ways round and the same for both flutes. That's proved of whatever the page makes, and checked at run time of whatever it reads. It's also proved that whatever keeps these rules reads back as it was written.
 
-If saved text breaks either rule, all of it is set aside. The page then opens with an empty logbook, and its next save keeps the old text under "logbook.unread". That's only tested. A forged logbook that keeps the rules can't be told from a real one. If it repeats a conflict, every way of pairing those answers has to bear a finding out.
+It's proved that adding or renaming is refused exactly when it would break those rules, or the one to rename has gone. A new listener starts empty, a renamed one keeps their record, and nobody is removed without a yes to a question. None of these changes anyone else. Trimming, counting characters and ignoring case are left to Stet's unicode library. The reasons that are shown, the logbook's list and the download are only tested.
+
+Everyone is saved under the key "listeners". Until that's first written, Me has what an earlier release left under "logbook". Converting that is proved to keep its best and its chart, and reading it is only tested. The old key isn't written again, except that removing that first listener erases it. So a tab that still has an earlier release open can't overwrite anyone, but what it saves from then on isn't picked up.
+
+If saved text breaks a rule, all of it is set aside. The page then opens as if nothing were saved under that key. Its next save keeps damaged listeners under "listeners.unread", and a damaged "logbook" stays where it is. That's only tested. A forged logbook that keeps the rules can't be told from a real one. If a set repeats a conflict, every way of pairing those answers has to bear its own finding out.
 
 ### Where the proofs stop
-Every step of the game is a method of `Session`, whose claims cover any that's added later. Claims in app.stet and game.stet cover the page's handlers and tasks: the speaker only gets a mix that a session gave, only one task saves, and each kind of answer has one way in. A press that names an ear or points is passed on once, unless the page is still settling. These rest on Stet's experimental model of a page.
+Every step of the game is a method of `Session`, whose claims cover any that's added later. Claims in app.stet and game.stet cover the page's handlers and tasks: the speaker only gets a mix that a session gave, only the steps listed there save, and each kind of answer has one way in. A press that names an ear or points is passed on once, unless the page is still settling. These rest on Stet's experimental model of a page.
 
-Nothing that's drawn is proved, and nor is which handler a control calls. Page tests play by ear, from what's sent to the speaker, and read back the figures and drawings. At 390×760, 760×390 and 1280×760, they check that the clues' labels, the summary's scores and the lanterns' labels are whole and clear, and that the ground steers a drift but never answers. The synth's tests measure the delay and the level in its samples, for every conflict on every flute and note.
+Nothing that's drawn is proved, and nor is which handler a control calls. Page tests play by ear, from what's sent to the speaker, and read back the figures and drawings. At 390×760, 760×390 and 1280×760, they check that the clues' labels, the summary's scores and the lanterns' labels are whole and clear, that 30 long names and 20 sets are too, and that the ground steers a drift but never answers. The synth's tests measure the delay and the level in its samples, for every conflict on every flute and note.
 
-test/listen.py records Chromium's real output at full volume. It passes the headphone check by ear, and measures the delay and the level of both flutes in Practice, of a hidden kite and of a crosswind's round. No sample of the whole visit may reach the ceiling, even with a low flute square to one ear and the wind blowing.
+test/listen.py records Chromium's real output at full volume. It passes the headphone check by ear, changes the listener and passes it again, and measures the delay and the level of both flutes in Practice, of a hidden kite and of a crosswind's round. No sample of the whole visit may reach the ceiling, even with a low flute square to one ear and the wind blowing.
 
 ## What it can't know
 
 - The ceiling limits the signal. How loud that is depends on your device and your headphones.
 - The page knows only its own volume. It can't tell that a device is muted, or too quiet to hear, and a set that's answered like that still counts.
 - The check catches swapped, mono and dead channels, short of lucky guesses. Guessing three, three and two passes one time in 560, or one time in 10 with one working earpiece. Well-spaced loudspeakers can pass it.
-- A pass lasts until a reload or a new check, so it outlasts unplugging the headphones.
-- The chart is no hearing test. It rests on eight answers for each flute, and someone who always points timidly will seem to trust both clues.
+- A pass lasts until a reload, a new check or a change of listener, so it outlasts unplugging the headphones, or handing them to someone else.
+- Listeners have no passwords. Anyone at the browser can choose, rename or remove any of them.
+- A browser has no lock on its storage, so if two tabs save within a few milliseconds, one change may be lost.
+- The chart is no hearing test. It rests on eight answers for each flute in each set, and someone who always points timidly will seem to trust both clues.
 
 ## Choices that the brief left open
 
 - The check may be retried freely.
 - Only a kite's start counts as its side. It may drift across the middle afterward, so a flight's drifts needn't be even.
 - At volume 0 the beam still moves. Turning it up carries on at once, with no pause.
-- A damaged logbook is set aside whole, even if half of it is good, and the player isn't told.
+- Damaged text is set aside whole, even if most listeners' records in it are good, and the player isn't told.
+- The last listener is whoever last pressed "My headphones are on", in any tab. If they've been removed, the first in the list is chosen. A listener who's added is chosen at once.
+- A letter with its accents is one character, and so is an emoji. Names that differ in an accent are different.
+- Someone who's removed in another tab can finish their set and see its chart. The notice stays until the listener is changed.
+- Sets are in the order that they were filed, even if the device's clock was changed between them.
+- The download's lines end in LF, and it has no byte-order mark. It's offered once there's a set.
 - Twenty times a second, the beam is marked against the place that's being played, and then the sound moves on. No allowance is made for the time that a listener, or a wireless headset, takes to catch up.
 - Timing follows Woodworth's formula, up to 0.66 ms, and loudness follows the same curve, up to 15 dB. A real head shades low notes far less than that. Both flutes get the same clues here, so that a difference on the chart comes from the listener.
 - Low flutes are 196 to 785 Hz, and high ones are three octaves up. That's on either side of about 1,400 Hz, where ears stop following the timing of each wave. So a high flute's timing is a weak clue, and it's left so, since that's what the chart is meant to show.
@@ -118,6 +134,6 @@ test/listen.py records Chromium's real output at full volume. It passes the head
 
 ## The code
 
-It's all in site/src. The rules have no vars or views: headphones, flight, kite, score, crosswind, lean, logbook, practice, scene and session, with the chart's lemmas in proofs/. Nor does the sound, which goes from flute through head to synth. game.stet keeps the session and connects it to the clock, the speaker and the storage, speaker.stet runs the synth on the audio thread, screens/ has the views and art/ has the drawings.
+It's all in site/src. The rules have no vars or views: headphones, flight, kite, score, crosswind, lean, combined, logbook, listener, roster, download, practice, scene and session, with the chart's lemmas in proofs/. Nor does the sound, which goes from flute through head to synth. game.stet keeps the session and connects it to the clock, the speaker and the storage, speaker.stet runs the synth on the audio thread, screens/ has the views and art/ has the drawings.
 
-The page uses Stet's look, icons and dialog. It leaves widgets/shortcuts, since the arrow keys move one control and aren't commands, and widgets/tabs, since Practice's switches have no panels. Its only slider has one thumb, and it has no table. Stet has no part for charts, so that one is drawn by hand.
+The page uses Stet's look, icons, dialog, menus and data table. It leaves widgets/shortcuts, since the arrow keys move one control and aren't commands, and widgets/tabs, since Practice's switches have no panels. Its only slider has one thumb. It leaves widgets/combobox, since the menu of 30 names at most already finds one by its first letters, and widgets/toasts, since the notice of a removal has to stay. The table's own row selection is left too, since a tick is saved and isn't a selection. Stet has no part for charts, so that one is drawn by hand.
