@@ -25,7 +25,11 @@ The welcome screen asks who's listening, with the last listener already chosen. 
 "Change listener", on the menu, returns to the welcome screen and takes the pass away, whoever is then chosen. Nothing done in another tab changes who's playing in this one. If they're removed there, their unfinished set is filed under nobody, and the page says so.
 
 ### The logbook
-Each listener has their own best flight and their latest 20 whole crosswinds, and a 21st drops the oldest. Each set opens its own chart, and has a tick, "Count this set". The ticked sets make the combined chart that heads the logbook.
+Each listener has their own best flight and their latest 20 whole crosswinds, and a 21st drops the oldest. Each set opens its own chart, and has a tick, "Count this set". The ticked sets make the combined chart that heads the logbook. A chart that's opened from the list gives the listener's name, and the set's date and time as listed. At 1280×760 and 390×760, with a short name, the newest set shows without scrolling.
+
+"See my logbook" is on the menu, and on the welcome screen too, where it opens the chosen listener's at once, with no headphones and no sound. The top left button then says "Back", there and on a set's chart, and returns to the welcome screen with that listener still chosen. "Play a crosswind" and "Measure again" then ask for headphones, the volume and the check, and the crosswind begins as soon as that's passed.
+
+Opening a logbook, reading its charts and downloading it change nobody's record, nor who's chosen when the page next opens. A logbook shows, ticks and downloads only the sets of the listener that it names. If they're removed in another tab, the page says so and shows no sets.
 
 "Download my answers" saves all of the listener's kept sets as kite-answers.csv, with a line for each answer:
 
@@ -122,6 +126,7 @@ test/listen.py records Chromium's real output at full volume. It passes the head
 - At volume 0 the beam still moves. Turning it up carries on at once, with no pause.
 - Damaged text is set aside whole, even if most listeners' records in it are good, and the player isn't told.
 - The last listener is whoever last pressed "My headphones are on", in any tab. If they've been removed, the first in the list is chosen. A listener who's added is chosen at once.
+- A crosswind from a logbook that was opened at the welcome screen first asks for "My headphones are on", so that nothing sounds unasked. "Back" there returns to the welcome screen, and drops the crosswind. Once the check is passed, the top left button says "Menu", as it does after any check.
 - A letter with its accents is one character, and so is an emoji. Names that differ in an accent are different.
 - Someone who's removed in another tab can finish their set and see its chart. The notice stays until the listener is changed.
 - Sets are in the order that they were filed, even if the device's clock was changed between them.
