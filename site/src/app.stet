@@ -76,8 +76,10 @@ view Bar() {
   <header class="bar">
     if game.scene is :check(_) | :menu {
       <h1>"Find the Kite by Ear"</h1>
-    } else {
+    } else if game.has_pass {
       <button class="ghost" on.click={game.leave()}><Icon name={icons.chevron_left}/>"Menu"</button>
+    } else {
+      <button class="ghost" on.click={game.go_back()}><Icon name={icons.chevron_left}/>"Back"</button>
     }
     <VolumeSlider/>
   </header>

@@ -20,6 +20,7 @@ pub live scene = @session.scene
 pub live aim = @session.aim
 pub live can_aim = @scene.can_aim()
 pub live volume = @session.volume
+pub live has_pass = @session.has_pass()
 pub live is_held_up = @session.is_held_up()
 
 pub var has_no_sound = false
@@ -72,6 +73,18 @@ pub action begin() {
   @session.begin(@chosen)
   @last_listener.set(@chosen)
   settle()
+}
+
+pub fn open_logbook() {
+  // The speaker may still be starting, for a press of "My headphones are on" that this overrules.
+  begin.stop()
+  @session.open_logbook(@chosen)
+  settle()
+}
+
+pub fn go_back() {
+  @session.change_listener()
+  Window.focus("see-logbook")
 }
 
 pub fn change_listener() {

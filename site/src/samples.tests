@@ -80,13 +80,19 @@ pub fn saved_set(answers: [Answer], finished: Str) -> Text {
   "\{\"answers\":[{saved.join(",")}],\"finished\":\"{finished}\"}"
 }
 
-// Listeners with these names, each of whom has these sets. The first has the first listener's id.
+// Listeners with these names, each of whom has these sets.
 pub fn saved_roster(names: [Text], samples: [Sample]) -> Text {
-  sets = samples.map(sample => saved_set(sample.answers(), "2026-12-30T22:33:20Z")).join(",")
-  logbook = "\{\"stet_version\":2,\"sets\":[{sets}]}"
-  listeners = List.filled_by(names.size, i => {
+  sets = samples.map(sample => saved_set(sample.answers(), "2026-12-30T22:33:20Z"))
+  saved_listeners(names.map(name => (name, sets)))
+}
+
+// Each listener's name and saved sets. The first has the first listener's id.
+pub fn saved_listeners(records: [(Text, List<Text>)]) -> Text {
+  listeners = List.filled_by(records.size, i => {
+    (name, sets) = records[i]
     id = if i == 0 { Text(first_listener) } else { "listener-{i}" }
-    "{json.quote(id)}:\{\"name\":{json.quote(names[i])},\"logbook\":{logbook}}"
+    logbook = "\{\"stet_version\":2,\"sets\":[{sets.join(",")}]}"
+    "{json.quote(id)}:\{\"name\":{json.quote(name)},\"logbook\":{logbook}}"
   })
 
   "\{\"listeners\":\{{listeners.join(",")}}}"

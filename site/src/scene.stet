@@ -69,6 +69,8 @@ pub fn Scene.needs_hearing(self) -> Bool {
   }
 }
 
+pub fn Scene.is_in_logbook(self) -> Bool { self is :logbook | :saved_chart(_) }
+
 pub fn Scene.is_drifting(self) -> Bool { self is :flight(flight) and flight.stage() == :following }
 
 // Whether it's a set that has all of its answers, and so belongs in the logbook.

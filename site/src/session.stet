@@ -18,15 +18,16 @@ pub type Session {
   pub readonly volume: Volume = 50,
   pass: Pass? = none,
 }
-  // The menu and all that's beyond it need a pass, and there's none during a check.
-  claim (@pass is none) == (@scene is :welcome | :volume | :check(_))
+  // A logbook can be read with a pass or without. The menu and all else that's beyond it need one,
+  // and there's none during a check.
+  claim @scene.is_in_logbook() or (@pass is none) == (@scene is :welcome | :volume | :check(_))
   // Only an answer in a check can give the pass, and only a new check or a change of listener takes
   // it away.
   claim every pub method except [answer_check, start_check, change_listener] { @pass == old @pass }
   // Nobody plays on another listener's check, and who's playing is only settled at the welcome.
   claim if @pass is some(pass) { pass.listener() == @listener }
   claim is_played_by(@scene, @listener)
-  claim every pub method except [begin] { @listener == old @listener }
+  claim every pub method except [begin, open_logbook] { @listener == old @listener }
   // Every other step leaves a check or a set as it is, or starts on something that has no answers.
   claim every pub method except [answer_check, point, follow, next_round] {
     @scene == old @scene or is_unanswered(@scene)
@@ -73,6 +74,8 @@ pub fn Session.new() -> Session {
   Session {}
 }
 
+pub fn Session.has_pass(self) -> Bool { @pass is not none }
+
 // Nothing else changes, so turning it down and up again carries on with the same hum.
 pub fn Session.set_volume(edit self, volume: Volume) {
   claim @volume == volume and @scene == old @scene and @aim == old @aim
@@ -103,6 +106,11 @@ pub fn Session.mix(self, is_visible: Bool) -> Mix {
   // There's no wind during the check, where one ear has to be silent.
   claim if @scene is :check(_) { not result.has_wind }
 
+  // Nothing sounds for someone who's only looking.
+  claim if @scene is :welcome | :logbook | :saved_chart(_) and @pass is none {
+    result.hum is none and not result.has_wind
+  }
+
   if not is_visible { return Mix {} }
   Mix { hum: @scene.hum(@aim), has_wind: @pass is not none, volume: @volume }
 }
@@ -115,6 +123,17 @@ pub fn Session.begin(edit self, listener: ListenerId) {
   }
 
   if @scene == :welcome { self = Session { listener, scene: :volume, volume: @volume } }
+}
+
+// This is the other way to leave the welcome screen.
+pub fn Session.open_logbook(edit self, listener: ListenerId) {
+  claim if old @scene == :welcome {
+    @scene == :logbook and @listener == listener
+  } else {
+    identical(self, old self)
+  }
+
+  if @scene == :welcome { self = Session { listener, scene: :logbook, volume: @volume } }
 }
 
 // The pass goes even if the same listener is chosen again.
@@ -160,23 +179,25 @@ pub fn Session.answer_check(edit self, heard: Heard) -> Bool {
   true
 }
 
-// Each of the next six steps does nothing without a pass.
+// Without a pass, these two only move about a logbook that's already open.
+pub fn Session.show_logbook(edit self) {
+  claim @scene == if @has_pass() or old @scene.is_in_logbook() { :logbook } else { old @scene }
+
+  if @has_pass() or @scene.is_in_logbook() { @enter(:logbook) }
+}
+
+pub fn Session.show_saved_chart(edit self, serial: Size) {
+  claim @scene
+    == if @has_pass() or old @scene.is_in_logbook() { :saved_chart(serial) } else { old @scene }
+
+  if @has_pass() or @scene.is_in_logbook() { @enter(:saved_chart(serial)) }
+}
+
+// Each of the next four steps does nothing without a pass.
 pub fn Session.go_to_menu(edit self) {
   claim @scene == if @pass is none { old @scene } else { :menu }
 
   if @pass is not none { @enter(:menu) }
-}
-
-pub fn Session.show_logbook(edit self) {
-  claim @scene == if @pass is none { old @scene } else { :logbook }
-
-  if @pass is not none { @enter(:logbook) }
-}
-
-pub fn Session.show_saved_chart(edit self, serial: Size) {
-  claim @scene == if @pass is none { old @scene } else { :saved_chart(serial) }
-
-  if @pass is not none { @enter(:saved_chart(serial)) }
 }
 
 // The beam stays where it is, so that one mode can be compared with another.
@@ -207,7 +228,8 @@ pub fn Session.start_crosswind(edit self, edit rng: Rng) {
 }
 
 fn Session.enter(edit self, take next: Scene) {
-  proved require @pass is not none and next is not (:welcome | :volume | :check(_))
+  proved require @pass is not none or next.is_in_logbook()
+  proved require next is not (:welcome | :volume | :check(_))
   proved require is_played_by(next, @listener)
 
   @scene = next

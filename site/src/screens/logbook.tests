@@ -65,7 +65,7 @@ table headline(low: Trust?) -> Str {
 }
 
 // Reads the combined chart back, in which high flutes are always at loudness.
-fn expect_chart(tab: BrowserTab, from: Str, timing: Int, low: Trust?) {
+pub fn expect_chart(tab: BrowserTab, from: Str, timing: Int, low: Trust?) {
   var lines: List<Text> = [
     "Combined chart, from {from}",
     headline(low),
@@ -172,7 +172,7 @@ test "a 21st whole set drops the oldest, and fifteen answers change nothing" {
 }
 
 // Set A, which begins with a low flute whose timing is 30° left and whose loudness is 30° right.
-fn earlier_logbook() -> Text {
+pub fn earlier_logbook() -> Text {
   chart = Sample.a.answers().map(it => {
     saved_answer(it.flute.name, it.clues.timing, it.clues.loudness, it.pointed)
   })

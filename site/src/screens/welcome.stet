@@ -20,9 +20,12 @@ pub view Welcome() {
       "Point to each one in the dark, follow it as it drifts, and learn which clue your ears trust."
     </p>
     <Who/>
-    <button class="primary" autofocus on.click={game.begin()}>
-      <Icon name={icons.headphones}/>"My headphones are on"
-    </button>
+    <div class="buttons">
+      <button class="primary" autofocus on.click={game.begin()}>
+        <Icon name={icons.headphones}/>"My headphones are on"
+      </button>
+      <button id="see-logbook" on.click={game.open_logbook()}>"See my logbook"</button>
+    </div>
     if game.has_no_sound {
       <p role="alert">
         "This browser won't play the flutes. Try a recent one, at an address that begins with https."

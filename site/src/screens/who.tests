@@ -8,7 +8,7 @@ import ../speaker { Speaker }
 
 with test_tabs, Speaker = Ears {}
 
-fn chosen(tab: BrowserTab) -> Text { tab.texts(css("#who")).join("") }
+pub fn chosen(tab: BrowserTab) -> Text { tab.texts(css("#who")).join("") }
 
 fn listed(tab: BrowserTab) -> List<Text> {
   choose(tab, css("#who"))
@@ -28,7 +28,7 @@ fn expect_refusal(tab: BrowserTab, why: Str) {
   tab.click("Cancel")
 }
 
-fn opened_with(key: Str, saved: Str) -> BrowserTab {
+pub fn opened_with(key: Str, saved: Str) -> BrowserTab {
   tab = open_blank_tab()
   tab.store(:local, key, saved)
   tab.visit("/")
@@ -136,7 +136,7 @@ test "listeners can be added, renamed, chosen and removed by keyboard" {
   expect tab.is_focused(css("#who"))
 }
 
-const removed =
+pub const removed =
   "This listener was removed in another tab, so any set played here is filed under nobody."
 
 // Answers this many of a crosswind's kites, each at its timing clue.
@@ -165,7 +165,7 @@ fn change_to(tab: BrowserTab, name: Str) {
   go_to_menu(tab)
 }
 
-fn remove(tab: BrowserTab, name: Str) {
+pub fn remove(tab: BrowserTab, name: Str) {
   pick(tab, name)
   choose(tab, "Remove")
   choose(tab, "Remove listener")
