@@ -13,7 +13,7 @@ import ./screens/logbook { LogbookScreen }
 import ./screens/menu { Menu }
 import ./screens/practice { PracticeScreen }
 import ./screens/volume { VolumeScreen, VolumeSlider }
-import ./screens/welcome { Welcome }
+import ./screens/welcome { HeadphonesScreen, Welcome }
 import ./session { Session }
 import ./speaker { Speaker, WebAudio }
 
@@ -54,6 +54,7 @@ view Page() {
     }
     match game.scene {
       :welcome => <Welcome/>
+      :headphones => <HeadphonesScreen/>
       :volume => <VolumeScreen/>
       :check(check) => <CheckScreen check={check}/>
       :menu => <Menu/>
@@ -79,7 +80,9 @@ view Bar() {
     } else if game.has_pass {
       <button class="ghost" on.click={game.leave()}><Icon name={icons.chevron_left}/>"Menu"</button>
     } else {
-      <button class="ghost" on.click={game.go_back()}><Icon name={icons.chevron_left}/>"Back"</button>
+      <button class="ghost" on.click={game.go_back()}>
+        <Icon name={icons.chevron_left}/>"Back"
+      </button>
     }
     <VolumeSlider/>
   </header>

@@ -71,18 +71,19 @@ pub action begin() {
   @has_no_sound = await Speaker.start() is not :started
   if @has_no_sound { return }
   @session.begin(@chosen)
-  @last_listener.set(@chosen)
+  @last_listener.set(@session.listener)
   settle()
 }
 
+// This and `go_back` overrule a press of "My headphones are on" whose speaker is still starting.
 pub fn open_logbook() {
-  // The speaker may still be starting, for a press of "My headphones are on" that this overrules.
   begin.stop()
   @session.open_logbook(@chosen)
   settle()
 }
 
 pub fn go_back() {
+  begin.stop()
   @session.change_listener()
   Window.focus("see-logbook")
 }
@@ -131,9 +132,11 @@ pub fn start_check() {
 pub fn answer_check(heard: Heard) {
   // Once the page has settled, one press is one answer, and it's the one that was given.
   claim Session.answer_check.calls.size == if old settle.running { 0 } else { 1 }
-  claim before Session.answer_check(_, given) { given == heard }
+  claim before Session.answer_check(_, given, _) { given == heard }
 
-  if not settle.running and @session.answer_check(heard) { settle() }
+  if settle.running { return }
+  var rng = fresh_rng()
+  if @session.answer_check(heard, edit rng) { settle() }
 }
 
 pub fn aim_at(bearing: Bearing) { @session.aim_at(bearing) }

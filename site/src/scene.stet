@@ -9,6 +9,7 @@ import ./synth { Hum }
 
 pub type Scene =
   | welcome
+  | headphones
   | volume
   | check(Check)
   | menu
@@ -24,7 +25,7 @@ pub fn Scene.hum(self, aim: Bearing) -> Hum? {
   claim if self is :flight(flight) { result == flight.hum() }
   claim if self is :crosswind(crosswind) { result == crosswind.hum() }
   claim if self is :practice(practice) { result == practice.hum(aim) }
-  claim if self is :welcome | :menu | :logbook | :saved_chart(_) { result is none }
+  claim if self is :welcome | :headphones | :menu | :logbook | :saved_chart(_) { result is none }
 
   // Clues conflict only where there's no score.
   claim if result is some(hum) and hum.place is :sky(clues) and clues.timing != clues.loudness {
@@ -32,7 +33,7 @@ pub fn Scene.hum(self, aim: Bearing) -> Hum? {
   }
 
   match self {
-    :welcome | :menu | :logbook | :saved_chart(_) => none
+    :welcome | :headphones | :menu | :logbook | :saved_chart(_) => none
     :volume => Hum { flute: :low, note: :a, place: :sky(Clues.at(0)) }
     :check(check) => check.hum()
     :practice(practice) => practice.hum(aim)

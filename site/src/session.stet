@@ -17,10 +17,17 @@ pub type Session {
   pub readonly aim: Bearing = 0,
   pub readonly volume: Volume = 50,
   pass: Pass? = none,
+  wants_crosswind: Bool = false,
 }
   // A logbook can be read with a pass or without. The menu and all else that's beyond it need one,
   // and there's none during a check.
-  claim @scene.is_in_logbook() or (@pass is none) == (@scene is :welcome | :volume | :check(_))
+  claim @scene.is_in_logbook()
+    or (@pass is none) == (@scene is :welcome | :headphones | :volume | :check(_))
+  // A crosswind that's asked for without a pass waits through the check, and any retries.
+  claim if @wants_crosswind { @scene is :headphones | :volume | :check(_) }
+  claim every pub method except [start_crosswind, answer_check, change_listener] {
+    @wants_crosswind == old @wants_crosswind
+  }
   // Only an answer in a check can give the pass, and only a new check or a change of listener takes
   // it away.
   claim every pub method except [answer_check, start_check, change_listener] { @pass == old @pass }
@@ -107,7 +114,7 @@ pub fn Session.mix(self, is_visible: Bool) -> Mix {
   claim if @scene is :check(_) { not result.has_wind }
 
   // Nothing sounds for someone who's only looking.
-  claim if @scene is :welcome | :logbook | :saved_chart(_) and @pass is none {
+  claim if @scene is :welcome | :headphones | :logbook | :saved_chart(_) and @pass is none {
     result.hum is none and not result.has_wind
   }
 
@@ -115,14 +122,20 @@ pub fn Session.mix(self, is_visible: Bool) -> Mix {
   Mix { hum: @scene.hum(@aim), has_wind: @pass is not none, volume: @volume }
 }
 
-pub fn Session.begin(edit self, listener: ListenerId) {
-  claim if old @scene == :welcome {
-    @scene == :volume and @listener == listener
-  } else {
-    identical(self, old self)
+// The headphones are on. Someone who came by way of their logbook stays the listener, whoever the
+// welcome screen would choose by now.
+pub fn Session.begin(edit self, chosen: ListenerId) {
+  claim match old @scene {
+    :welcome => @scene == :volume and @listener == chosen
+    :headphones => @scene == :volume and @listener == old @listener
+    else => identical(self, old self)
   }
 
-  if @scene == :welcome { self = Session { listener, scene: :volume, volume: @volume } }
+  match @scene {
+    :welcome => self = Session { listener: chosen, scene: :volume, volume: @volume }
+    :headphones => @scene = :volume
+    else => {}
+  }
 }
 
 // This is the other way to leave the welcome screen.
@@ -146,21 +159,28 @@ pub fn Session.change_listener(edit self) {
 pub fn Session.start_check(edit self, edit rng: Rng) {
   claim @scene is :check(_) and @pass is none
 
-  self = Session { listener: @listener, scene: :check(Check(@listener, edit rng)), volume: @volume }
+  self = Session { ..self, scene: :check(Check(@listener, edit rng)), aim: 0, pass: none }
 }
 
 // This step, `point` and `next_round` return false if the scene wasn't waiting for them. This and
 // `point` also do while the sound is off.
-pub fn Session.answer_check(edit self, heard: Heard) -> Bool {
+pub fn Session.answer_check(edit self, heard: Heard, edit rng: Rng) -> Bool {
   claim result == (@volume > 0 and old @scene is :check(check) and check.answers.size < 8)
   claim if not result { identical(self, old self) }
 
   // The pass is given exactly when this answer is the eighth right one. Until then it's recorded.
   claim if result and old @scene is :check(was) {
     if was.answers + [heard] == was.ears.map(ear => Heard.ear(ear)) {
-      @scene == :menu
+      if old @wants_crosswind {
+        @scene is :crosswind(crosswind) and crosswind.answers.is_empty() and @aim == 0
+      } else {
+        @scene == :menu
+      }
     } else {
-      @scene is :check(now) and now.ears == was.ears and now.answers == was.answers + [heard]
+      @scene is :check(now)
+        and now.ears == was.ears
+        and now.answers == was.answers + [heard]
+        and @wants_crosswind == old @wants_crosswind
     }
   }
 
@@ -168,14 +188,13 @@ pub fn Session.answer_check(edit self, heard: Heard) -> Bool {
   if check.playing() is none or @is_held_up() { return false }
   var answered = copy check
   answered.answer(heard)
-  pass = answered.pass()
-  self = Session {
-    listener: @listener,
-    scene: if pass is none { :check(answered) } else { :menu },
-    volume: @volume,
-    pass,
+  pass = answered.pass() else {
+    @scene = :check(answered)
+    return true
   }
 
+  scene: Scene = if @wants_crosswind { :crosswind(Crosswind(pass, edit rng)) } else { :menu }
+  self = Session { listener: @listener, scene, volume: @volume, pass }
   true
 }
 
@@ -193,7 +212,7 @@ pub fn Session.show_saved_chart(edit self, serial: Size) {
   if @has_pass() or @scene.is_in_logbook() { @enter(:saved_chart(serial)) }
 }
 
-// Each of the next four steps does nothing without a pass.
+// Each of the next three steps does nothing without a pass.
 pub fn Session.go_to_menu(edit self) {
   claim @scene == if @pass is none { old @scene } else { :menu }
 
@@ -217,19 +236,26 @@ pub fn Session.start_flight(edit self, edit rng: Rng) {
   if @pass is some(pass) { @enter(:flight(Flight(pass, edit rng))) }
 }
 
+// From a logbook that was opened without a pass, the headphones and their check come first.
 pub fn Session.start_crosswind(edit self, edit rng: Rng) {
-  claim if @pass is none {
-    identical(self, old self)
-  } else {
+  claim if @pass is not none {
     @scene is :crosswind(crosswind) and crosswind.answers.is_empty() and @aim == 0
+  } else if old @scene.is_in_logbook() {
+    @scene == :headphones and @wants_crosswind
+  } else {
+    identical(self, old self)
   }
 
-  if @pass is some(pass) { @enter(:crosswind(Crosswind(pass, edit rng))) }
+  if @pass is some(pass) {
+    @enter(:crosswind(Crosswind(pass, edit rng)))
+  } else if @scene.is_in_logbook() {
+    self = Session { ..self, scene: :headphones, wants_crosswind: true }
+  }
 }
 
 fn Session.enter(edit self, take next: Scene) {
-  proved require @pass is not none or next.is_in_logbook()
-  proved require next is not (:welcome | :volume | :check(_))
+  proved require @pass is not none or (@scene.is_in_logbook() and next.is_in_logbook())
+  proved require next is not (:welcome | :headphones | :volume | :check(_))
   proved require is_played_by(next, @listener)
 
   @scene = next

@@ -21,15 +21,36 @@ pub view Welcome() {
     </p>
     <Who/>
     <div class="buttons">
-      <button class="primary" autofocus on.click={game.begin()}>
-        <Icon name={icons.headphones}/>"My headphones are on"
-      </button>
+      <BeginButton/>
       <button id="see-logbook" on.click={game.open_logbook()}>"See my logbook"</button>
     </div>
-    if game.has_no_sound {
-      <p role="alert">
-        "This browser won't play the flutes. Try a recent one, at an address that begins with https."
-      </p>
-    }
+    <NoSound/>
   </section>
+}
+
+// For someone who came straight to their logbook, and now wants a crosswind.
+pub view HeadphonesScreen() {
+  <section class="sky centered">
+    <h2>"Put on your headphones"</h2>
+    <p>"You'll set the volume and take the headphone check, and then your crosswind begins."</p>
+    <Listener aim={none}/>
+  </section>
+  <section class="ground">
+    <BeginButton/>
+    <NoSound/>
+  </section>
+}
+
+view BeginButton() {
+  <button class="primary" autofocus on.click={game.begin()}>
+    <Icon name={icons.headphones}/>"My headphones are on"
+  </button>
+}
+
+view NoSound() {
+  if game.has_no_sound {
+    <p role="alert">
+      "This browser won't play the flutes. Try a recent one, at an address that begins with https."
+    </p>
+  }
 }

@@ -1,6 +1,9 @@
 // Opening a logbook straight from the welcome screen.
 import test_tabs { BrowserTab, css, open_blank_tab, open_tab, role, wait }
-import ../player { Ears, add_listener, choose, go_to_menu, open_set, pick, reload, tick }
+import ../player {
+  Ears, add_listener, choose, go_to_menu, kept_sets, open_set, pass_check, pick, play_crosswind,
+  reload, tick,
+}
 import ../samples { Sample, saved_listeners, saved_set }
 import ../speaker { Speaker }
 import ./logbook { earlier_logbook, expect_chart }
@@ -172,4 +175,76 @@ test "the logbook is opened, read and left by keyboard" {
   expect tab.count(css(".flute.low i")) == 8
   for key in ["shift+tab", "shift+tab", "enter"] { tab.press(key) }
   expect chosen(tab) == "Ana" and tab.is_focused("See my logbook")
+}
+
+// Goes from the welcome screen as far as the request for headphones.
+fn ask_for_a_crosswind(tab: BrowserTab, name: Str, button: Str = "Play a crosswind") {
+  pick(tab, name)
+  choose(tab, "See my logbook")
+  if button == "Measure again" { open_set(tab, 1) }
+  choose(tab, button)
+  expect tab.texts(css("h2")) == ["Put on your headphones"] and not has_sounded()
+}
+
+fn go_to_check(tab: BrowserTab) {
+  choose(tab, "My headphones are on")
+  choose(tab, "That's comfortable")
+}
+
+test "a crosswind waits for the check, however often it's failed, and is filed in that logbook" {
+  set_time_limit(120s)
+  tab = ana_and_bo()
+  ask_for_a_crosswind(tab, "Bo", button: each("Play a crosswind", "Measure again"))
+  go_to_check(tab)
+  for _ in 0..8 { choose(tab, "Left") }
+  expect tab.is_visible("Left and right weren't clear")
+  choose(tab, "Check again")
+  pass_check(tab)
+  expect tab.texts(css(".progress"))[0].starts_with("Kite 1 of 16") and top_left(tab) == "Menu"
+  play_crosswind(tab, (flute, clues) => Sample.z.pointed(flute, clues))
+  choose(tab, "See my logbook")
+  expect tab.texts(css("h2")) == ["Logbook for Bo"] and top_left(tab) == "Menu"
+  expect tab.texts(css("td:nth-child(2)")) == ["50% timing", "0% timing"]
+
+  // The crosswind has been played, so the next check ends at the menu.
+  choose(tab, "Menu")
+  choose(tab, "Check again")
+  pass_check(tab)
+  expect tab.texts(css(".playing")) == ["Listening: Bo"]
+
+  reload(tab)
+  expect chosen(tab) == "Bo"
+  pick(tab, "Ana")
+  choose(tab, "See my logbook")
+  expect_chart(tab, "3 sets", 92, :timing)
+}
+
+test "going back from the request for headphones saves nothing, and drops the crosswind" {
+  tab = ana_and_bo()
+  saved = all_that_is_saved(tab)
+  ask_for_a_crosswind(tab, "Bo")
+  expect tab.is_focused("My headphones are on")
+  Speaker.start.answer_next(:unavailable)
+  choose(tab, "My headphones are on")
+  expect tab.has_text(role(:alert), "won't play the flutes")
+    and not tab.is_visible("That's comfortable")
+  choose(tab, "Back")
+  expect chosen(tab) == "Bo" and tab.is_focused("See my logbook")
+  expect all_that_is_saved(tab) == saved
+  go_to_menu(tab)
+  expect tab.texts(css(".playing")) == ["Listening: Bo"]
+}
+
+test "someone who's removed on the way to their crosswind plays it under nobody" {
+  set_time_limit(120s)
+  tab = ana_and_bo()
+  ask_for_a_crosswind(tab, "Bo")
+  remove(open_tab("/"), "Bo")
+  saved = tab.stored(:local, "listeners")
+  go_to_check(tab)
+  pass_check(tab)
+  play_crosswind(tab, (_, _) => 0)
+  expect tab.texts(role(:alert)) == [removed] and tab.stored(:local, "listeners") == saved
+  choose(tab, "Menu")
+  expect kept_sets(tab) == 0
 }
