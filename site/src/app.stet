@@ -9,7 +9,7 @@ import ./screens/check { CheckScreen }
 import ./screens/crosswind { CrosswindScreen }
 import ./screens/flight { FlightScreen }
 import ./screens/flight_summary { FlightSummary }
-import ./screens/logbook { LogbookScreen }
+import ./screens/logbook { LogbookScreen, SavedChart }
 import ./screens/menu { Menu }
 import ./screens/practice { PracticeScreen }
 import ./screens/volume { VolumeScreen, VolumeSlider }
@@ -59,7 +59,7 @@ view Page() {
       :check(check) => <CheckScreen check={check}/>
       :menu => <Menu/>
       :logbook => <LogbookScreen logbook={game.logbook}/>
-      :saved_chart(serial) => <ChartScreen answers={game.logbook.set(serial)?.answers else []}/>
+      :saved_chart(serial) => <SavedChart set={game.logbook.set(serial)}/>
       :crosswind(crosswind) if crosswind.is_finished() => <ChartScreen answers={crosswind.answers}/>
       :crosswind(crosswind) => <CrosswindScreen crosswind={crosswind}/>
       :flight(flight) if flight.stage() == :finished => <FlightSummary flight={flight}/>

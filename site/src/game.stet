@@ -190,6 +190,9 @@ pub fn show_logbook() {
 
 pub fn show_saved_chart(serial: Size) {
   @session.show_saved_chart(serial)
+
+  // The list may have been scrolled, and the chart says whose it is at its top.
+  Window.scroll("html", 0, 0)
   settle()
 }
 

@@ -16,6 +16,8 @@ figure {
 h2, h3 { font-size: clamp(1.3rem, 3vw, 1.8rem) }
 
 .source { max-width: none }
+.source .name { color: var(--ink) }
+time { white-space: nowrap }
 
 .axis {
   display: grid;

@@ -5,14 +5,18 @@ import ../flute { Flute }
 import ../game
 import ../lean { Answer, Lean, average_lean, clear_trust, finding, in_words, leans }
 
-pub view ChartScreen(answers: [Answer]) {
+// `finished` is for a set that was opened from the logbook's list, and is as it's listed there.
+pub view ChartScreen(answers: [Answer], finished: Text? = none) {
   live unsettled = Flute.all.filter(flute => {
     not answers.is_empty() and clear_trust(answers, flute) is none
   })
 
   <section class="sky centered">
     <figure>
-      <h2 tabindex="-1" autofocus>
+      if finished is some(when) and game.listener_name is some(name) {
+        <p id="whose" class="source"><bdi class="name">{name}</bdi> " · " <time>{when}</time></p>
+      }
+      <h2 tabindex="-1" autofocus aria-describedby={if finished is not none { "whose" }}>
         {finding(answers) else "There aren't enough answers for a chart."}
       </h2>
       for flute in [Flute.high, Flute.low] {

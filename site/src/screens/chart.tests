@@ -191,7 +191,7 @@ test "one pair that goes the other way leaves its flute with no clear lean, also
   reload_to_check(tab)
   pass_check(tab)
   open_newest_set(tab)
-  expect tab.texts(css("figure")) == shown
+  expect tab.texts(css("figure")) == ["Me · Mar 1, 2027, 9:00 AM {shown[0]}"]
 }
 
 // A bearing this many degrees from the middle, on timing's side.

@@ -1,6 +1,6 @@
 // Words in the sky have to be whole, and clear of what's drawn there. So do names and the logbook.
 import test_tabs { BoundingBox, BrowserTab, css, open_blank_tab, role, wait }
-import ../player { Ears, at_menu, choose, go_to_menu, heard_clues, horizon, steer, tick }
+import ../player { Ears, at_menu, choose, go_to_menu, heard_clues, horizon, open_set, steer, tick }
 import ../samples { Sample, saved_roster }
 import ../speaker { Speaker }
 
@@ -220,4 +220,21 @@ test "the notice of a removal leaves a round whole, and the horizon where it was
   expect tab.bounding_box(css(".ground")) == ground
   expect_whole(tab, ".bar, .removed, .sky", tab.bounding_box(css("main")))
   expect_legible(tab, ".clue span")
+}
+
+test "a set's chart opens with its name, its time and the way back in sight, from any row" {
+  set_time_limit(120s)
+  (width, height) = each(sizes)
+  window = BoundingBox { x: 0.0, y: 0.0, width: F64(width), height: F64(height) }
+  tab = crowded(width, height, 1, List.filled(20, Sample.a))
+  choose(tab, "See my logbook")
+  for row in [1, 20] {
+    open_set(tab, row)
+    wait(1s)
+    expect_whole(tab, ".bar button, .source, h2", window)
+    expect_whole(tab, ".source", tab.bounding_box(css("figure")))
+    choose(tab, "See my logbook")
+    wait(1s)
+    expect_whole(tab, "tbody tr:nth-child({row}) button:focus", window)
+  }
 }

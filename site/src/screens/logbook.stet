@@ -8,7 +8,7 @@ import ../flute { Flute }
 import ../game
 import ../lean { average_lean }
 import ../logbook { KeptSet, Logbook, max_sets }
-import ./chart { CombinedChart }
+import ./chart { ChartScreen, CombinedChart }
 
 pub view LogbookScreen(logbook: Logbook) {
   live counted = logbook.counted_sets()
@@ -45,6 +45,11 @@ pub view LogbookScreen(logbook: Logbook) {
       if not logbook.sets.is_empty() { <Sets logbook={logbook}/> }
     </div>
   </section>
+}
+
+// There's no set if another tab has dropped it, or removed its listener.
+pub view SavedChart(set: KeptSet?) {
+  <ChartScreen answers={set?.answers else []} finished={set.map(finish_time)}/>
 }
 
 data Line { serial: Size, finished: Text, low: Text, high: Text, is_counted: Bool }

@@ -34,7 +34,9 @@ test "sets are listed newest first, in local time, and each opens its own chart"
   expect column(tab, 2) == ["75% timing", "100% timing"]
   expect column(tab, 3) == ["0% timing", "0% timing"]
   for (row, percentages) in [(1, "25% loudness, 75% timing"), (2, "0% loudness, 100% timing")] {
+    listed = column(tab, 1)[row - 1]
     open_set(tab, row)
+    expect tab.texts(css(".source")) == ["Me · {listed}"]
     expect tab.texts(css(".flute.low p"))[0] == "Low flutes {percentages}"
     expect tab.count(css(".flute.low i")) == 8
     choose(tab, "See my logbook")

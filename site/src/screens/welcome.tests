@@ -61,7 +61,7 @@ test "a set's chart and its tick work as they do from the menu" {
   for way_out in ["Back", "Menu"] {
     choose(tab, "See my logbook")
     open_set(tab, 3)
-    expect top_left(tab) == way_out
+    expect top_left(tab) == way_out and tab.texts(css(".source")) == ["Ana · Jan 4, 2027, 8:15 PM"]
     expect tab.texts(css(".flute.low p"))
       == ["Low flutes 25% loudness, 75% timing", "Unsettled: no clear lean"]
     choose(tab, "See my logbook")
@@ -152,6 +152,7 @@ test "a logbook from before there were listeners opens as Me's, and isn't rewrit
   choose(tab, "See my logbook")
   expect tab.texts(css("h2")) == ["Logbook for Me"] and tab.texts(css("td button")) == ["Earlier"]
   open_set(tab, 1)
+  expect tab.texts(css(".source")) == ["Me · Earlier"]
   expect tab.texts(css(".flute.low p"))
     == ["Low flutes 25% loudness, 75% timing", "Unsettled: no clear lean"]
   expect all_that_is_saved(tab) == [("logbook", some(earlier_logbook()))]
@@ -202,6 +203,7 @@ test "a crosswind waits for the check, however often it's failed, and is filed i
   pass_check(tab)
   expect tab.texts(css(".progress"))[0].starts_with("Kite 1 of 16") and top_left(tab) == "Menu"
   play_crosswind(tab, (flute, clues) => Sample.z.pointed(flute, clues))
+  expect tab.count(css(".source")) == 0
   choose(tab, "See my logbook")
   expect tab.texts(css("h2")) == ["Logbook for Bo"] and top_left(tab) == "Menu"
   expect tab.texts(css("td:nth-child(2)")) == ["50% timing", "0% timing"]
