@@ -82,6 +82,17 @@ figcaption {
   font-size: 0.85rem;
 }
 
+/* The combined chart leaves room for the top of the list of sets under it. */
+.compact {
+  gap: 0.45rem;
+  padding: 0.7rem clamp(1.75rem, 4vw, 2.5rem);
+}
+
+.compact h3 { font-size: clamp(1.2rem, 3vw, 1.6rem) }
+.compact .track { height: 4.2rem }
+.compact .average { --kite-width: clamp(3.1rem, 7vw, 4.5rem) }
+.compact .axis { margin-top: -0.2rem }
+
 /* An unsettled row loses the clues' colors, but gets none that would look like a warning. */
 .unsettled .track {
   outline: 1px dashed var(--soft-ink);

@@ -59,7 +59,7 @@ pub view CombinedChart(sets: [List<Answer>]) {
   live low = combined_trust(sets, :low)
   live high = combined_trust(sets, :high)
 
-  <figure>
+  <figure class="compact">
     <p class="source">"Combined chart, from {sets.size.with_noun("set", "sets")}"</p>
     <h3>{in_words(@low, @high)}</h3>
     for (flute, found) in [(Flute.high, @high), (Flute.low, @low)] key flute {

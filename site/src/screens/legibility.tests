@@ -1,7 +1,8 @@
 // Words in the sky have to be whole, and clear of what's drawn there. So do names and the logbook.
 import test_tabs { BoundingBox, BrowserTab, css, open_blank_tab, role, wait }
+import ../flute { Flute }
 import ../player { Ears, at_menu, choose, go_to_menu, heard_clues, horizon, open_set, steer, tick }
-import ../samples { Sample, saved_roster }
+import ../samples { Sample, answered, saved_listeners, saved_roster, saved_set }
 import ../speaker { Speaker }
 
 with test_tabs, Speaker = Ears {}
@@ -237,4 +238,58 @@ test "a set's chart opens with its name, its time and the way back in sight, fro
     wait(1s)
     expect_whole(tab, "tbody tr:nth-child({row}) button:focus", window)
   }
+}
+
+// A set for each pair of findings that the two flutes can be given.
+fn sets_of_every_finding() -> List<Text> {
+  Sample.all.flat_map(low => Sample.all.map(high => {
+    answers = answered((flute, clues) => {
+      sample = if flute == :low { low } else { high }
+      sample.pointed(Flute.low, clues)
+    })
+
+    saved_set(answers, "2026-12-30T22:33:20Z")
+  }))
+}
+
+test "the newest set is in sight without scrolling, and stays put, whatever the chart finds" {
+  set_time_limit(120s)
+  (width, height) = each((390, 760), (1280, 760))
+  window = BoundingBox { x: 0.0, y: 0.0, width: F64(width), height: F64(height) }
+  tab = open_blank_tab()
+  tab.resize(width, height)
+  tab.store(:local, "listeners", saved_roster(["Ana"], [:a, :t, :t]))
+  tab.visit("/")
+  choose(tab, "See my logbook")
+  wait(2s)
+  newest = tab.bounding_box(css("tbody tr:first-child"))
+  expect is_within(newest, window)
+
+  var findings = Set<Text>()
+  for set in sets_of_every_finding() {
+    tab.store(:local, "listeners", saved_listeners([("Ana", [set])]))
+    findings.add(tab.texts(css("h3"))[0])
+    expect_whole(tab, ".bar, h2, figure, .buttons button, tr", window)
+    expect tab.bounding_box(css("tbody tr")).y == newest.y
+  }
+
+  expect findings.size == 16
+}
+
+// The list lies where the welcome screen's button was.
+test "a double click on See my logbook opens the logbook, and presses nothing in it" {
+  (width, height) = each(sizes)
+  tab = open_blank_tab()
+  tab.resize(width, height)
+  saved = saved_roster(["Ana"], [:a, :t, :t])
+  tab.store(:local, "listeners", saved)
+  tab.visit("/")
+  button = tab.bounding_box("See my logbook")
+  tab.point_at("See my logbook", button.width - 8.0, button.height / 2.0)
+  for _ in 0..2 {
+    tab.pointer_down()
+    tab.pointer_up()
+  }
+
+  expect tab.texts(css("h2")) == ["Logbook for Ana"] and tab.stored(:local, "listeners") == saved
 }

@@ -1,6 +1,12 @@
 .sky {
   gap: 0.6rem;
-  padding-block: 0 1rem;
+  padding-block: 0 0.5rem;
+}
+
+/* The list starts high up, so that its first set is in sight. */
+.ground {
+  justify-content: start;
+  padding-top: 0.7rem;
 }
 
 /* The margin keeps a long name off the moon. */
@@ -15,7 +21,11 @@ h2 { margin-inline: calc(5vw + 2.5rem) }
 .combined p { align-self: center }
 
 /* There's room for the tallest chart, so that a tick doesn't move the rows under the pointer. */
-.steady { min-height: calc(23rem + 2 * clamp(4.2rem, 11vh, 5.6rem)) }
+.steady { min-height: 28rem }
+
+@media (max-width: 22rem) {
+  .steady { min-height: 30rem }
+}
 
 .sets {
   --background: #0b1230;
@@ -26,7 +36,7 @@ h2 { margin-inline: calc(5vw + 2.5rem) }
   grid-template-columns: 100%;
   gap: 0.7rem;
   width: min(100%, 48rem);
-  padding: 1rem clamp(0.8rem, 3vw, 1.3rem);
+  padding: 0.6rem clamp(0.8rem, 3vw, 1.3rem);
   border: 1px solid var(--edge);
   border-radius: 1.2rem;
   background: var(--background);
@@ -39,6 +49,11 @@ h2 { margin-inline: calc(5vw + 2.5rem) }
 
 @media (max-width: 40rem) {
   .ground { padding-inline: 0.5rem }
+
+  .buttons button {
+    padding-inline: 0.9rem;
+    font-size: 0.9rem;
+  }
 
   .sets :global(:is(th, td)) {
     min-width: 0;
@@ -56,4 +71,8 @@ h2 { margin-inline: calc(5vw + 2.5rem) }
   }
 
   label { font-size: inherit }
+}
+
+@media (max-height: 32rem) {
+  .ground { justify-content: center }
 }

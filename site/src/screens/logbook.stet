@@ -41,8 +41,8 @@ pub view LogbookScreen(logbook: Logbook) {
       }
     </div>
     <div class="sets">
-      <p>"The logbook keeps your latest {max_sets} crosswinds. One more drops the oldest."</p>
       if not logbook.sets.is_empty() { <Sets logbook={logbook}/> }
+      <p>"The logbook keeps your latest {max_sets} crosswinds. One more drops the oldest."</p>
     </div>
   </section>
 }
