@@ -32,6 +32,10 @@ claim never uses Storage.set except [
   game.remove_listener,
 ]
 
+// Only "My headphones are on" starts the speaker, and only a tick changes which sets count.
+claim never uses Speaker.start except [game.begin]
+claim never uses Roster.count_set except [game.count_set]
+
 // Only one task files a set, and nobody is removed without a yes.
 claim never uses Roster.file_flight except [game.save]
 claim never uses Roster.file_crosswind except [game.save]

@@ -21,7 +21,7 @@ pub type Session {
 }
   // A logbook can be read with a pass or without. The menu and all else that's beyond it need one,
   // and there's none during a check.
-  claim @scene.is_in_logbook()
+  claim @scene is :logbook | :saved_chart(_)
     or (@pass is none) == (@scene is :welcome | :headphones | :volume | :check(_))
   // A crosswind that's asked for without a pass waits through the check, and any retries.
   claim if @wants_crosswind { @scene is :headphones | :volume | :check(_) }
@@ -35,6 +35,7 @@ pub type Session {
   claim if @pass is some(pass) { pass.listener() == @listener }
   claim is_played_by(@scene, @listener)
   claim every pub method except [begin, open_logbook] { @listener == old @listener }
+  claim every pub method { old @scene == :welcome or @listener == old @listener }
   // Every other step leaves a check or a set as it is, or starts on something that has no answers.
   claim every pub method except [answer_check, point, follow, next_round] {
     @scene == old @scene or is_unanswered(@scene)
@@ -146,7 +147,9 @@ pub fn Session.open_logbook(edit self, listener: ListenerId) {
     identical(self, old self)
   }
 
-  if @scene == :welcome { self = Session { listener, scene: :logbook, volume: @volume } }
+  if @scene == :welcome {
+    self = Session { listener, scene: :logbook, volume: @volume }
+  }
 }
 
 // The pass goes even if the same listener is chosen again.
