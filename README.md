@@ -44,7 +44,7 @@ A logbook from before there were listeners becomes Me's, with the same best. Its
 
 | Rule | Proved | Only tested |
 |-|-|-|
-| **A headphone check comes before any scoring.** | A check has three hums for each ear and two for both, and asks for each where its answer is marked, with no wind. There's no verdict before the last hum. The pass is given exactly when all eight are named rightly, so one answer throughout never passes, and nor does someone with a dead earpiece who goes by sound and silence. A new check or a change of listener takes the pass away, and without it there's no menu, logbook, flight or crosswind. Headphones count as backward exactly when all six one-ear hums are swapped and the other two are named Both. | That the synth leaves the other ear silent, that a hum in both gives each ear the samples of a one-ear hum, that each button and key gives its own answer, that the order changes, and that a reload asks again. |
+| **A headphone check comes before any scoring.** | A check has three hums for each ear and two for both, and asks for each where its answer is marked, with no wind. There's no verdict before the last hum. The pass is given exactly when all eight are named rightly, so one answer throughout never passes, and nor does someone with a dead earpiece who goes by sound and silence. A new check or a change of listener takes the pass away, and without it there's no menu, Practice, flight or crosswind. A crosswind that's asked for from a logbook with no pass waits through any retries, and begins exactly when the check is passed. Headphones count as backward exactly when all six one-ear hums are swapped and the other two are named Both. | That the synth leaves the other ear silent, that a hum in both gives each ear the samples of a one-ear hum, that each button and key gives its own answer, that the order changes, and that a reload asks again. |
 | **The volume stays under a fixed ceiling.** | No sample that the synth writes is beyond a quarter of full scale (−12 dBFS). That's because a limiter checks every sample at run time. The compiler also lets only speaker.stet use Web Audio. | That the limiter isn't needed, and so doesn't distort, that speaker.stet doesn't take the sound over the ceiling, that no audio or video tag plays beside it, and that a hidden tab is silent. |
 | **Nothing is answered or marked while the page's volume is 0.** | At 0, no step takes an answer, marks a drift or gives the pass. Changing the volume changes nothing else, so the same hum carries on. The player counts as held up exactly when it's 0 and a hum or a kite is waiting to be answered or followed. The menu, Practice and going on from lanterns work at any volume. | That the slider sets that volume, that the page says "The sound is off. Turn it up to go on." when the player is held up, and that a drift then gets the rest of its time. |
 | **Each set has equal numbers of trials on both sides.** | A flight starts two low and two high kites on each side. A crosswind's clues are always on opposite sides, and each flute's timing is on the left four times and on the right four times. The sound that a set asks for is its current trial's, wherever the beam is, and each answer is the beam's direction, filed under that trial. No trial is skipped or answered twice, and adding a set with a kite still to answer never changes a logbook. | That the speaker is told of each change, that the synth gives each place its delay and level, that each side has near and far kites alike, and that each set is shuffled afresh. |
@@ -52,6 +52,8 @@ A logbook from before there were listeners becomes Me's, with the same best. Its
 | **Nobody plays on another listener's headphone check.** | The check, the pass and the set that are under way all belong to the listener who's playing. That listener changes only on leaving the welcome screen, where there's no pass. | That it's the listener who was chosen there, that the menu names them, and that another tab changes nothing here. |
 | **A whole set is filed once, under the listener who passed the check and played it.** | A set carries its check's listener. Filing it adds it to that listener's logbook and changes nobody else's, and changes nothing if they've been removed. A crosswind is added as one ticked set, and only the oldest of 20 goes to make room. Only one task files sets. | That this task runs just once for each set, that a new listener never gets a removed one's id, which is random, and that the page says when the listener has been removed. |
 | **A combined chart comes from just that listener's ticked sets.** | Looking a listener up gives their own logbook, and the sets that it counts are exactly its ticked ones. Ticking a set in a logbook changes only that tick, and no tick changes another listener's record. From one set, the combined averages and findings are that set's own. | That the page draws and ticks the logbook of the listener who's playing. |
+| **Opening a logbook, reading its charts and downloading it change nobody's record.** | Only six steps save anything: filing a whole set, ticking, "My headphones are on", and adding, renaming and removing a listener. A logbook or a listed chart never counts as a set to file. Only "My headphones are on" starts the speaker, and a logbook that's open with no pass asks for no hum and no wind. | That the buttons for looking take none of those steps, even on a double click, so that all that's saved stays as it was, including the last listener. |
+| **A logbook shows, ticks and downloads only the sets of the listener that it names.** | A logbook that's opened at the welcome screen is for the listener that it was asked for. No step changes the listener until the welcome screen is back, even on the way to a crosswind. Looking them up gives their own sets, or none if they've been removed, and their tick changes nobody else's record. | That it's asked for the listener who was chosen, and that the heading, a chart's name and time, the list, the ticks and the download all use that listener. |
 
 ### The score
 It's proved that finding and following each earn 50 points less the miss, down to nothing, and that those misses are the degrees between the beam and the sound that the flight was asking for, averaged over the drift for following. So staying on the sound earns 100, and a nearer attempt never earns less. A flight's total adds up just the kites that have been lit, the summary's misses are each flute's averages, and adding a flight to the logbook, once its last kite is lit, keeps the greater of its total and the best so far.
@@ -105,7 +107,7 @@ If saved text breaks a rule, all of it is set aside. The page then opens as if n
 ### Where the proofs stop
 Every step of the game is a method of `Session`, whose claims cover any that's added later. Claims in app.stet and game.stet cover the page's handlers and tasks: the speaker only gets a mix that a session gave, only the steps listed there save, and each kind of answer has one way in. A press that names an ear or points is passed on once, unless the page is still settling. These rest on Stet's experimental model of a page.
 
-Nothing that's drawn is proved, and nor is which handler a control calls. Page tests play by ear, from what's sent to the speaker, and read back the figures and drawings. At 390×760, 760×390 and 1280×760, they check that the clues' labels, the summary's scores and the lanterns' labels are whole and clear, that 30 long names and 20 sets are too, and that the ground steers a drift but never answers. The synth's tests measure the delay and the level in its samples, for every conflict on every flute and note.
+Nothing that's drawn is proved, and nor is which handler a control calls. Page tests play by ear, from what's sent to the speaker, and read back the figures and drawings. At 390×760, 760×390 and 1280×760, they check that the clues' labels, the summary's scores and the lanterns' labels are whole and clear, that 30 long names and 20 sets are too, and that the ground steers a drift but never answers. At the two tall sizes, they check that the newest set is in sight with each of the 16 pairs of findings. The synth's tests measure the delay and the level in its samples, for every conflict on every flute and note.
 
 test/listen.py records Chromium's real output at full volume. It passes the headphone check by ear, changes the listener and passes it again, and measures the delay and the level of both flutes in Practice, of a hidden kite and of a crosswind's round. No sample of the whole visit may reach the ceiling, even with a low flute square to one ear and the wind blowing.
 
