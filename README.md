@@ -42,21 +42,59 @@ A logbook from before there were listeners becomes Me's, with the same best. Its
 
 ## The rules, and how they're kept
 
-| Rule | Proved | Only tested |
-|-|-|-|
-| **A headphone check comes before any scoring.** | A check has three hums for each ear and two for both, and asks for each where its answer is marked, with no wind. There's no verdict before the last hum. The pass is given exactly when all eight are named rightly, so one answer throughout never passes, and nor does someone with a dead earpiece who goes by sound and silence. A new check or a change of listener takes the pass away, and without it there's no menu, Practice, flight or crosswind. A crosswind that's asked for from a logbook with no pass waits through any retries, and begins exactly when the check is passed. Headphones count as backward exactly when all six one-ear hums are swapped and the other two are named Both. | That the synth leaves the other ear silent, that a hum in both gives each ear the samples of a one-ear hum, that each button and key gives its own answer, that the order changes, and that a reload asks again. |
-| **The volume stays under a fixed ceiling.** | No sample that the synth writes is beyond a quarter of full scale (−12 dBFS). That's because a limiter checks every sample at run time. The compiler also lets only speaker.stet use Web Audio. | That the limiter isn't needed, and so doesn't distort, that speaker.stet doesn't take the sound over the ceiling, that no audio or video tag plays beside it, and that a hidden tab is silent. |
-| **Nothing is answered or marked while the page's volume is 0.** | At 0, no step takes an answer, marks a drift or gives the pass. Changing the volume changes nothing else, so the same hum carries on. The player counts as held up exactly when it's 0 and a hum or a kite is waiting to be answered or followed. The menu, Practice and going on from lanterns work at any volume. | That the slider sets that volume, that the page says "The sound is off. Turn it up to go on." when the player is held up, and that a drift then gets the rest of its time. |
-| **Each set has equal numbers of trials on both sides.** | A flight starts two low and two high kites on each side. A crosswind's clues are always on opposite sides, and each flute's timing is on the left four times and on the right four times. The sound that a set asks for is its current trial's, wherever the beam is, and each answer is the beam's direction, filed under that trial. No trial is skipped or answered twice, and adding a set with a kite still to answer never changes a logbook. | That the speaker is told of each change, that the synth gives each place its delay and level, that each side has near and far kites alike, and that each set is shuffled afresh. |
-| **Conflicting clues measure preference, and are never marked wrong.** | A scored kite's two clues always agree. In a crosswind, any direction is accepted and kept as it was given, going on never depends on it, and adding the set to the logbook never changes the best score. A set has each conflict both ways round, and the same conflicts for both flutes. | That the screen passes no judgment. |
-| **Nobody plays on another listener's headphone check.** | The check, the pass and the set that are under way all belong to the listener who's playing. That listener changes only on leaving the welcome screen, where there's no pass. | That it's the listener who was chosen there, that the menu names them, and that another tab changes nothing here. |
-| **A whole set is filed once, under the listener who passed the check and played it.** | A set carries its check's listener. Filing it adds it to that listener's logbook and changes nobody else's, and changes nothing if they've been removed. A crosswind is added as one ticked set, and only the oldest of 20 goes to make room. Only one task files sets. | That this task runs just once for each set, that a new listener never gets a removed one's id, which is random, and that the page says when the listener has been removed. |
-| **A combined chart comes from just that listener's ticked sets.** | Looking a listener up gives their own logbook, and the sets that it counts are exactly its ticked ones. Ticking a set in a logbook changes only that tick, and no tick changes another listener's record. From one set, the combined averages and findings are that set's own. | That the page draws and ticks the logbook of the listener who's playing. |
-| **Opening a logbook, reading its charts and downloading it change nobody's record.** | Only six steps save anything: filing a whole set, ticking, "My headphones are on", and adding, renaming and removing a listener. A logbook or a listed chart never counts as a set to file. Only "My headphones are on" starts the speaker, and a logbook that's open with no pass asks for no hum and no wind. | That the buttons for looking take none of those steps, even on a double click, so that all that's saved stays as it was, including the last listener. |
-| **A logbook shows, ticks and downloads only the sets of the listener that it names.** | A logbook that's opened at the welcome screen is for the listener that it was asked for. No step changes the listener until the welcome screen is back, even on the way to a crosswind. Looking them up gives their own sets, or none if they've been removed, and their tick changes nobody else's record. | That it's asked for the listener who was chosen, and that the heading, a chart's name and time, the list, the ticks and the download all use that listener. |
+One gap is shared by all of these rules. The proofs cover the game's steps, such as answering a hum or filing a set. It's only tested that each control takes the right step for the right listener, and that the result is what's drawn, played and saved. [REVIEWS.md](REVIEWS.md) has the known bugs, among them sets that are lost after a failed save.
+
+**A headphone check comes before any scoring.**
+- Proved: There's no menu, Practice, flight or crosswind without a pass. A new check or a change of listener takes the pass away.
+- Proved: A check has three hums for each ear and two for both, with no wind, and gives no verdict before the last. It's passed exactly when all eight are named rightly. So one answer throughout never passes, and nor does going by sound and silence with a dead earpiece.
+- Proved: Headphones count as backward exactly when all six one-ear hums are swapped and the other two are named Both.
+- Proved: A crosswind that's asked for before the check waits through any retries, and begins when it's passed.
+- Only tested: A one-ear hum is silent in the other ear, and a hum in both is the same in each ear as a one-ear hum. The order changes, and a reload asks for the check again.
+
+**The volume stays under a fixed ceiling.**
+- Proved: No sample from the synth is beyond a quarter of full scale (−12 dBFS), because a limiter checks every one as it's made. Only speaker.stet can use Web Audio.
+- Only tested: The limiter is never needed, so it doesn't distort. Nothing after the synth or beside it takes the sound over the ceiling, and a hidden tab is silent.
+
+**Nothing is answered or marked while the page's volume is 0.**
+- Proved: At 0, no answer is taken, no drift is marked and no pass is given. Turning it up carries on with the same hum. The menu, Practice and going on from lanterns work at any volume.
+- Only tested: The page says "The sound is off. Turn it up to go on.", and a drift then gets the rest of its time.
+
+**Each set has equal numbers of trials on both sides.**
+- Proved: A flight starts two low and two high kites on each side. A crosswind's clues are always on opposite sides, and each flute's timing is on the left four times and on the right four times.
+- Proved: No trial is skipped or answered twice, and an unfinished set never counts. Moving the beam doesn't move the sound, and each answer is the beam's direction, kept with its own trial.
+- Only tested: The sound has the right delay and level for its place, each side has both near and far kites, and each set is shuffled afresh.
+
+**Conflicting clues measure preference, and are never marked wrong.**
+- Proved: A scored kite's two clues always agree. A crosswind accepts any direction, keeps it as it was given, and never changes the best score. It has each conflict both ways round, and the same conflicts for both flutes.
+- Only tested: The screen passes no judgment.
+
+**Nobody plays on another listener's headphone check.**
+- Proved: The check, the pass and the set all belong to the listener who's playing. That listener changes only on leaving the welcome screen, where there's no pass.
+- Only tested: Another tab can't change who's playing.
+
+**A whole set is filed once, under the listener who passed the check and played it.**
+- Proved: Filing a set changes only that listener's logbook, or nobody's if they've been removed. A crosswind is added as one ticked set, and only the oldest of 20 goes to make room.
+- Only tested: Each set is filed just once, a new listener is never mistaken for a removed one, and the page says when the listener has been removed.
+
+**A combined chart comes from just that listener's ticked sets.**
+- Proved: The sets that a logbook counts are exactly its ticked ones, and a tick changes no other listener's record.
+- Only tested: Pressing a tick changes that tick, and nothing else in the listener's own record.
+
+**Opening a logbook, reading its charts and downloading it change nobody's record.**
+- Proved: Only six steps save anything: filing a set, ticking, "My headphones are on", and adding, renaming and removing a listener. An open logbook or listed chart is never filed as a new set.
+- Proved: Only "My headphones are on" starts the speaker, and a logbook that's opened at the welcome screen asks for no sound.
+- Only tested: Looking takes none of those six steps, even on a double click.
+
+**A logbook shows, ticks and downloads only the sets of the listener that it names.**
+- Proved: A logbook stays with the listener that it was opened for, even on the way to a crosswind. Looking them up gives their own sets, or none if they've been removed.
+- Only tested: The heading, the charts, the list, the ticks and the download all use that listener.
 
 ### The score
-It's proved that finding and following each earn 50 points less the miss, down to nothing, and that those misses are the degrees between the beam and the sound that the flight was asking for, averaged over the drift for following. So staying on the sound earns 100, and a nearer attempt never earns less. A flight's total adds up just the kites that have been lit, the summary's misses are each flute's averages, and adding a flight to the logbook, once its last kite is lit, keeps the greater of its total and the best so far.
+These are proved:
+- Finding and following each earn 50 points less the miss, down to nothing. A miss is the degrees between the beam and the sound, and for following it's averaged over the drift.
+- Staying on the sound earns 100, and a nearer attempt never earns less.
+- A flight's total adds up just the kites that have been lit, and its summary's misses are each flute's averages.
+- Once its last kite is lit, the logbook keeps the greater of its total and the best so far.
 
 The kite's path is only tested, apart from where it starts. So is the clock that moves it.
 
@@ -76,7 +114,7 @@ It's proved that each lean is as defined, that each flute's average is of its ow
 - Someone who answers each conflict alike for both flutes gets the same average for both.
 - Someone who always points at one clue is found to trust that clue.
 
-The sentence that reports this, the rows, and the average's bounds of 40 and 60 are only tested.
+The average's bounds of 40 and 60 are only tested, here and in the combined chart. So are a single set's dots, and the sentence that reports a finding.
 
 ### The combined chart
 It uses just the listener's ticked sets, and with none it asks for one and states nothing. For each flute:
@@ -84,7 +122,7 @@ It uses just the listener's ticked sets, and with none it asks for one and state
 - Each of the four pairs is the unrounded mean of every lean for that conflict and its reverse, across those sets. The average picks the finding, and these pairs must bear it out, by the bounds above.
 - "Both clues" also needs at least three quarters of the sets' own pairs to be from 30 to 70. Otherwise enough random pointing would average out to "both".
 
-It's proved that the average and the dots are as described, and that from two sets or more the average's finding is given exactly when these rules bear it out. From one set it's that set's own finding, and from none there's none. If every set gives the same finding on its own chart, the combined chart never states another. That the rules above give the same for one set, unless it's forged, is only tested, against a plain model. So are the chart's words and its drawing.
+It's proved that the average and the dots are as described, and that from two sets or more the average's finding is given exactly when these rules bear it out. From one set, the average and the finding are that set's own, and from none there's no finding. If every set gives the same finding on its own chart, the combined chart never states another. It's only tested that the rules above would give one set that same finding.
 
 Someone who points at random, evenly along the horizon, is still sometimes given a finding for at least one flute. These figures are from a simulation, and a test keeps the code near them.
 
@@ -94,20 +132,22 @@ Someone who points at random, evenly along the horizon, is still sometimes given
 | Both clues | 11.2% | 3.0% | about 0.001% |
 
 ### What's saved
-A set is saved as soon as it has its last answer. Between its first answer and its last, the Menu button asks before leaving it, and so does the browser before a reload, where it allows that. Which sets are due to be saved or asked about is proved, and so is what the logbook keeps of one. That the page then saves or asks is only tested.
+A set is saved as soon as it has its last answer. Between its first answer and its last, the Menu button asks before leaving it, and so does the browser before a reload, where it allows that. It's proved that a set with any answers counts as either ready to save or worth asking about. The saving and the asking are only tested.
 
 There are 1 to 30 listeners, whose names have 1 to 24 characters and differ, ignoring case. A logbook's best is from 0 to 800, and it has at most 20 sets. Each is whole: eight answers for each flute, with each conflict both ways round and the same for both flutes. That's proved of whatever the page makes, and checked at run time of whatever it reads. It's also proved that whatever keeps these rules reads back as it was written.
 
-It's proved that adding or renaming is refused exactly when it would break those rules, or the one to rename has gone. A new listener starts empty, a renamed one keeps their record, and nobody is removed without a yes to a question. None of these changes anyone else. Trimming, counting characters and ignoring case are left to Stet's unicode library. The reasons that are shown, the logbook's list and the download are only tested.
+It's proved that adding or renaming is refused exactly when it would break those rules, or the one to rename has gone. It's also proved that a new listener starts empty, that a renamed one keeps their record, and that adding, renaming or removing one listener changes no other. Removing is proved to wait for a yes, but it's only tested that the one who goes is the one who was asked about. The reasons for a refusal and the download are only tested too.
+
+Trimming, counting characters and ignoring case are left to Stet's unicode library. It keeps invisible characters such as a zero-width space, and takes Turkish "Işık" and "IŞIK" to be different names.
 
 Everyone is saved under the key "listeners". Until that's first written, Me has what an earlier release left under "logbook". Converting that is proved to keep its best and its chart, and reading it is only tested. The old key isn't written again, except that removing that first listener erases it. So a tab that still has an earlier release open can't overwrite anyone, but what it saves from then on isn't picked up.
 
 If saved text breaks a rule, all of it is set aside. The page then opens as if nothing were saved under that key. Its next save keeps damaged listeners under "listeners.unread", and a damaged "logbook" stays where it is. That's only tested. A forged logbook that keeps the rules can't be told from a real one. If a set repeats a conflict, every way of pairing those answers has to bear its own finding out.
 
 ### Where the proofs stop
-Every step of the game is a method of `Session`, whose claims cover any that's added later. Claims in app.stet and game.stet cover the page's handlers and tasks: the speaker only gets a mix that a session gave, only the steps listed there save, and each kind of answer has one way in. A press that names an ear or points is passed on once, unless the page is still settling. These rest on Stet's experimental model of a page.
+The steps of play are methods of `Session`, whose claims cover any that's added later. The steps that change a listener's record are methods of `Roster`. A few claims in app.stet and game.stet cover the whole page, and rest on Stet's experimental model of one. They say that the speaker plays only what a session asked for, and that each kind of answer has one way in. They also say which steps may save, but not what those steps write, or that the browser keeps it.
 
-Nothing that's drawn is proved, and nor is which handler a control calls. Page tests play by ear, from what's sent to the speaker, and read back the figures and drawings. At 390×760, 760×390 and 1280×760, they check that the clues' labels, the summary's scores and the lanterns' labels are whole and clear, that 30 long names and 20 sets are too, and that the ground steers a drift but never answers. At the two tall sizes, they check that the newest set is in sight with each of the 16 pairs of findings. The synth's tests measure the delay and the level in its samples, for every conflict on every flute and note.
+Page tests play by ear, from what's sent to the speaker, and read back the figures and drawings. At 390×760, 760×390 and 1280×760, they check that the clues' labels, the summary's scores and the lanterns' labels are whole and clear, that 30 long names and 20 sets are too, and that the ground steers a drift but never answers. At the two tall sizes, they check that the newest set is in sight with each of the 16 pairs of findings. The synth's tests measure the delay and the level in its samples, for every conflict on every flute and note.
 
 test/listen.py records Chromium's real output at full volume. It passes the headphone check by ear, changes the listener and passes it again, and measures the delay and the level of both flutes in Practice, of a hidden kite and of a crosswind's round. No sample of the whole visit may reach the ceiling, even with a low flute square to one ear and the wind blowing.
 
