@@ -43,3 +43,35 @@ I saw each of these. README.md names or allows most of them.
 ### What's called proved
 
 In a scratch copy, I made a tick erase its listener's logbook, a rename erase everyone, and "Remove" remove someone other than the person asked about. All 227 claims were still proved. The committed page does none of these, but README.md read as if they were ruled out.
+
+## 2027-01-09, of b31fa6f
+
+The code is the same as above, so those bugs stand, and I looked elsewhere. In Chromium, with the built page, I tried a slow or failing network, plain http, suspended audio, high-contrast mode, screens down to 320×568 and 568×320, held keys, two fingers and turning the phone. I also tried 23 odd names, a clock that jumps during a set, a frozen tab, text that's damaged twice, and an old logbook that's rewritten and erased while a set is filed. A whole flight, steered only by the level in the real audio, scored 756, which matched its summary and the saved best. After 30 changes of listener, the sound was no louder, and the audio thread was still under 5% busy. With 600 sets and the processor slowed four times, a drift kept its time. In 645 random steps across two tabs, nothing panicked, and records changed only at a tick, a removal or an answer. I found no lost set and no wrong figure. I didn't hear the sound, or try another browser or a screen reader.
+
+### Bugs, worst first
+
+**1. If the network is down at the first "My headphones are on", the page blames the browser, and never plays until it's reloaded.**
+- Input: Open the page, and let it load. Stop its server, and press "My headphones are on". Start the server again, and press it again.
+- Right: The hum starts at the second press, since the browser can play it and the network is back. Until then, the page shouldn't send the listener off to find another browser.
+- Seen: "This browser won't play the flutes. Try a recent one, at an address that begins with https." It's the same at every later press, even a minute on, and on the way from a logbook to a crosswind. A reload mends it, but nothing suggests one. One dropped connection or one 503 for the audio script does the same. An outage after the sound has once started does no harm.
+
+**2. In high-contrast mode, there's no beam, and a flight has no lanterns.**
+- Input: Turn on forced colors, dark or light, as a Windows contrast theme does. I used DevTools' emulation of `forced-colors: active`. Pass the check, start a night flight, press → twenty times, and then press Enter.
+- Right: The beam stands at 40° right, and "Lanterns reveal the truth" (SPEC.md).
+- Seen: Nothing marks 40° in the sky or on the ruler. Only the little figure's arm moves, so a player at the keyboard can't tell which bearing they're about to give. A crosswind has no beam either, and its chart rests on those bearings. After the drift, the kite's path is a faint line with no lanterns.
+
+**3. On a slow network, a listener who's removed in this tab goes on to play, and is told that another tab did it.**
+- Input: Delay the audio script by 4 s. Add Ana, press "My headphones are on", and then press "Remove" while the welcome screen is still up. Wait for the hum, and press "Remove listener".
+- Right: Ana is removed, and the welcome screen chooses someone else, as it does at any other time.
+- Seen: The hum and the volume screen start behind the question. After the yes, the page stays there, and says "This listener was removed in another tab, so any set played here is filed under nobody." There's no other tab.
+
+**The first review's bug 3 needs no logbook.** It's on the welcome screen too, at 667×375, 760×390, 844×390 and 932×430. A double tap near the top right of "My headphones are on", 0.3 s apart, set the volume to 78. A double tap on its middle didn't.
+
+### For the owner to decide
+
+I saw each of these.
+
+- **After the mouse sets the volume, the steering keys turn it up.** I clicked the slider to 39 during a drift, and held → to follow the kite. In under 3 s the volume was 100, which is 16 dB louder, and the beam hadn't moved. Before a drift, the screen still says to use ← → and Enter, though they neither point nor answer. In the check, → raises the volume and doesn't answer. The code leaves those keys to the slider on purpose, but README.md doesn't say so.
+- **The next listener starts at the last one's volume.** Bo chose 100. After "Change listener", Cy's first hum began at 100, and not 50. The welcome screen has no slider, so Cy can't see that or lower it beforehand.
+- **A drift is marked while the browser has suspended the sound,** as a phone does for a call. I suspended it from the console just after pointing. The kite was scored in silence, and the page said nothing. At volume 0, it would have waited.
+- **Someone who always takes timing's side can be told that they trust both.** A set with all sixteen answers 7° toward timing's side gives 59%, and "You trust both clues about equally". README.md warns of timid pointing, but the chart doesn't.
