@@ -6,18 +6,9 @@ runs, that the left channel is the left ear, that a kite has the delay and the l
 that the page names, and that nothing after the synth takes it over the ceiling.
 """
 import cmath
-import functools
-import http.server
-import json
 import math
-import os
-import re
-import shutil
-import subprocess
-import sys
-import tempfile
-import threading
-import time
+
+from chromium import open_tab, serve, settle
 
 CEILING = 0.25
 SAMPLE_RATE = 48_000
@@ -50,86 +41,13 @@ AudioNode.prototype.connect = function (target, ...rest) {
   }
   return connect.call(this, target, ...rest);
 };
-window.button = label =>
-  [...document.querySelectorAll("button")].find(it => (it.ariaLabel ?? it.textContent.trim()) == label);
 """
 
 
-class Chromium:
-    """One tab, driven over the DevTools pipe."""
-
-    def __init__(self, program, profile):
-        its_input, our_output = os.pipe()
-        our_input, its_output = os.pipe()
-        self.process = subprocess.Popen(
-            ["bash", "-c", f'exec "$@" 3<&{its_input} 4>&{its_output}', "bash", program,
-             "--headless", "--no-sandbox", "--mute-audio", "--remote-debugging-pipe",
-             f"--user-data-dir={profile}"],
-            pass_fds=(its_input, its_output), stderr=subprocess.DEVNULL)
-        os.close(its_input)
-        os.close(its_output)
-        self.output, self.input = os.fdopen(our_output, "wb", 0), os.fdopen(our_input, "rb")
-        self.calls, self.session = 0, {}
-        tab = self.call("Target.createTarget", url="about:blank")
-        self.session = self.call("Target.attachToTarget", **tab, flatten=True)
-
-    def call(self, method, **params):
-        self.calls += 1
-        request = {"id": self.calls, "method": method, "params": params, **self.session}
-        self.output.write(json.dumps(request).encode() + b"\0")
-        while True:
-            reply = self.read_message()
-            if reply.get("id") == self.calls:
-                return reply["result"]
-
-    def read_message(self):
-        message = bytearray()
-        while (byte := self.input.read(1)) != b"\0":
-            assert byte, "Chromium has gone"
-            message += byte
-        return json.loads(message)
-
-    def run(self, script):
-        reply = self.call("Runtime.evaluate", expression=script, returnByValue=True, userGesture=True)
-        return reply["result"].get("value")
-
-    def wait_for(self, script):
-        deadline = time.monotonic() + 20
-        while not (value := self.run(script)):
-            assert time.monotonic() < deadline, f"this never came true: {script}"
-            time.sleep(0.05)
-        return value
-
-    def text_matching(self, pattern):
-        return re.search(pattern, self.wait_for(
-            f"new RegExp({json.dumps(pattern)}).test(document.body.textContent) && document.body.textContent"))
-
-    def click(self, label):
-        self.wait_for(f"!!button({json.dumps(label)})")
-        self.run(f"button({json.dumps(label)}).click()")
-
-    def press(self, key):
-        for kind in ("keyDown", "keyUp"):
-            self.call("Input.dispatchKeyEvent", type=kind, key=key)
-
-    def steer(self, bearing):
-        turn = bearing - int(self.wait_for("document.getElementById('horizon')?.ariaValueNow"))
-        for _ in range(abs(turn) // 2):
-            self.press("ArrowLeft" if turn < 0 else "ArrowRight")
-        self.wait_for(f"document.getElementById('horizon').ariaValueNow == {bearing}")
-
-    def set_volume(self, percent):
-        self.wait_for(f"""(slider => slider && (slider.value = {percent},
-            slider.dispatchEvent(new Event("input", {{ bubbles: true }}))))(document.querySelector("input"))""")
-
-    def listen(self, count=1):
-        """Gives `count` blocks of (left, right), once the last change has had time to fade in."""
-        self.run("blocks = []")
-        return self.wait_for(f"blocks.length >= {3 + count} && blocks.slice(-{count})")
-
-
-def settle():
-    time.sleep(0.8)  # The page ignores an answer that comes straight after the last step.
+def listen(tab, count=1):
+    """Gives `count` blocks of (left, right), once the last change has had time to fade in."""
+    tab.run("blocks = []")
+    return tab.wait_for(f"blocks.length >= {3 + count} && blocks.slice(-{count})")
 
 
 def peaks(blocks):
@@ -174,17 +92,17 @@ def bearing(degrees, side):
 
 def turn_it_right_up(tab):
     tab.set_volume(100)
-    assert min(peaks(tab.listen(2))) > 0.07
+    assert min(peaks(listen(tab, 2))) > 0.07
 
 
 def pass_the_check_by_ear(tab):
     for number in range(1, 9):
         tab.text_matching(f"hum {number} of 8")
-        left, right = peaks(tab.listen())
+        left, right = peaks(listen(tab))
         assert (min(left, right) == 0 or left == right) and max(left, right) > 0.05, (left, right)
         tab.click("Both" if left == right else "Left" if left > right else "Right")
     tab.text_matching("Your headphones passed")
-    assert min(peaks(tab.listen())) > 0.002, "the wind should blow in both ears"
+    assert min(peaks(listen(tab))) > 0.002, "the wind should blow in both ears"
 
 
 def practice(tab):
@@ -192,13 +110,13 @@ def practice(tab):
 
     # Nothing is louder than a low flute that's square to one ear, with the wind behind it.
     tab.steer(90)
-    assert peaks(tab.listen(4))[1] > 0.12
+    assert peaks(listen(tab, 4))[1] > 0.12
 
     tab.click("Opposed")
     for flute, aim in (("Low flute", 40), ("High flute", -40)):
         tab.click(flute)
         tab.steer(aim)
-        expect_kite(tab.listen(4), flute, aim, -aim)
+        expect_kite(listen(tab, 4), flute, aim, -aim)
     tab.click("Menu")
     settle()
 
@@ -215,7 +133,7 @@ def change_the_listener(tab):
 def hear_a_hidden_kite(tab):
     tab.click("Night flight")
     flute = tab.text_matching(r"Kite 1 of 8 · (\w+ flute)")[1]
-    blocks = tab.listen(4)
+    blocks = listen(tab, 4)
     tab.press("Enter")
     start = bearing(*tab.text_matching(f"It began {BEARING}").groups())
     expect_kite(blocks, flute, start, start)
@@ -227,7 +145,7 @@ def hear_a_hidden_kite(tab):
 def hear_a_conflict(tab):
     tab.click("Crosswind")
     flute = tab.text_matching(r"Kite 1 of 16 · (\w+ flute)")[1]
-    blocks = tab.listen(4)
+    blocks = listen(tab, 4)
     tab.press("Enter")
     places = tab.text_matching(f"Timing put it {BEARING}, and loudness put it {BEARING}").groups()
     expect_kite(blocks, flute, bearing(*places[:2]), bearing(*places[2:]))
@@ -235,45 +153,25 @@ def hear_a_conflict(tab):
 
 def turn_it_right_down(tab):
     tab.set_volume(0)
-    assert peaks(tab.listen()) == [0, 0]
-
-
-class QuietHandler(http.server.SimpleHTTPRequestHandler):
-    def log_message(self, *_):
-        pass
+    assert peaks(listen(tab)) == [0, 0]
 
 
 def main():
-    program = os.environ.get("CHROME_PATH") or shutil.which("chromium")
-    if not program:
-        with open(os.environ["SKIP_FILE"], "w") as reason:
-            reason.write("Chromium isn't installed")
-        sys.exit(0)
-
-    handler = functools.partial(QuietHandler, directory=os.environ["SITE"])
-    server = http.server.ThreadingHTTPServer(("127.0.0.1", 0), handler)
-    threading.Thread(target=server.serve_forever, daemon=True).start()
-    with tempfile.TemporaryDirectory(ignore_cleanup_errors=True) as profile:
-        tab = Chromium(program, profile)
-        try:
-            tab.call("Page.enable")
-            tab.call("Page.addScriptToEvaluateOnNewDocument", source=MICROPHONES)
-            tab.call("Page.navigate", url=f"http://127.0.0.1:{server.server_port}/")
-            tab.click("My headphones are on")
-            turn_it_right_up(tab)
-            tab.click("That's comfortable")
-            pass_the_check_by_ear(tab)
-            change_the_listener(tab)
-            practice(tab)
-            hear_a_hidden_kite(tab)
-            hear_a_conflict(tab)
-            turn_it_right_down(tab)
-            loudest = tab.run("loudest")
-            print(f"the loudest sample was {loudest:.3f}")
-            assert loudest < CEILING
-        finally:
-            tab.process.terminate()
-            tab.process.wait()
+    with open_tab() as tab:
+        tab.run_on_each_page(MICROPHONES)
+        tab.visit(serve())
+        tab.click("My headphones are on")
+        turn_it_right_up(tab)
+        tab.click("That's comfortable")
+        pass_the_check_by_ear(tab)
+        change_the_listener(tab)
+        practice(tab)
+        hear_a_hidden_kite(tab)
+        hear_a_conflict(tab)
+        turn_it_right_down(tab)
+        loudest = tab.run("loudest")
+        print(f"the loudest sample was {loudest:.3f}")
+        assert loudest < CEILING
 
 
 main()
