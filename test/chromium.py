@@ -1,4 +1,5 @@
 """Serves the built site and opens it in Chromium, for the scripts beside this file."""
+import base64
 import contextlib
 import functools
 import http.server
@@ -6,11 +7,13 @@ import json
 import os
 import re
 import shutil
+import struct
 import subprocess
 import sys
 import tempfile
 import threading
 import time
+import zlib
 
 BUTTON = """
 window.button = label =>
@@ -94,6 +97,34 @@ class Chromium:
     def set_volume(self, percent):
         self.wait_for(f"""(slider => slider && (slider.value = {percent},
             slider.dispatchEvent(new Event("input", {{ bubbles: true }}))))(document.querySelector("input"))""")
+
+    def picture(self, x, y, width, height, scale=1):
+        """What that part of the page looks like, as rows of (red, green, blue)."""
+        clip = {"x": x, "y": y, "width": width, "height": height, "scale": scale}
+        return pixels(base64.b64decode(self.call("Page.captureScreenshot", clip=clip)["data"]))
+
+
+def pixels(png):
+    width, height, _, kind = struct.unpack(">IIBB", png[16:26])
+    step, at, packed = {2: 3, 6: 4}[kind], 8, b""
+    while at < len(png):
+        size, name = struct.unpack(">I4s", png[at:at + 8])
+        if name == b"IDAT":
+            packed += png[at + 8:at + 8 + size]
+        at += size + 12
+
+    # Each byte is stored as its difference from a guess, and a row's first byte says which guess.
+    data, rows, above = iter(zlib.decompress(packed)), [], [0] * step * (width + 1)
+    for _ in range(height):
+        method, row = next(data), [0] * step
+        for i in range(step * width):
+            left, up, corner = row[i], above[i + step], above[i]
+            guess = (0, left, up, (left + up) // 2)[method] if method < 4 else min(
+                left, up, corner, key=lambda it: abs(left + up - corner - it))
+            row.append((next(data) + guess) % 256)
+        rows.append([tuple(row[i:i + 3]) for i in range(step, len(row), step)])
+        above = row
+    return rows
 
 
 def settle():
