@@ -52,10 +52,29 @@ def read_the_warning(tab):
     expect_readable(tab, "Dismiss")
 
 
+def read_a_notice_of_stets(tab):
+    """These are drawn outside the night, and follow the device's theme."""
+    tab.run("crypto.randomUUID = crypto.getRandomValues = null")
+    tab.click("My headphones are on")
+    tab.text_matching("Find a gentle volume")
+    settle()
+    tab.click("That's comfortable")
+    expect_readable(tab, "Something went wrong.")
+    expect_readable(tab, "Dismiss")
+
+
+def set_theme(tab, theme):
+    tab.call("Emulation.setEmulatedMedia", features=[{"name": "prefers-color-scheme", "value": theme}])
+
+
 def main():
     with open_tab() as tab:
-        tab.visit(serve())
-        read_the_warning(tab)
+        address = serve()
+        for theme in ("light", "dark"):
+            set_theme(tab, theme)
+            for read in (read_a_notice_of_stets, read_the_warning):
+                tab.visit(address)
+                read(tab)
 
 
 main()

@@ -1,8 +1,11 @@
 // What becomes of changes that can't be saved.
-import test_tabs { BrowserTab, css, open_blank_tab, open_tab, role }
-import ./player { Ears, add_listener, choose, go_to_menu, pick, play, reload, tick }
-import ./samples { Sample, saved_listeners, saved_set }
-import ./screens/who { remove, removed }
+import json
+import random { Rng }
+import test_tabs { BrowserTab, css, open_tab, role, wait }
+import ./player { Ears, add_listener, choose, go_to_menu, pick, play, reload, steer, tick }
+import ./roster { Roster }
+import ./samples { Sample, answered, saved_listeners, saved_set }
+import ./screens/who { opened_with, remove, removed, rename }
 import ./speaker { Speaker }
 
 with test_tabs, Speaker = Ears {}
@@ -12,14 +15,12 @@ const warning = "Your changes couldn't be saved on this device."
 // Ana has three saved sets, and Bo has one.
 fn with_full_storage() -> BrowserTab {
   set = saved_set(Sample.t.answers(), "2027-01-04T20:15:07Z")
-  tab = open_blank_tab()
-  tab.store(:local, "listeners", saved_listeners([("Ana", [set, set, set]), ("Bo", [set])]))
-  tab.visit("/")
+  tab = opened_with("listeners", saved_listeners([("Ana", [set, set, set]), ("Bo", [set])]))
   tab.set_storage_full(true)
   tab
 }
 
-// These three start at the welcome screen, and all but the first end there.
+// These three start at the welcome screen, and the last two end there.
 fn play_as(tab: BrowserTab, name: Str) {
   pick(tab, name)
   go_to_menu(tab)
@@ -99,4 +100,132 @@ test "a waiting set doesn't hide its listener's removal in another tab, or bring
   play_as(tab, "Ana")
   reload(tab)
   expect logbooks(tab) == ["Ana xxxx"]
+}
+
+// The rest of this file compares two tabs with a plain model, in which a change that can't be saved
+// joins a queue. A set is known by where its first kite was pointed at.
+data Record { id: Int, name: Text, sets: List<(Int, Bool)> = [] }
+type Deed = add(name: Text) | rename(name: Text) | remove | play(set: Int) | count(set: Int, Bool)
+data Change { id: Int, deed: Deed }
+
+fn after(records: [Record], changes: [Change]) -> List<Record> {
+  var now = records.list()
+  for change in changes {
+    if change.deed is :add(name) { now.push(Record { id: change.id, name }) }
+    at = now.find_where(record => record.id == change.id) else continue
+    match change.deed {
+      :add(_) => {}
+      :rename(name) => now[at].name = name
+      :remove => _ = now.remove(at)
+      :play(set) => now[at].sets.push((set, true))
+      :count(set, is_counted) => for edit kept in now[at].sets {
+        if kept.0 == set { kept.1 = is_counted }
+      }
+    }
+  }
+
+  now
+}
+
+fn would_undo(change: Change, saved: Change) -> Bool {
+  change.id == saved.id and match change.deed {
+    :remove => true
+    :rename(_) => saved.deed is :rename(_)
+    :count(set, _) => saved.deed is :count(same, _) and same == set
+    else => false
+  }
+}
+
+// Makes one change in a tab that shows these records. Ana is never removed, so someone is left.
+fn change_something(tab: BrowserTab, records: [Record], step: Int, edit rng: Rng) -> Change {
+  record = records[rng.below(records.size)]
+  pick(tab, record.name)
+  deed: Deed = match rng.below(8) {
+    0 => {
+      add_listener(tab, "New {step}")
+      return Change { id: step, deed: :add("New {step}") }
+    }
+    1 => {
+      rename(tab, "Name {step}")
+      :rename("Name {step}")
+    }
+    2 if record.id != 0 => {
+      remove(tab, record.name)
+      :remove
+    }
+    3..=5 if not record.sets.is_empty() => {
+      row = 1 + rng.below(min(record.sets.size, 2))
+      for target in ["See my logbook", tick(row), "Back"] { choose(tab, target) }
+      (set, is_counted) = record.sets[record.sets.size - row]
+      :count(set, not is_counted)
+    }
+    else => {
+      go_to_menu(tab)
+      choose(tab, "Crosswind")
+      steer(tab, step)
+      for _ in 0..32 {
+        wait(600ms)
+        tab.press("enter")
+      }
+
+      for label in ["Menu", "Change listener"] { choose(tab, label) }
+      :play(step)
+    }
+  }
+
+  Change { id: record.id, deed }
+}
+
+fn as_listed(record: Record) -> Text {
+  "{record.name} {record.sets.map(set => if set.1 { "x" } else { "-" }).join("")}".trim()
+}
+
+fn in_storage(tab: BrowserTab) -> List<(Text, List<(Int, Bool)>)> {
+  roster = json.decode<Roster>(tab.stored(:local, "listeners") else "")
+  roster.listeners.values().map(it => {
+    (Text(it.name), it.logbook.sets.map(set => (Int(set.answers[0].pointed), set.is_counted)))
+  })
+}
+
+type Turn = with_room | without_room | other_tab
+
+const turns: List<Turn> = [:with_room, :without_room, :without_room, :other_tab, :other_tab]
+
+test "each change is saved or warned of, waits for room, and undoes nothing from another tab" {
+  set_time_limit(120s)
+  var rng = random.new(each(0..8))
+  set = saved_set(answered((_, _) => 0), "2027-01-04T20:15:07Z")
+  first = opened_with("listeners", saved_listeners([("Ana", [set]), ("Bo", [set])]))
+  second = open_tab("/")
+  var saved: List<Record> = [
+    Record { id: 0, name: "Ana", sets: [(0, true)] },
+    Record { id: 1, name: "Bo", sets: [(0, true)] },
+  ]
+  var waiting = List<Change>()
+  for step in 2..16 {
+    turn = if step == 15 { Turn.with_room } else { turns[rng.below(turns.size)] }
+    first.set_storage_full(turn == :without_room)
+    if turn == :other_tab {
+      change = change_something(second, saved, step, edit rng)
+      saved = after(saved, [change])
+      waiting.retain(earlier => not would_undo(earlier, change))
+    } else {
+      change = change_something(first, after(saved, waiting), step, edit rng)
+      if change.deed == :remove { waiting.retain(earlier => earlier.id != change.id) }
+      waiting.push(change)
+      if turn == :with_room {
+        saved = after(saved, waiting)
+        waiting.clear()
+      }
+
+      if turn == :with_room or after(saved, waiting) != saved {
+        expect first.is_visible(warning) == (turn == :without_room)
+      }
+
+      if first.is_visible(warning) and rng.below(4) > 0 { dismiss(first) }
+    }
+
+    expect logbooks(first) == after(saved, waiting).map(as_listed)
+    expect in_storage(first) == saved.map(record => (record.name, record.sets))
+  }
 }

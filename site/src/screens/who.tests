@@ -17,7 +17,7 @@ fn listed(tab: BrowserTab) -> List<Text> {
   names
 }
 
-fn rename(tab: BrowserTab, name: Str) {
+pub fn rename(tab: BrowserTab, name: Str) {
   choose(tab, "Rename")
   tab.type("Name", name)
   tab.click("Save")
