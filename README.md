@@ -6,7 +6,7 @@ It's written in Stet, whose pages are experimental. It has been tried only in Ch
 
     stet run --watch                  # serves it at http://127.0.0.1:8080 (needs Node 22.15 or later)
     stet prove --thorough             # proves the claims
-    stet test --thorough --scripts    # runs the tests (some need Chromium, and one Python)
+    stet test --thorough --scripts    # runs the tests (some need Chromium, and test/ needs Python)
     stet release                      # writes site/dist, to be served over https
 
 ## How to play
@@ -42,7 +42,7 @@ A logbook from before there were listeners becomes Me's, with the same best. Its
 
 ## The rules, and how they're kept
 
-One gap is shared by all of these rules. The proofs cover the game's steps, such as answering a hum or filing a set. It's only tested that each control takes the right step for the right listener, and that the result is what's drawn, played and saved. [REVIEWS.md](REVIEWS.md) has the known bugs, among them sets that are lost after a failed save.
+One gap is shared by all of these rules. The proofs cover the game's steps, such as answering a hum or filing a set. It's only tested that each control takes the right step for the right listener, and that the result is what's drawn, played and saved. [REVIEWS.md](REVIEWS.md) has what the reviews found.
 
 **A headphone check comes before any scoring.**
 - Proved: There's no menu, Practice, flight or crosswind without a pass. A new check or a change of listener takes the pass away.
@@ -75,6 +75,10 @@ One gap is shared by all of these rules. The proofs cover the game's steps, such
 **A whole set is filed once, under the listener who passed the check and played it.**
 - Proved: Filing a set changes only that listener's logbook, or nobody's if they've been removed. A crosswind is added as one ticked set, and only the oldest of 20 goes to make room.
 - Only tested: Each set is filed just once, a new listener is never mistaken for a removed one, and the page says when the listener has been removed.
+
+**A set that a logbook lists is saved, or the listener has been told that it isn't.**
+- Proved: When a tab's waiting sets are merged into a logbook, each is added once, in order, and the best is never lowered. Merging brings back nobody who was removed elsewhere, and removes only someone whom that tab removed and no other has changed.
+- Only tested: Each change that can't be saved brings the warning, and is merged into the right logbook at the next save. Another tab's ticks and names are kept.
 
 **A combined chart comes from just that listener's ticked sets.**
 - Proved: The sets that a logbook counts are exactly its ticked ones, and a tick changes no other listener's record.
@@ -144,6 +148,15 @@ Everyone is saved under the key "listeners". Until that's first written, Me has 
 
 If saved text breaks a rule, all of it is set aside. The page then opens as if nothing were saved under that key. Its next save keeps damaged listeners under "listeners.unread", and a damaged "logbook" stays where it is. That's only tested. A forged logbook that keeps the rules can't be told from a real one. If a set repeats a conflict, every way of pairing those answers has to bear its own finding out.
 
+### When a save fails
+Each set or other change that can't be saved brings "Your changes couldn't be saved on this device.", even if that was dismissed before. The change lasts for the visit, and the tab goes on showing what other tabs save. Once there's room, its next change or "My headphones are on" saves all that was waiting, and the warning goes.
+
+Where a waiting change clashes with one that another tab has saved, the saved one stands:
+- Waiting sets go after the other tab's, or to nobody if their listener has been removed.
+- A rename is dropped if the other tab renamed the same listener. A removal is dropped if it changed their name or their record, or left nobody else.
+- A name that the other tab has taken gets a number, as in "Cy (2)".
+- If it has filled the 30 places, a new listener and their sets go on waiting, with the warning, until someone is removed. Everything else is saved. Meanwhile this tab lists its own listener in place of one of the other's.
+
 ### Where the proofs stop
 The steps of play are methods of `Session`, whose claims cover any that's added later. The steps that change a listener's record are methods of `Roster`. A few claims in app.stet and game.stet cover the whole page, and rest on Stet's experimental model of one. They say that the speaker plays only what a session asked for, and that each kind of answer has one way in. They also say which steps may save, but not what those steps write, or that the browser keeps it.
 
@@ -181,6 +194,6 @@ test/listen.py records Chromium's real output at full volume. It passes the head
 
 ## The code
 
-It's all in site/src. The rules have no vars or views: headphones, flight, kite, score, crosswind, lean, combined, logbook, listener, roster, download, practice, scene and session, with the chart's lemmas in proofs/. Nor does the sound, which goes from flute through head to synth. game.stet keeps the session and connects it to the clock, the speaker and the storage, speaker.stet runs the synth on the audio thread, screens/ has the views and art/ has the drawings.
+It's all in site/src. The rules have no vars or views: headphones, flight, kite, score, crosswind, lean, combined, logbook, listener, roster, waiting, download, practice, scene and session, with the chart's lemmas in proofs/. Nor does the sound, which goes from flute through head to synth. game.stet keeps the session and connects it to the clock, the speaker and the storage, saving.stet keeps the roster there, speaker.stet runs the synth on the audio thread, screens/ has the views and art/ has the drawings.
 
-The page uses Stet's look, icons, dialog, menus and data table. It leaves widgets/shortcuts, since the arrow keys move one control and aren't commands, and widgets/tabs, since Practice's switches have no panels. Its only slider has one thumb. It leaves widgets/combobox, since the menu of 30 names at most already finds one by its first letters, and widgets/toasts, since the notice of a removal has to stay. The table's own row selection is left too, since a tick is saved and isn't a selection. Stet has no part for charts, so that one is drawn by hand.
+The page uses Stet's look, icons, dialog, menus and data table. It leaves widgets/shortcuts, since the arrow keys move one control and aren't commands, and widgets/tabs, since Practice's switches have no panels. Its only slider has one thumb. It leaves widgets/combobox, since the menu of 30 names at most already finds one by its first letters, and widgets/toasts, since the notice of a removal has to stay, and the page can't take back a toast when a save succeeds unless that has a second button. The table's own row selection is left too, since a tick is saved and isn't a selection. Stet has no part for charts, so that one is drawn by hand.

@@ -20,10 +20,10 @@
 }
 
 /* The scenery and each screen share one grid: a bar, a row that's empty unless it has a notice, the
-   sky, and the ground under the horizon. */
+   sky, the ground under the horizon, and a row that's empty unless it has a warning. */
 .night {
   display: grid;
-  grid-template: "bar" 3.5rem "notice" auto "sky" minmax(min-content, 1fr) "ground" minmax(15.5rem, auto) / 100%;
+  grid-template: "bar" 3.5rem "notice" auto "sky" minmax(min-content, 1fr) "ground" minmax(15.5rem, auto) "warning" auto / 100%;
   min-height: 100dvh;
   overflow: clip;
   color: var(--ink);
@@ -71,7 +71,8 @@ h2 { font-size: clamp(1.5rem, 3.4vw, 2.1rem) }
 /* A result takes the focus so that it's read out, and so that one more Enter can't dismiss it. */
 h2:focus { outline: none }
 
-p {
+/* Stet draws its own notices outside the night, where the background may be white. */
+:where(.night) p {
   max-width: 40rem;
   margin: 0;
   color: var(--soft-ink);
@@ -137,7 +138,7 @@ dialog { background: #131c45 }
 
 /* A phone on its side has the widest horizon, and little height to spare for words. */
 @media (max-height: 32rem) {
-  .night { grid-template-rows: 2.8rem auto minmax(min-content, 1fr) minmax(8.5rem, auto) }
+  .night { grid-template-rows: 2.8rem auto minmax(min-content, 1fr) minmax(8.5rem, auto) auto }
   .sky { min-height: 8rem }
   .centered { gap: 0.5rem }
 

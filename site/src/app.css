@@ -29,6 +29,24 @@ h1 {
   text-align: center;
 }
 
+/* It has a row of its own, so that it covers no button, and stays in sight on a long page. */
+.unsaved {
+  grid-area: warning;
+  position: sticky;
+  bottom: 0;
+  z-index: 3;
+  display: flex;
+  align-items: center;
+  justify-content: center;
+  gap: 1rem;
+  padding: 0.2rem 1rem;
+  border-top: 1px solid var(--lantern);
+  background: #0d1538;
+}
+
+.unsaved p { color: var(--lantern) }
+.unsaved button { flex: none }
+
 /* It lies over the sky, so that nothing moves when it comes or goes. */
 .sound-off {
   grid-area: sky;

@@ -4,6 +4,7 @@ import ./art/scenery { Scenery }
 import ./game
 import ./headphones { Ear }
 import ./roster { Roster }
+import ./saving
 import ./screens/chart { ChartScreen }
 import ./screens/check { CheckScreen }
 import ./screens/crosswind { CrosswindScreen }
@@ -36,10 +37,11 @@ claim never uses Storage.set except [
 claim never uses Speaker.start except [game.begin]
 claim never uses Roster.count_set except [game.count_set]
 
-// Only one task files a set, and nobody is removed without a yes.
+// Only one task files a set, and "Remove" waits for a yes.
 claim never uses Roster.file_flight except [game.save]
 claim never uses Roster.file_crosswind except [game.save]
 claim before Roster.remove(_, _) { dialog.confirm returned true }
+claim never uses Roster.leave_out except [saving.retry, saving.catch_up]
 
 // Each kind of answer has one way in, which waits for the page to settle.
 claim never uses Session.answer_check except [game.answer_check]
@@ -72,6 +74,12 @@ view Page() {
     }
     if game.is_held_up {
       <p class="sound-off" role="alert">"The sound is off. Turn it up to go on."</p>
+    }
+    if saving.is_warning {
+      <div class="unsaved">
+        <p role="alert">"Your changes couldn't be saved on this device."</p>
+        <button on.click={saving.dismiss_warning()}>"Dismiss"</button>
+      </div>
     }
     <dialog.ConfirmDialog/>
   </main>

@@ -8,9 +8,9 @@ import ./bearing { Bearing, turned }
 import ./headphones { Heard }
 import ./kite { tick_milliseconds }
 import ./listener { ListenerId, first_listener }
-import ./logbook { Logbook }
 import ./practice { Practice }
-import ./roster { Refusal, Roster }
+import ./roster { Refusal }
+import ./saving
 import ./session { Session }
 import ./speaker { Speaker }
 import ./synth { Mix, Volume }
@@ -26,11 +26,7 @@ pub live is_held_up = @session.is_held_up()
 pub var has_no_sound = false
 var is_visible = true
 
-// Until the roster is first saved, it's just Me, with the logbook from before there were listeners.
-// It has a key of its own, so that a tab that still has that release open can't overwrite it.
-live earlier = storage.slot("logbook", Logbook())
-live saved = storage.slot("listeners", Roster(@earlier.value))
-pub live roster = @saved.value
+pub live roster = saving.roster
 pub live logbook = @roster.logbook_of(@session.listener)
 pub live listener_name = @roster.name_of(@session.listener)
 
@@ -38,6 +34,17 @@ pub live listener_name = @roster.name_of(@session.listener)
 live last_listener = storage.slot("last-listener", first_listener, shows_notice: false)
 var wanted = @last_listener.value
 pub live chosen = @roster.nearest_to(@wanted)
+
+live other_tabs = storage.watch(saving.roster_key, on.outside_change: catch_up())
+
+// A set that's waiting to be saved goes after any from another tab, and its open chart follows it.
+fn catch_up() {
+  open = if @scene is :saved_chart(serial) { @logbook.set(serial) } else { none }
+  saving.catch_up()
+  if open is some(set) and @logbook.sets.find(set) is some(at) {
+    @session.show_saved_chart(@logbook.dropped + at)
+  }
+}
 
 fn current_mix() -> Mix { @session.mix(@is_visible) }
 
@@ -71,6 +78,7 @@ pub action begin() {
   @has_no_sound = await Speaker.start() is not :started
   if @has_no_sound { return }
   @session.begin(@chosen)
+  saving.retry()
   @last_listener.set(@session.listener)
   settle()
 }
@@ -97,11 +105,11 @@ pub fn choose_listener(id: ListenerId) { @wanted = id }
 
 pub fn add_listener(typed: Str) {
   id = ListenerId(page.uuid())
-  @saved.change(it => it.add(id, typed))
+  saving.change(it => it.add(id, typed))
   choose_listener(id)
 }
 
-pub fn rename_listener(id: ListenerId, typed: Str) { @saved.change(it => it.rename(id, typed)) }
+pub fn rename_listener(id: ListenerId, typed: Str) { saving.change(it => it.rename(id, typed)) }
 
 pub fn remove_listener(id: ListenerId) {
   name = copy @roster.name_of(id) else return
@@ -114,10 +122,7 @@ pub fn remove_listener(id: ListenerId) {
     is_destructive: true,
   )
   if not is_sure { return }
-  @saved.change(it => it.remove(id))
-
-  // The first listener's record began as this one, which mustn't outlast them.
-  if id == first_listener and not @saved.has_failed { _ = Storage.set(:local, "logbook", none) }
+  saving.change(it => it.remove(id))
 }
 
 pub fn set_volume(percent: Volume) { @session.set_volume(percent) }
@@ -175,8 +180,8 @@ task save {
 
   now = Clock.now()
   match copy @scene {
-    :flight(flight) => @saved.change(it => it.file_flight(flight))
-    :crosswind(crosswind) => @saved.change(it => it.file_crosswind(crosswind, now))
+    :flight(flight) => saving.change(it => it.file_flight(flight))
+    :crosswind(crosswind) => saving.change(it => it.file_crosswind(crosswind, now))
     else => panic("only a set can be complete")
   }
 }
@@ -198,7 +203,7 @@ pub fn show_saved_chart(serial: Size) {
 
 pub fn count_set(serial: Size, is_counted: Bool) {
   id = copy @session.listener
-  @saved.change(it => it.count_set(id, serial, is_counted))
+  saving.change(it => it.count_set(id, serial, is_counted))
 }
 
 // The drift goes by frames and not by a timer, so it waits while the tab is hidden.

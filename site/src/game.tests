@@ -1,6 +1,8 @@
 import json
 import test_tabs { BrowserTab, wait }
+import ./logbook { Logbook }
 import ./player { Ears, at_menu, choose }
+import ./roster { Roster }
 
 with test_tabs, Speaker = Ears {}
 

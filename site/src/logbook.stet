@@ -95,13 +95,16 @@ pub fn Logbook.add_crosswind(edit self, crosswind: Crosswind, finished: Moment) 
   // No answer to conflicting clues can win or lose a point.
   claim @best_points == old @best_points
 
-  if not crosswind.is_complete() { return }
+  if crosswind.is_complete() { @keep(KeptSet { answers: crosswind.answers, finished }) }
+}
+
+fn Logbook.keep(edit self, set: KeptSet) {
   if @sets.size == max_sets {
     _ = @sets.remove(0)
     @dropped += 1
   }
 
-  @sets.push(KeptSet { answers: crosswind.answers, finished })
+  @sets.push(set)
 }
 
 pub fn Logbook.set(self, serial: Size) -> KeptSet? {
@@ -137,6 +140,41 @@ pub fn Logbook.count_set(edit self, serial: Size, is_counted: Bool) {
   }
 
   if edit @sets.get(serial - @dropped) is some(set) { set.is_counted = is_counted }
+}
+
+// One tab has turned `was` into `now`, while others have turned it into this logbook. This makes
+// that tab's changes here too. Its new sets go last, so that no saved set's serial changes.
+pub fn Logbook.merge(edit self, was: Logbook, now: Logbook) {
+  claim if old @best_points is some(best) { @best_points is some(kept) and kept >= best }
+
+  // Each of that tab's new sets is added once, and they end the list in the order that they were
+  // played.
+  spec added = now.sets[(was.dropped + was.sets.size - now.dropped).clamp(0, now.sets.size)..]
+  claim if now.dropped >= was.dropped {
+    @dropped + @sets.size == old (@dropped + @sets.size) + added.size
+      and @sets.size == min(old @sets.size + added.size, 20)
+      and @sets[@sets.size - added.size..] == added
+  }
+
+  if now.best_points is some(best) and now.best_points != was.best_points {
+    @best_points = max(best, @best_points else 0)
+  }
+
+  for i, set in now.sets {
+    spec done = added[..max(i - (now.sets.size - added.size), 0)]
+
+    invariant if now.dropped >= was.dropped {
+      @dropped + @sets.size == old (@dropped + @sets.size) + done.size
+        and @sets.size == min(old @sets.size + done.size, 20)
+        and @sets[@sets.size - done.size..] == done
+    }
+
+    serial = now.dropped + i
+    match was.set(serial) {
+      some(before) => if @set(serial) == before { @count_set(serial, set.is_counted) }
+      none => @keep(set)
+    }
+  }
 }
 
 // Reading is strict, but it never turns away a logbook that the page saved.

@@ -1,10 +1,12 @@
 // What becomes of changes that can't be saved.
-import json
 import random { Rng }
 import test_tabs { BrowserTab, css, open_tab, role, wait }
-import ./player { Ears, add_listener, choose, go_to_menu, pick, play, reload, steer, tick }
-import ./roster { Roster }
-import ./samples { Sample, answered, saved_listeners, saved_set }
+import ./player {
+  Ears, add_listener, choose, go_to_menu, open_set, pick, play, reload, steer, tick,
+}
+import ./samples {
+  Sample, a_saved_chart, answered, saved_listeners, saved_logbook, saved_roster, saved_set,
+}
 import ./screens/who { opened_with, remove, removed, rename }
 import ./speaker { Speaker }
 
@@ -102,6 +104,83 @@ test "a waiting set doesn't hide its listener's removal in another tab, or bring
   expect logbooks(tab) == ["Ana xxxx"]
 }
 
+test "putting the headphones on saves what's waiting, and brings no warning if it can't" {
+  tab = with_full_storage()
+  add_listener(tab, "Cy")
+  dismiss(tab)
+  has_room = each(false, true)
+  tab.set_storage_full(not has_room)
+  go_to_menu(tab)
+  expect not tab.is_visible(warning) and in_storage(tab).size == if has_room { 3 } else { 2 }
+}
+
+test "a waiting set's chart stays its own when another tab saves a set for the same listener" {
+  set_time_limit(120s)
+  (first, second) = (with_full_storage(), open_tab("/"))
+  play_as(first, "Bo")
+  choose(first, "See my logbook")
+  open_set(first, 1)
+  first.set_storage_full(false)
+  pick(second, "Bo")
+  go_to_menu(second)
+  play(second, :l)
+  expect first.texts(css(".flute.low p")) == ["Low flutes 50% loudness, 50% timing"]
+  choose(first, "See my logbook")
+  expect first.texts(css("td:nth-child(2)")) == ["50% timing", "0% timing", "100% timing"]
+}
+
+test "a tick stays with its waiting set in a tab that slept through another's save" {
+  set_time_limit(120s)
+  tab = with_full_storage()
+  play_as(tab, "Bo")
+  choose(tab, "See my logbook")
+  tab.set_storage_full(false)
+  tab.store(:local, "listeners", saved_roster(["Ana", "Bo"], [:t, :l]), is_heard: false)
+  choose(tab, tick(1))
+  reload(tab)
+  expect logbooks(tab) == ["Ana xx", "Bo xx-"]
+}
+
+test "the earlier logbook goes when its listener's removal is saved, and not before" {
+  tab = opened_with("logbook", saved_logbook(612, a_saved_chart()))
+  tab.set_storage_full(true)
+  add_listener(tab, "Bo")
+  remove(tab, "Me")
+  expect tab.stored_keys(:local) == ["logbook"]
+  tab.set_storage_full(false)
+  add_listener(tab, "Cy")
+  expect tab.stored_keys(:local) == ["listeners"] and logbooks(tab) == ["Bo", "Cy"]
+}
+
+test "text that's damaged while a change is waiting is set aside" {
+  tab = with_full_storage()
+  add_listener(tab, "Cy")
+  tab.set_storage_full(false)
+  tab.store(:local, "listeners", "\{")
+  add_listener(tab, "Di")
+  reload(tab)
+  expect logbooks(tab) == ["Ana xxx", "Bo x", "Cy", "Di"]
+  expect tab.stored(:local, "listeners.unread") == "\{"
+}
+
+test "a new listener whose place is taken in another tab lasts, warned of, until one is free" {
+  set_time_limit(120s)
+  first = opened_with("listeners", saved_roster(List.filled_by(29, i => "Pupil {i}"), []))
+  first.set_storage_full(true)
+  add_listener(first, "Cy")
+  play_and_dismiss(first, "Cy")
+  first.set_storage_full(false)
+  second = open_tab("/")
+  add_listener(second, "Di")
+  rename(second, "Dee")
+  pick(first, "Pupil 0")
+  rename(first, "Ana")
+  expect first.is_visible(warning) and logbooks(first)[28..] == ["Pupil 28", "Cy x"]
+  expect in_storage(first)[0].0 == "Ana" and in_storage(first)[29].0 == "Dee"
+  remove(first, "Pupil 28")
+  expect not first.is_visible(warning) and logbooks(second)[28..] == ["Dee", "Cy x"]
+}
+
 // The rest of this file compares two tabs with a plain model, in which a change that can't be saved
 // joins a queue. A set is known by where its first kite was pointed at.
 data Record { id: Int, name: Text, sets: List<(Int, Bool)> = [] }
@@ -181,8 +260,8 @@ fn as_listed(record: Record) -> Text {
 }
 
 fn in_storage(tab: BrowserTab) -> List<(Text, List<(Int, Bool)>)> {
-  roster = json.decode<Roster>(tab.stored(:local, "listeners") else "")
-  roster.listeners.values().map(it => {
+  kept = json.decode<Roster>(tab.stored(:local, "listeners") else "")
+  kept.listeners.values().map(it => {
     (Text(it.name), it.logbook.sets.map(set => (Int(set.answers[0].pointed), set.is_counted)))
   })
 }
@@ -201,31 +280,31 @@ test "each change is saved or warned of, waits for room, and undoes nothing from
     Record { id: 0, name: "Ana", sets: [(0, true)] },
     Record { id: 1, name: "Bo", sets: [(0, true)] },
   ]
-  var waiting = List<Change>()
+  var queue = List<Change>()
   for step in 2..16 {
     turn = if step == 15 { Turn.with_room } else { turns[rng.below(turns.size)] }
     first.set_storage_full(turn == :without_room)
     if turn == :other_tab {
       change = change_something(second, saved, step, edit rng)
       saved = after(saved, [change])
-      waiting.retain(earlier => not would_undo(earlier, change))
+      queue.retain(earlier => not would_undo(earlier, change))
     } else {
-      change = change_something(first, after(saved, waiting), step, edit rng)
-      if change.deed == :remove { waiting.retain(earlier => earlier.id != change.id) }
-      waiting.push(change)
+      change = change_something(first, after(saved, queue), step, edit rng)
+      if change.deed == :remove { queue.retain(earlier => earlier.id != change.id) }
+      queue.push(change)
       if turn == :with_room {
-        saved = after(saved, waiting)
-        waiting.clear()
+        saved = after(saved, queue)
+        queue.clear()
       }
 
-      if turn == :with_room or after(saved, waiting) != saved {
+      if turn == :with_room or after(saved, queue) != saved {
         expect first.is_visible(warning) == (turn == :without_room)
       }
 
       if first.is_visible(warning) and rng.below(4) > 0 { dismiss(first) }
     }
 
-    expect logbooks(first) == after(saved, waiting).map(as_listed)
+    expect logbooks(first) == after(saved, queue).map(as_listed)
     expect in_storage(first) == saved.map(record => (record.name, record.sets))
   }
 }
