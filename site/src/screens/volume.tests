@@ -1,0 +1,76 @@
+// The volume changes only when the listener means to change it.
+import test_tabs { BrowserTab, css, open_tab, role, wait }
+import ../player { Ears, at_check, at_menu, choose, drawn_at, heard, horizon }
+import ../speaker { Speaker }
+
+with test_tabs, Speaker = Ears {}
+
+// How far along the slider a volume is. Its thumb is 16 pixels wide.
+fn place_of(tab: BrowserTab, volume: Int) -> F64 {
+  8.0 + (tab.bounding_box("Volume").width - 16.0) * F64(volume) / 100.0
+}
+
+fn click_volume(tab: BrowserTab, volume: Int) {
+  wait(1s)
+  tab.point_at("Volume", place_of(tab, volume), tab.bounding_box("Volume").height / 2.0)
+  tab.pointer_down()
+  tab.pointer_up()
+  expect heard().volume == volume
+}
+
+fn beam(tab: BrowserTab) -> Text? { tab.attribute(horizon, "aria-valuenow") }
+
+test "after the mouse sets the volume, the keys steer and answer" {
+  set_time_limit(120s)
+  tab = at_menu()
+  tab.set_frame_rate(5)
+  choose(tab, "Crosswind")
+  click_volume(tab, 39)
+  for _ in 0..10 { tab.press("right") }
+  expect beam(tab) == "20" and heard().volume == 39
+  tab.press("enter")
+  expect tab.texts(css("h2")) == ["You heard it 20° right"]
+}
+
+test "after the mouse sets the volume, they find a kite and follow it" {
+  set_time_limit(120s)
+  tab = at_menu()
+  tab.set_frame_rate(5)
+  choose(tab, "Night flight")
+  click_volume(tab, 39)
+  for _ in 0..10 { tab.press("right") }
+  expect beam(tab) == "20" and heard().volume == 39
+  tab.press("enter")
+  expect tab.is_visible("It's drifting. Stay with it!") and drawn_at(tab, ".firefly.found") == 20
+  click_volume(tab, 45)
+  for _ in 0..10 { tab.press("right") }
+  expect beam(tab) == "40" and heard().volume == 45
+}
+
+test "in the check, → answers after the mouse sets the volume, and sets it after Tab" {
+  tab = at_check()
+  click_volume(tab, 39)
+  tab.press("right")
+  expect tab.texts(role(:status)) == ["Headphone check: hum 2 of 8"] and heard().volume == 39
+  wait(1s)
+  tab_to_volume(tab)
+  tab.press("right")
+  expect tab.texts(role(:status)) == ["Headphone check: hum 2 of 8"] and heard().volume == 40
+}
+
+fn tab_to_volume(tab: BrowserTab) {
+  for _ in 0..12 {
+    tab.press("tab")
+    if tab.is_focused("Volume") { return }
+  }
+
+  panic("Tab doesn't reach the volume")
+}
+
+test "on \"Find a gentle volume\", the keys go on setting it after the mouse has" {
+  tab = open_tab("/")
+  tab.click("My headphones are on")
+  click_volume(tab, 39)
+  tab.press("right")
+  expect heard().volume == 40
+}
