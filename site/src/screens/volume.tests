@@ -1,7 +1,9 @@
 // The volume changes only when the listener means to change it.
 import test_tabs { BrowserTab, css, open_tab, role, wait }
-import ../player { Ears, at_check, at_menu, choose, drawn_at, heard, horizon }
+import ../player { Ears, at_check, at_menu, choose, drawn_at, heard, horizon, pass_check }
+import ../samples { saved_roster }
 import ../speaker { Speaker }
+import ./who { opened_with }
 
 with test_tabs, Speaker = Ears {}
 
@@ -73,4 +75,73 @@ test "on \"Find a gentle volume\", the keys go on setting it after the mouse has
   click_volume(tab, 39)
   tab.press("right")
   expect heard().volume == 40
+}
+
+// Calls `visit` on each screen whose bar has the slider. The tab starts at the welcome screen.
+fn tour(tab: BrowserTab, visit: fn()) {
+  tab.set_frame_rate(5)
+  for label in [
+    "See my logbook",
+    css("td button"),
+    "Measure again",
+    "My headphones are on",
+    "That's comfortable",
+  ] {
+    choose(tab, label)
+    if tab.count(css(".bar")) == 1 { visit() }
+  }
+
+  for _ in 0..8 { choose(tab, "Left") }
+  visit()
+  choose(tab, "Check again")
+  pass_check(tab)
+  for label in [horizon, "Menu", "Leave", "Practice", "Opposed", "Menu", "Night flight", horizon] {
+    if label != "Leave" { visit() }
+    choose(tab, label)
+  }
+
+  visit()
+  wait(8s)
+  visit()
+}
+
+type Gesture = click | drag_away | hold | tap | slide
+
+fn set_by(tab: BrowserTab, gesture: Gesture, volume: Int) {
+  wait(1s)
+  (x, y) = (place_of(tab, volume), tab.bounding_box("Volume").height / 2.0)
+  if gesture is :tap | :slide {
+    tab.finger_down("Volume", if gesture == :tap { x } else { place_of(tab, 5) }, y)
+    if gesture == :slide { tab.finger_move("Volume", x, y) }
+    tab.finger_up()
+  } else {
+    tab.point_at("Volume", x, y)
+    tab.pointer_down()
+    if gesture == :drag_away { tab.point_at("Volume", x, 200.0) }
+    if gesture == :hold { tab.press("end") }
+    tab.pointer_up()
+  }
+}
+
+fn focused(tab: BrowserTab) -> Text? {
+  target = css(":focus:not(main)")
+  if tab.count(target) == 0 { return none }
+  if tab.is_focused("Volume") { "Volume" } else { tab.texts(target).join("") }
+}
+
+test "on every screen, a mouse or a finger sets the volume and leaves the keys where they were" {
+  set_time_limit(120s)
+  gesture = each(Gesture.all)
+  tab = opened_with("listeners", saved_roster(["Ana"], [:t]))
+  tour(tab, () => {
+    before = focused(tab)
+    for (volume, is_after_tab) in [(39, false), (60, true)] {
+      if is_after_tab { tab_to_volume(tab) }
+      set_by(tab, gesture, volume)
+      if not is_after_tab { expect focused(tab) == before }
+      for key in ["down", "pageup", "end"] { tab.press(key) }
+      expect heard().volume == volume
+      tab.press("home")
+    }
+  })
 }
