@@ -19,6 +19,8 @@ Set a gentle volume, and pass the headphone check by saying where each of eight 
 
 Point with the mouse and click, or use ← → and Enter. Each key turns the beam 2°, or 1° with Shift. During a drift, the mouse steers over the ground too. On a touch screen, slide the beam and tap "It's there".
 
+Setting the volume with a mouse or a finger leaves the keys doing what they did. They set it only for someone who reaches the slider by Tab, and on "Find a gentle volume".
+
 ### Listeners
 The welcome screen asks who's listening, with the last listener already chosen. At first there's one, "Me". Listeners can be added (up to 30), renamed and removed. A name is trimmed, has 1 to 24 characters, and differs from the others, ignoring case. A refusal says why. Removing asks first, and takes that listener's record with it. The only listener can't be removed.
 

@@ -44,9 +44,9 @@ test "after the mouse sets the volume, they find a kite and follow it" {
   expect beam(tab) == "20" and heard().volume == 39
   tab.press("enter")
   expect tab.is_visible("It's drifting. Stay with it!") and drawn_at(tab, ".firefly.found") == 20
-  click_volume(tab, 45)
+  click_volume(tab, 60)
   for _ in 0..10 { tab.press("right") }
-  expect beam(tab) == "40" and heard().volume == 45
+  expect beam(tab) == "40" and heard().volume == 60
 }
 
 test "in the check, → answers after the mouse sets the volume, and sets it after Tab" {
