@@ -1,6 +1,6 @@
 // The volume changes only when the listener means to change it.
-import test_tabs { BrowserTab, css, open_tab, role, wait }
-import ../player { Ears, at_check, at_menu, choose, drawn_at, heard, horizon, pass_check }
+import test_tabs { BoundingBox, BrowserTab, css, open_blank_tab, open_tab, role, wait }
+import ../player { Ears, at_check, at_menu, choose, drawn_at, heard, horizon, pass_check, reload }
 import ../samples { saved_roster }
 import ../speaker { Speaker }
 import ./who { opened_with }
@@ -144,4 +144,65 @@ test "on every screen, a mouse or a finger sets the volume and leaves the keys w
       tab.press("home")
     }
   })
+}
+
+// Presses a point of the window, whatever is there by now.
+fn press_at(tab: BrowserTab, point: (F64, F64), is_finger: Bool = true, held: Duration = 0s) {
+  night = tab.bounding_box(css(".night"))
+  (x, y) = (point.0 - night.x, point.1 - night.y)
+  if is_finger {
+    tab.finger_down(css(".night"), x, y)
+  } else {
+    tab.point_at(css(".night"), x, y)
+    tab.pointer_down()
+  }
+
+  wait(held)
+  if is_finger { tab.finger_up() } else { tab.pointer_up() }
+}
+
+// A button's middle, and a point near each of its round corners.
+fn points_of(box: BoundingBox) -> List<(F64, F64)> {
+  var points = [(box.x + box.width / 2.0, box.y + box.height / 2.0)].list()
+  for x in [box.x + 14.0, box.x + box.width - 14.0] {
+    for y in [box.y + 7.0, box.y + box.height - 7.0] { points.push((x, y)) }
+  }
+
+  points
+}
+
+const begin = "My headphones are on"
+
+fn ask_for_headphones(tab: BrowserTab, is_from_logbook: Bool) {
+  reload(tab)
+  if is_from_logbook {
+    for label in ["See my logbook", "Play a crosswind"] { choose(tab, label) }
+  }
+
+  wait(1s)
+}
+
+test "a double tap on \"My headphones are on\" leaves the volume at 50" {
+  set_time_limit(120s)
+  (width, height) = each((760, 390), (844, 390), (667, 375))
+  is_from_logbook = each(false, true)
+  tab = open_blank_tab()
+  tab.add_touch_screen()
+  tab.resize(width, height)
+  tab.visit("/")
+  tab.set_frame_rate(5)
+  ask_for_headphones(tab, is_from_logbook)
+  for point in points_of(tab.bounding_box(begin)) {
+    for gap in [100ms, 250ms, 450ms] {
+      ask_for_headphones(tab, is_from_logbook)
+      press_at(tab, point)
+      wait(gap)
+      press_at(tab, point)
+      expect tab.is_visible("Find a gentle volume") and tab.value("Volume") == "50"
+      expect heard().volume == 50
+    }
+  }
+
+  set_by(tab, :tap, 20)
+  expect heard().volume == 20
 }
