@@ -1,4 +1,5 @@
 // The volume changes only when the listener means to change it.
+import random { Rng }
 import test_tabs { BoundingBox, BrowserTab, css, open_blank_tab, open_tab, role, wait }
 import ../player { Ears, at_check, at_menu, choose, drawn_at, heard, horizon, pass_check, reload }
 import ../samples { saved_roster }
@@ -163,7 +164,7 @@ fn press_at(tab: BrowserTab, point: (F64, F64), is_finger: Bool = true, held: Du
 
 // A button's middle, and a point near each of its round corners.
 fn points_of(box: BoundingBox) -> List<(F64, F64)> {
-  var points = [(box.x + box.width / 2.0, box.y + box.height / 2.0)].list()
+  var points = [middle(box)].list()
   for x in [box.x + 14.0, box.x + box.width - 14.0] {
     for y in [box.y + 7.0, box.y + box.height - 7.0] { points.push((x, y)) }
   }
@@ -205,4 +206,48 @@ test "a double tap on \"My headphones are on\" leaves the volume at 50" {
 
   set_by(tab, :tap, 20)
   expect heard().volume == 20
+}
+
+fn middle(box: BoundingBox) -> (F64, F64) { (box.x + box.width / 2.0, box.y + box.height / 2.0) }
+
+// Presses a button, and then the part of where it was that's nearest to the slider, if the slider
+// is close enough to be hit. It returns whether it was.
+fn double_press(tab: BrowserTab, label: Str, edit rng: Rng) -> Bool {
+  wait(1s)
+  tab.focus(label)
+  (button, is_finger) = (tab.bounding_box(label), rng.below(2) == 0)
+  press_at(tab, middle(button), is_finger: is_finger, held: 50ms * rng.below(4))
+  if not tab.is_visible("Volume") or tab.count(css("dialog")) > 0 { return false }
+  slider = tab.bounding_box("Volume")
+  if not slider.overlaps(button) { return false }
+  (left, top) = (max(slider.x, button.x), max(slider.y, button.y))
+  right = min(slider.x + slider.width, button.x + button.width)
+  bottom = min(slider.y + slider.height, button.y + button.height)
+  wait(100ms * rng.below(6))
+  point = (left + 0.8 * (right - left), (top + bottom) / 2.0)
+  press_at(tab, point, is_finger: is_finger, held: 100ms * rng.below(8))
+  true
+}
+
+test "at any size, a double click or tap on a button never changes the volume" {
+  set_time_limit(120s)
+  var rng = random.new(each(0..3)), hits = 0
+  tab = opened_with("listeners", saved_roster(["Ana"], [:t]))
+  tab.set_frame_rate(5)
+  for _ in 0..6 {
+    tab.resize(320 + rng.below(900), 240 + rng.below(each(270, 700)))
+    for label in [
+      "See my logbook", "Back", begin, "That's comfortable", "Practice", "Menu", "See my logbook",
+      "Menu", "Change listener", "See my logbook", css("td button"), "Measure again", begin,
+    ] {
+      if label == "Practice" { pass_check(tab) }
+      hits += Int(double_press(tab, label, edit rng))
+      expect heard().volume == 50
+      if tab.is_visible("Volume") { expect tab.value("Volume") == "50" }
+    }
+
+    reload(tab)
+  }
+
+  expect hits > 0
 }
