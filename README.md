@@ -57,6 +57,10 @@ One gap is shared by all of these rules. The proofs cover the game's steps, such
 - Proved: No sample from the synth is beyond a quarter of full scale (−12 dBFS), because a limiter checks every one as it's made. Only speaker.stet can use Web Audio.
 - Only tested: The limiter is never needed, so it doesn't distort. Nothing after the synth or beside it takes the sound over the ceiling, and a hidden tab is silent.
 
+**The volume changes only when the listener means it to.**
+- Proved: No step of play changes it, apart from setting it.
+- Only tested: The steering keys don't set it after a mouse or a finger has. Nor does the second half of a double click or tap on a button, at any size. For just over half a second after a press elsewhere, the slider ignores one that's within 250 pixels of it.
+
 **Nothing is answered or marked while the page's volume is 0.**
 - Proved: At 0, no answer is taken, no drift is marked and no pass is given. Turning it up carries on with the same hum. The menu, Practice and going on from lanterns work at any volume.
 - Only tested: The page says "The sound is off. Turn it up to go on.", and a drift then gets the rest of its time.
@@ -169,6 +173,8 @@ test/listen.py records Chromium's real output at full volume. It passes the head
 ## What it can't know
 
 - The ceiling limits the signal. How loud that is depends on your device and your headphones.
+- The next listener starts at the last one's volume, and can't lower it before their first hum. Only a reload puts it back to 50.
+- A drift goes on, and is marked, if the browser suspends the sound, as a phone may for a call.
 - The page knows only its own volume. It can't tell that a device is muted, or too quiet to hear, and a set that's answered like that still counts.
 - The check catches swapped, mono and dead channels, short of lucky guesses. Guessing three, three and two passes one time in 560, or one time in 10 with one working earpiece. Well-spaced loudspeakers can pass it.
 - A pass lasts until a reload, a new check or a change of listener, so it outlasts unplugging the headphones, or handing them to someone else.

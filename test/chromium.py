@@ -135,6 +135,10 @@ class QuietHandler(http.server.SimpleHTTPRequestHandler):
     def log_message(self, *_):
         pass
 
+    def handle(self):
+        with contextlib.suppress(ConnectionError):  # The page may have stopped waiting.
+            super().handle()
+
 
 def serve(handler=QuietHandler):
     """Gives the site's address."""

@@ -13,7 +13,7 @@ import ./screens/flight_summary { FlightSummary }
 import ./screens/logbook { LogbookScreen, SavedChart }
 import ./screens/menu { Menu }
 import ./screens/practice { PracticeScreen }
-import ./screens/volume { VolumeScreen, VolumeSlider }
+import ./screens/volume { VolumeScreen, VolumeSlider, note_release }
 import ./screens/welcome { HeadphonesScreen, Welcome }
 import ./session { Session }
 import ./speaker { Speaker, WebAudio }
@@ -50,7 +50,7 @@ claim never uses Session.follow except [game.drift]
 claim never uses Session.next_round except [game.next_round]
 
 view Page() {
-  <main class="night dark" on.keydown={press(event)}>
+  <main class="night dark" on.keydown={press(event)} on.pointerup={note_release(event)} on.pointercancel={note_release(event)}>
     <Scenery/>
     if game.scene is not (:welcome | :volume) { <Bar/> }
     if game.scene != :welcome and game.listener_name is none {

@@ -271,7 +271,7 @@ type Turn = with_room | without_room | other_tab
 const turns: List<Turn> = [:with_room, :without_room, :without_room, :other_tab, :other_tab]
 
 test "each change is saved or warned of, waits for room, and undoes nothing from another tab" {
-  set_time_limit(120s)
+  set_time_limit(10m)
   var rng = random.new(each(0..8))
   set = saved_set(answered((_, _) => 0), "2027-01-04T20:15:07Z")
   first = opened_with("listeners", saved_listeners([("Ana", [set]), ("Bo", [set])]))

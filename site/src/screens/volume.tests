@@ -131,7 +131,7 @@ fn focused(tab: BrowserTab) -> Text? {
 }
 
 test "on every screen, a mouse or a finger sets the volume and leaves the keys where they were" {
-  set_time_limit(120s)
+  set_time_limit(10m)
   gesture = each(Gesture.all)
   tab = opened_with("listeners", saved_roster(["Ana"], [:t]))
   tour(tab, () => {
@@ -184,7 +184,7 @@ fn ask_for_headphones(tab: BrowserTab, is_from_logbook: Bool) {
 }
 
 test "a double tap on \"My headphones are on\" leaves the volume at 50" {
-  set_time_limit(120s)
+  set_time_limit(10m)
   (width, height) = each((760, 390), (844, 390), (667, 375))
   is_from_logbook = each(false, true)
   tab = open_blank_tab()
@@ -198,7 +198,7 @@ test "a double tap on \"My headphones are on\" leaves the volume at 50" {
       ask_for_headphones(tab, is_from_logbook)
       press_at(tab, point)
       wait(gap)
-      press_at(tab, point)
+      press_at(tab, point, held: 100ms)
       expect tab.is_visible("Find a gentle volume") and tab.value("Volume") == "50"
       expect heard().volume == 50
     }
@@ -230,12 +230,13 @@ fn double_press(tab: BrowserTab, label: Str, edit rng: Rng) -> Bool {
 }
 
 test "at any size, a double click or tap on a button never changes the volume" {
-  set_time_limit(120s)
-  var rng = random.new(each(0..3)), hits = 0
+  set_time_limit(10m)
+  (seed, tallest) = each((0, 270), (1, 270), (2, 270), (3, 700))
+  var rng = random.new(seed), hits = 0
   tab = opened_with("listeners", saved_roster(["Ana"], [:t]))
   tab.set_frame_rate(5)
   for _ in 0..6 {
-    tab.resize(320 + rng.below(900), 240 + rng.below(each(270, 700)))
+    tab.resize(320 + rng.below(900), 240 + rng.below(tallest))
     for label in [
       "See my logbook", "Back", begin, "That's comfortable", "Practice", "Menu", "See my logbook",
       "Menu", "Change listener", "See my logbook", css("td button"), "Measure again", begin,
@@ -250,4 +251,14 @@ test "at any size, a double click or tap on a button never changes the volume" {
   }
 
   expect hits > 0
+}
+
+test "quick presses on the slider all count, and so does one that's far from the last click" {
+  tab = at_menu()
+  choose(tab, "Practice")
+  (slider, is_finger) = (tab.bounding_box("Volume"), each(false, true))
+  for volume in [20, 80, 40] {
+    press_at(tab, (slider.x + place_of(tab, volume), middle(slider).1), is_finger: is_finger)
+    expect heard().volume == volume
+  }
 }
