@@ -77,4 +77,5 @@ def main():
                 read(tab)
 
 
-main()
+if __name__ == "__main__":
+    main()

@@ -174,4 +174,5 @@ def main():
         assert loudest < CEILING
 
 
-main()
+if __name__ == "__main__":
+    main()

@@ -1,0 +1,129 @@
+#!/usr/bin/env python3
+"""Plays the built site with forced colors, dark and light, and measures what's drawn."""
+import collections
+import itertools
+import math
+
+from chromium import open_tab, serve
+from contrast import contrast
+from listen import MICROPHONES, pass_the_check_by_ear
+
+THEMES = {"dark": (0, 0, 0), "light": (255, 255, 255)}
+
+# The page's frames and short waits go by many times as fast, so that a whole flight fits.
+HURRY = """{
+  const [frame, timeout] = [requestAnimationFrame, setTimeout];
+  window.requestAnimationFrame = run => frame(time => run(12 * time));
+  window.setTimeout = (run, delay, ...rest) => timeout(run, delay <= 500 ? delay / 50 : delay, ...rest);
+}"""
+
+# Every run has the same kites, so that none happens to hide what's being measured.
+SAME_KITES = """{
+  let seed = 7;
+  Math.random = () => (seed = seed * 48271 % 2147483647) / 2147483647;
+  crypto.getRandomValues = array => {
+    new Uint8Array(array.buffer).forEach((_, i, bytes) => bytes[i] = 256 * Math.random());
+    return array;
+  };
+}"""
+
+
+def set_theme(tab, theme):
+    features = {"forced-colors": "active", "prefers-color-scheme": theme, "prefers-reduced-motion": "reduce"}
+    tab.call("Emulation.setEmulatedMedia", features=[{"name": k, "value": v} for k, v in features.items()])
+
+
+def box_of(tab, element):
+    return tab.wait_for(f"""(box => box && [box.x + scrollX - 2, box.y + scrollY - 2, box.width + 4, box.height + 4]
+        .map(Math.round))({element}?.getBoundingClientRect())""")
+
+
+def color_of(tab, element):
+    """Its commonest color, once it's known to stand out by 3 to 1 along most of its length."""
+    box = box_of(tab, element)
+    shown = tab.picture(*box)
+    tab.run(f"{element}.style.visibility = 'hidden'")
+    hidden = tab.picture(*box)
+    tab.run(f"{element}.style.visibility = ''")
+    colors = collections.Counter(
+        over for over, under in zip(itertools.chain(*shown), itertools.chain(*hidden))
+        if over != under and contrast(over, under) >= 3)
+    assert sum(colors.values()) >= 0.75 * max(box[2:]), f"{element} can hardly be seen"
+    return colors.most_common(1)[0][0]
+
+
+def first(selector):
+    return f"document.querySelector('{selector}')"
+
+
+def expect_apart(tab, *selectors):
+    """Each of these can be seen, and in a color of its own."""
+    for theme in THEMES:
+        set_theme(tab, theme)
+        colors = [color_of(tab, first(selector)) for selector in selectors]
+        assert all(math.dist(*pair) > 80 for pair in itertools.combinations(colors, 2)), (selectors, colors)
+
+
+def expect_edges(tab, element, percents):
+    """Lines stand out from the background at these places across the element's top."""
+    x, y, width, _ = box_of(tab, element)
+    for theme, background in THEMES.items():
+        set_theme(tab, theme)
+        for percent in percents:
+            rows = tab.picture(x + round((width - 4) * percent / 100) - 1, y + 10, 7, 8)
+            assert any(contrast(color, background) >= 3 for row in rows for color in row), (element, percent)
+
+
+def expect_the_beam(tab):
+    tab.steer(40)
+    expect_apart(tab, ".beam")
+    expect_edges(tab, first(".horizon"), [50 + 100 * 40 / 196])
+
+
+def go_on(tab, label, until):
+    """Presses a button, or Enter, until the page has settled enough to take it."""
+    tab.wait_for(f"""/{until}/.test(document.body.textContent) || void (button("{label}")?.click()
+        ?? ("{label}" == "Enter" && horizon.dispatchEvent(new KeyboardEvent("keydown", {{ key: "Enter" }}))))""")
+
+
+def fly(tab):
+    go_on(tab, "Night flight", "Kite 1 of 8")
+    expect_the_beam(tab)
+    go_on(tab, "Enter", "It began")
+    expect_apart(tab, ".lantern i", "polyline.pointed")
+    expect_apart(tab, ".flown", "polyline.pointed")
+    expect_apart(tab, ".revealed .kite", ".firefly i")
+    go_on(tab, "Enter", "of 800 points")
+
+
+def play_a_crosswind(tab):
+    go_on(tab, "Try the crosswind", "Kite 1 of 16")
+    expect_the_beam(tab)
+    go_on(tab, "Enter", "You heard it")
+    expect_apart(tab, ".timing i", ".loudness i", ".pointed")
+    go_on(tab, "Enter", "Lord Rayleigh")
+
+
+def read_the_chart(tab):
+    for flute in (".low", ".high"):
+        expect_edges(tab, first(f"{flute} .track"), [0, 40, 60, 100])
+        expect_apart(tab, f"{flute} .track i:last-child", f"{flute} .average")
+
+
+def main():
+    with open_tab() as tab:
+        tab.run_on_each_page(MICROPHONES + HURRY + SAME_KITES)
+        tab.call("Emulation.setDeviceMetricsOverride", width=700, height=760, deviceScaleFactor=1, mobile=False)
+        tab.visit(serve())
+        tab.click("My headphones are on")
+        tab.set_volume(100)
+        go_on(tab, "That's comfortable", "hum 1 of 8")
+        pass_the_check_by_ear(tab)
+        fly(tab)
+        play_a_crosswind(tab)
+        read_the_chart(tab)
+        go_on(tab, "See my logbook", "Combined chart")
+        read_the_chart(tab)
+
+
+main()
