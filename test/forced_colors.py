@@ -27,6 +27,14 @@ SAME_KITES = """{
   };
 }"""
 
+# One of each kind of thing in the sky that has no words, whenever it was added. A kite and the
+# listener count as wholes, and the shading between the trails is meant to be faint.
+DRAWINGS = """(window.drawings = [...new Map([...document.querySelectorAll(".sky *")]
+  .filter(it => it.matches(".kite, .listener")
+    || !(it.textContent || it.firstElementChild || it.closest(".kite, .listener, .gap")))
+  .map(it => [[it.parentNode, it].map(part => [part.tagName, ...part.classList].join(".")).join(" "), it])
+)]).map(([kind]) => kind)"""
+
 
 def set_theme(tab, theme):
     features = {"forced-colors": "active", "prefers-color-scheme": theme, "prefers-reduced-motion": "reduce"}
@@ -64,6 +72,14 @@ def expect_apart(tab, *selectors):
         assert all(math.dist(*pair) > 80 for pair in itertools.combinations(colors, 2)), (selectors, colors)
 
 
+def expect_every_drawing(tab):
+    kinds = tab.wait_for(DRAWINGS)
+    for theme in THEMES:
+        set_theme(tab, theme)
+        for i, kind in enumerate(kinds):
+            color_of(tab, f"drawings[{i}][1] /* {kind} */")
+
+
 def expect_edges(tab, element, percents):
     """Lines stand out from the background at these places across the element's top."""
     x, y, width, _ = box_of(tab, element)
@@ -76,7 +92,7 @@ def expect_edges(tab, element, percents):
 
 def expect_the_beam(tab):
     tab.steer(40)
-    expect_apart(tab, ".beam")
+    expect_every_drawing(tab)
     expect_edges(tab, first(".horizon"), [50 + 100 * 40 / 196])
 
 
@@ -86,25 +102,39 @@ def go_on(tab, label, until):
         ?? ("{label}" == "Enter" && horizon.dispatchEvent(new KeyboardEvent("keydown", {{ key: "Enter" }}))))""")
 
 
+def practice(tab):
+    expect_every_drawing(tab)
+    tab.click("Practice")
+    tab.click("Opposed")
+    expect_the_beam(tab)
+    expect_apart(tab, ".beam", ".kite", ".timing i", ".loudness i")
+    expect_apart(tab, "[aria-pressed=true]", "[aria-pressed=false]")
+    tab.click("Menu")
+
+
 def fly(tab):
     go_on(tab, "Night flight", "Kite 1 of 8")
     expect_the_beam(tab)
     go_on(tab, "Enter", "It began")
+    expect_every_drawing(tab)
     expect_apart(tab, ".lantern i", "polyline.pointed")
     expect_apart(tab, ".flown", "polyline.pointed")
     expect_apart(tab, ".revealed .kite", ".firefly i")
     go_on(tab, "Enter", "of 800 points")
+    expect_every_drawing(tab)
 
 
 def play_a_crosswind(tab):
     go_on(tab, "Try the crosswind", "Kite 1 of 16")
     expect_the_beam(tab)
     go_on(tab, "Enter", "You heard it")
+    expect_every_drawing(tab)
     expect_apart(tab, ".timing i", ".loudness i", ".pointed")
     go_on(tab, "Enter", "Lord Rayleigh")
 
 
 def read_the_chart(tab):
+    expect_every_drawing(tab)
     for flute in (".low", ".high"):
         expect_edges(tab, first(f"{flute} .track"), [0, 40, 60, 100])
         expect_apart(tab, f"{flute} .track i:last-child", f"{flute} .average")
@@ -115,10 +145,13 @@ def main():
         tab.run_on_each_page(MICROPHONES + HURRY + SAME_KITES)
         tab.call("Emulation.setDeviceMetricsOverride", width=700, height=760, deviceScaleFactor=1, mobile=False)
         tab.visit(serve())
+        expect_every_drawing(tab)
         tab.click("My headphones are on")
         tab.set_volume(100)
         go_on(tab, "That's comfortable", "hum 1 of 8")
+        expect_every_drawing(tab)
         pass_the_check_by_ear(tab)
+        practice(tab)
         fly(tab)
         play_a_crosswind(tab)
         read_the_chart(tab)
