@@ -21,6 +21,8 @@ Point with the mouse and click, or use ← → and Enter. Each key turns the bea
 
 Setting the volume with a mouse or a finger leaves the keys doing what they did. They set it only for someone who reaches the slider by Tab, and on "Find a gentle volume".
 
+With forced colors, as in a high-contrast theme, the scenery goes and the drawings take colors that suit the theme. The beam is in the text's color, your trail is green, and the kite's is dashed. A chart's bands are outlined, with a line at each end of the middle part.
+
 ### Listeners
 The welcome screen asks who's listening, with the last listener already chosen. At first there's one, "Me". Listeners can be added (up to 30), renamed and removed. A name is trimmed, has 1 to 24 characters, and differs from the others, ignoring case. A refusal says why. Removing asks first, and takes that listener's record with it. The only listener can't be removed.
 
@@ -169,6 +171,8 @@ The steps of play are methods of `Session`, whose claims cover any that's added 
 Page tests play by ear, from what's sent to the speaker, and read back the figures and drawings. At 390×760, 760×390 and 1280×760, they check that the clues' labels, the summary's scores and the lanterns' labels are whole and clear, that 30 long names and 20 sets are too, and that the ground steers a drift but never answers. At the two tall sizes, they check that the newest set is in sight with each of the 16 pairs of findings. The synth's tests measure the delay and the level in its samples, for every conflict on every flute and note.
 
 test/listen.py records Chromium's real output at full volume. It passes the headphone check by ear, changes the listener and passes it again, and measures the delay and the level of both flutes in Practice, of a hidden kite and of a crosswind's round. No sample of the whole visit may reach the ceiling, even with a low flute square to one ear and the wind blowing.
+
+test/forced_colors.py plays through the screens with Chromium's emulation of forced colors, dark and light. In pictures of them, each kind of drawing has to stand out by 3 to 1, and those that are shown together have to differ in color. test/contrast.py holds the warning and Stet's own notices to 4.5 to 1.
 
 ## What it can't know
 

@@ -159,3 +159,16 @@ dialog { background: #131c45 }
   .prompt p { max-width: 27rem }
   h2 { font-size: 1.3rem }
 }
+
+/* High contrast drops gradients and repaints backgrounds, so each drawing opts out. Its color is
+   mixed with the theme's text, which makes it pale on a dark theme and deep on a light one. */
+@media (forced-colors: active) {
+  :root {
+    --ink: CanvasText;
+    --soft-ink: CanvasText;
+    --lantern: color-mix(in srgb, #ff8000 65%, CanvasText);
+    --firefly: color-mix(in srgb, #00d000 65%, CanvasText);
+    --timing: color-mix(in srgb, #0080ff 65%, CanvasText);
+    --loudness: color-mix(in srgb, #ff0090 65%, CanvasText);
+  }
+}

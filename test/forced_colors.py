@@ -27,13 +27,12 @@ SAME_KITES = """{
   };
 }"""
 
-# One of each kind of thing in the sky that has no words, whenever it was added. A kite and the
-# listener count as wholes, and the shading between the trails is meant to be faint.
-DRAWINGS = """(window.drawings = [...new Map([...document.querySelectorAll(".sky *")]
-  .filter(it => it.matches(".kite, .listener")
-    || !(it.textContent || it.firstElementChild || it.closest(".kite, .listener, .gap")))
-  .map(it => [[it.parentNode, it].map(part => [part.tagName, ...part.classList].join(".")).join(" "), it])
-)]).map(([kind]) => kind)"""
+# Each kind of thing in the sky that has no words, whenever it was added. A kite and the listener
+# count as wholes, and the shading between the trails is meant to be faint.
+DRAWINGS = """Object.keys(window.drawings = Object.groupBy(
+  [...document.querySelectorAll(".sky *")].filter(it => it.matches(".kite, .listener")
+    || !(it.textContent || it.firstElementChild || it.closest(".kite, .listener, .gap"))),
+  it => [it.parentNode, it].map(part => [part.tagName, ...part.classList].join(".")).join(" ")))"""
 
 
 def set_theme(tab, theme):
@@ -46,29 +45,29 @@ def box_of(tab, element):
         .map(Math.round))({element}?.getBoundingClientRect())""")
 
 
-def color_of(tab, element):
-    """Its commonest color, once it's known to stand out by 3 to 1 along most of its length."""
-    box = box_of(tab, element)
+def color_of(tab, alike):
+    """The first one's commonest color, once it stands out by 3 to 1 along most of its length."""
+    box = box_of(tab, f"{alike}[0]")
     shown = tab.picture(*box)
-    tab.run(f"{element}.style.visibility = 'hidden'")
+    tab.run(f"{alike}.forEach(it => it.style.visibility = 'hidden')")
     hidden = tab.picture(*box)
-    tab.run(f"{element}.style.visibility = ''")
+    tab.run(f"{alike}.forEach(it => it.style.visibility = '')")
     colors = collections.Counter(
         over for over, under in zip(itertools.chain(*shown), itertools.chain(*hidden))
         if over != under and contrast(over, under) >= 3)
-    assert sum(colors.values()) >= 0.75 * max(box[2:]), f"{element} can hardly be seen"
+    assert sum(colors.values()) >= 0.75 * max(box[2:]), f"{alike} can hardly be seen"
     return colors.most_common(1)[0][0]
 
 
-def first(selector):
-    return f"document.querySelector('{selector}')"
+def matches(selector):
+    return f"document.querySelectorAll('{selector}')"
 
 
 def expect_apart(tab, *selectors):
     """Each of these can be seen, and in a color of its own."""
     for theme in THEMES:
         set_theme(tab, theme)
-        colors = [color_of(tab, first(selector)) for selector in selectors]
+        colors = [color_of(tab, matches(selector)) for selector in selectors]
         assert all(math.dist(*pair) > 80 for pair in itertools.combinations(colors, 2)), (selectors, colors)
 
 
@@ -76,24 +75,24 @@ def expect_every_drawing(tab):
     kinds = tab.wait_for(DRAWINGS)
     for theme in THEMES:
         set_theme(tab, theme)
-        for i, kind in enumerate(kinds):
-            color_of(tab, f"drawings[{i}][1] /* {kind} */")
+        for kind in kinds:
+            color_of(tab, f"drawings['{kind}']")
 
 
-def expect_edges(tab, element, percents):
+def expect_edges(tab, selector, percents):
     """Lines stand out from the background at these places across the element's top."""
-    x, y, width, _ = box_of(tab, element)
+    x, y, width, _ = box_of(tab, f"{matches(selector)}[0]")
     for theme, background in THEMES.items():
         set_theme(tab, theme)
         for percent in percents:
             rows = tab.picture(x + round((width - 4) * percent / 100) - 1, y + 10, 7, 8)
-            assert any(contrast(color, background) >= 3 for row in rows for color in row), (element, percent)
+            assert any(contrast(color, background) >= 3 for row in rows for color in row), (selector, percent)
 
 
 def expect_the_beam(tab):
     tab.steer(40)
     expect_every_drawing(tab)
-    expect_edges(tab, first(".horizon"), [50 + 100 * 40 / 196])
+    expect_edges(tab, ".horizon", [50 + 100 * 40 / 196])
 
 
 def go_on(tab, label, until):
@@ -136,7 +135,7 @@ def play_a_crosswind(tab):
 def read_the_chart(tab):
     expect_every_drawing(tab)
     for flute in (".low", ".high"):
-        expect_edges(tab, first(f"{flute} .track"), [0, 40, 60, 100])
+        expect_edges(tab, f"{flute} .track", [0, 40, 60, 100])
         expect_apart(tab, f"{flute} .track i:last-child", f"{flute} .average")
 
 

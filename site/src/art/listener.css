@@ -29,3 +29,8 @@
 }
 
 .arm circle { fill: var(--firefly) }
+
+@media (forced-colors: active) {
+  .body, .hat { fill: CanvasText }
+  .arm path { stroke: CanvasText }
+}

@@ -31,3 +31,16 @@
   stroke: #fff1d0;
   stroke-linecap: round;
 }
+
+@media (forced-colors: active) {
+  .kite {
+    forced-color-adjust: none;
+    color: var(--lantern);
+    filter: none;
+  }
+
+  .tail { opacity: 1 }
+  .lantern { fill: currentColor }
+  .pipe { stroke: currentColor }
+  .bamboo { stroke: Canvas }
+}

@@ -72,3 +72,8 @@ svg { position: absolute }
   stroke-linecap: round;
   mask-image: linear-gradient(90deg, black 12%, rgb(0 0 0 / 0.25) 35% 65%, black 88%);
 }
+
+/* These would keep their night colors, and hide what's drawn over them. */
+@media (forced-colors: active) {
+  svg { display: none }
+}

@@ -112,3 +112,27 @@ figcaption {
 }
 
 .reassurance { color: var(--ink) }
+
+/* The band is outlined, and a line marks each end of its middle part. */
+@media (forced-colors: active) {
+  .track, .unsettled .track {
+    forced-color-adjust: none;
+    outline-width: 2px;
+    background:
+      linear-gradient(90deg, CanvasText 2px, color-mix(in srgb, CanvasText 10%, Canvas) 0 calc(100% - 2px), CanvasText 0)
+      center / 20% 100% no-repeat;
+  }
+
+  .track { outline: 2px solid CanvasText }
+
+  i {
+    border-color: Canvas;
+    background: CanvasText;
+    scale: 1.2;
+  }
+
+  .flute .mark {
+    background: Canvas;
+    color: CanvasText;
+  }
+}

@@ -26,3 +26,13 @@
   padding-inline: 0;
   font-size: 1.2rem;
 }
+
+@media (forced-colors: active) {
+  .lanterns span {
+    forced-color-adjust: none;
+    border-color: CanvasText;
+  }
+
+  .lanterns .current { border-width: 4px }
+  .lanterns .lit { box-shadow: none }
+}

@@ -42,3 +42,14 @@ span {
     height: 1.6rem;
   }
 }
+
+@media (forced-colors: active) {
+  i {
+    forced-color-adjust: none;
+    border-color: CanvasText;
+    box-shadow: none;
+  }
+
+  .timing i { background: var(--timing) }
+  .loudness i { background: var(--loudness) }
+}

@@ -10,3 +10,10 @@
 @media (max-height: 32rem) {
   .pointed { top: 6% }
 }
+
+@media (forced-colors: active) {
+  .pointed {
+    forced-color-adjust: none;
+    background-size: 3px calc(100% - 1.6rem);
+  }
+}

@@ -51,3 +51,15 @@ b {
 }
 
 .misses { font-size: clamp(0.85rem, 3.6vw, 1rem) }
+
+@media (forced-colors: active) {
+  line {
+    stroke-width: 2;
+    opacity: 1;
+  }
+
+  circle {
+    r: 6px;
+    stroke: Canvas;
+  }
+}

@@ -45,3 +45,19 @@
   color: var(--lantern);
   pointer-events: none;
 }
+
+@media (forced-colors: active) {
+  .beam, .horizon:focus-visible .beam {
+    forced-color-adjust: none;
+    width: 3px;
+    background: CanvasText;
+    mask-image: none;
+  }
+
+  .horizon:focus-visible .beam { width: 5px }
+
+  .ruler span {
+    forced-color-adjust: none;
+    background-size: 2px 0.45rem;
+  }
+}

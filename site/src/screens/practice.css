@@ -38,3 +38,10 @@
     margin-bottom: 0.6rem;
   }
 }
+
+@media (forced-colors: active) {
+  .segmented button[aria-pressed="true"] {
+    background: Highlight;
+    color: HighlightText;
+  }
+}

@@ -86,3 +86,23 @@ span {
   height: 2.5px;
   background: currentColor;
 }
+
+/* The kite's trail is dashed, so that it doesn't take color to tell the two apart. */
+@media (forced-colors: active) {
+  i, .yours::before {
+    forced-color-adjust: none;
+    box-shadow: 0 0 0 1px Canvas;
+  }
+
+  .lantern i { background: var(--lantern) }
+  .firefly i, .yours::before { background: var(--firefly) }
+  .pointed { stroke-width: 3 }
+
+  .flown {
+    stroke-width: 3;
+    stroke-dasharray: 4 3;
+    opacity: 1;
+  }
+
+  .gap { fill: color-mix(in srgb, CanvasText 10%, transparent) }
+}
