@@ -95,12 +95,16 @@ def turn_it_right_up(tab):
     assert min(peaks(listen(tab, 2))) > 0.07
 
 
-def pass_the_check_by_ear(tab):
+def name_each_hum(tab):
     for number in range(1, 9):
         tab.text_matching(f"hum {number} of 8")
         left, right = peaks(listen(tab))
         assert (min(left, right) == 0 or left == right) and max(left, right) > 0.05, (left, right)
         tab.click("Both" if left == right else "Left" if left > right else "Right")
+
+
+def pass_the_check_by_ear(tab):
+    name_each_hum(tab)
     tab.text_matching("Your headphones passed")
     assert min(peaks(listen(tab))) > 0.002, "the wind should blow in both ears"
 

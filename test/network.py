@@ -1,18 +1,23 @@
 #!/usr/bin/env python3
 """Starts the built site's sound over a bad network. The audio thread's script comes on demand."""
+import json
 import time
 
 from chromium import QuietHandler, open_tab, serve, settle
+from listen import MICROPHONES, listen, name_each_hum, peaks
 
 BEGIN = "My headphones are on"
+NOT_LOADED = "The sound couldn't be loaded. Check your connection, and try again."
+WONT_PLAY = "This browser won't play the flutes. Try a recent one, at an address that begins with https."
 
 
 class Network(QuietHandler):
-    delay = 0
+    delay, fault = 0, None
 
     def do_GET(self):
         time.sleep(self.delay)
-        super().do_GET()
+        if self.fault is None:
+            super().do_GET()
 
     def end_headers(self):
         self.send_header("Cache-Control", "no-store")
@@ -28,6 +33,42 @@ def ask_for_a_crosswind(tab):
 def expect_the_hum(tab):
     tab.text_matching("Find a gentle volume")
     assert tab.run("document.querySelector('input').value") == "50"
+
+
+def expect_alerts(tab, *alerts):
+    shown = "JSON.stringify([...document.querySelectorAll('[role=alert]')].map(it => it.textContent).filter(Boolean))"
+    tab.wait_for(f"{shown} == JSON.stringify({json.dumps(alerts)})")
+
+
+def play_after_an_outage(tab, address):
+    tab.visit(address)
+    tab.click("Add")
+    tab.wait_for("document.activeElement.matches('dialog input')")
+    tab.call("Input.insertText", text="Bo")
+    tab.click("Save")
+    settle()
+    ask_for_a_crosswind(tab)
+    Network.fault = "dropped"
+    tab.click(BEGIN)
+    expect_alerts(tab, NOT_LOADED)
+    Network.fault = None
+    tab.click(BEGIN)
+    expect_the_hum(tab)
+    expect_alerts(tab)
+    assert min(peaks(listen(tab))) > 0.01
+    tab.set_volume(100)
+    tab.click("That's comfortable")
+    name_each_hum(tab)
+    tab.text_matching("Kite 1 of 16")
+    tab.click("Menu")
+    tab.text_matching("Listening: Bo")
+
+
+def blame_the_browser(tab, address):
+    tab.visit(address)
+    tab.run("delete window.AudioContext")
+    tab.click(BEGIN)
+    expect_alerts(tab, WONT_PLAY)
 
 
 def tap_again_as_a_slow_sound_starts(tab, address):
@@ -55,7 +96,10 @@ def tap_again_as_a_slow_sound_starts(tab, address):
 
 def main():
     with open_tab() as tab:
+        tab.run_on_each_page(MICROPHONES)
         address = serve(Network)
+        blame_the_browser(tab, address)
+        play_after_an_outage(tab, address)
         tap_again_as_a_slow_sound_starts(tab, address)
 
 
