@@ -18,6 +18,13 @@ class Network(QuietHandler):
         time.sleep(self.delay)
         if self.fault is None:
             super().do_GET()
+        elif self.fault == "refused":
+            self.send_error(503)
+        elif self.fault == "another page":  # As a hotel's sign-in page does.
+            self.path = "/"
+            super().do_GET()
+        elif self.fault == "stalled":
+            time.sleep(40)
 
     def end_headers(self):
         self.send_header("Cache-Control", "no-store")
@@ -63,12 +70,37 @@ def play_after_an_outage(tab, address):
     tab.click("Menu")
     tab.text_matching("Listening: Bo")
 
+    # Once it has loaded, the next listener doesn't need the network.
+    Network.fault = "dropped"
+    tab.click("Change listener")
+    tab.click(BEGIN)
+    tab.text_matching("Find a gentle volume")
+    assert min(peaks(listen(tab))) > 0.07
+    Network.fault = None
+
+
+def recover_from_each_fault(tab, address):
+    for faults in (["refused"], ["another page"], ["stalled"], ["dropped", "refused", "dropped"]):
+        tab.visit(address)
+        for Network.fault in faults:
+            tab.click(BEGIN)
+            settle()
+            expect_alerts(tab, NOT_LOADED)
+        Network.fault = None
+        tab.click(BEGIN)
+        expect_the_hum(tab)
+
 
 def blame_the_browser(tab, address):
-    tab.visit(address)
-    tab.run("delete window.AudioContext")
-    tab.click(BEGIN)
-    expect_alerts(tab, WONT_PLAY)
+    for lack in (
+        "delete window.AudioContext",
+        "delete BaseAudioContext.prototype.audioWorklet, delete window.AudioWorklet",  # As without https.
+        "window.AudioContext = function () { throw new DOMException('', 'NotSupportedError') }",
+    ):
+        tab.visit(address)
+        tab.run(lack)
+        tab.click(BEGIN)
+        expect_alerts(tab, WONT_PLAY)
 
 
 def tap_again_as_a_slow_sound_starts(tab, address):
@@ -98,8 +130,9 @@ def main():
     with open_tab() as tab:
         tab.run_on_each_page(MICROPHONES)
         address = serve(Network)
-        blame_the_browser(tab, address)
+        recover_from_each_fault(tab, address)
         play_after_an_outage(tab, address)
+        blame_the_browser(tab, address)
         tap_again_as_a_slow_sound_starts(tab, address)
 
 
