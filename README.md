@@ -11,6 +11,8 @@ It's written in Stet, whose pages are experimental. It has been tried only in Ch
 
 ## How to play
 
+Part of the sound is fetched at the first "My headphones are on". If that fails or takes over ten seconds, the page says that the sound couldn't be loaded, and another press tries again. It blames the browser only if that has no way to make the sound, as at an address without https.
+
 Set a gentle volume, and pass the headphone check by saying where each of eight hums is: Left (←), Right (→) or Both (↑). "I hear nothing" is an answer too, but never passes. Then there are three things to do.
 
 - **Practice.** Steer a lit kite and hear it move. Try each clue alone, or set them against each other.
@@ -171,6 +173,8 @@ The steps of play are methods of `Session`, whose claims cover any that's added 
 Page tests play by ear, from what's sent to the speaker, and read back the figures and drawings. At 390×760, 760×390 and 1280×760, they check that the clues' labels, the summary's scores and the lanterns' labels are whole and clear, that 30 long names and 20 sets are too, and that the ground steers a drift but never answers. At the two tall sizes, they check that the newest set is in sight with each of the 16 pairs of findings. The synth's tests measure the delay and the level in its samples, for every conflict on every flute and note.
 
 test/listen.py records Chromium's real output at full volume. It passes the headphone check by ear, changes the listener and passes it again, and measures the delay and the level of both flutes in Practice, of a hidden kite and of a crosswind's round. No sample of the whole visit may reach the ceiling, even with a low flute square to one ear and the wind blowing.
+
+test/network.py starts the sound after a dropped connection, a refusal, a wrong page and a stall, and in browsers that can't play it.
 
 test/forced_colors.py plays through the screens with Chromium's emulation of forced colors, dark and light. In pictures of them, each kind of drawing has to stand out by 3 to 1, and those that are shown together have to differ in color. test/contrast.py holds the warning and Stet's own notices to 4.5 to 1.
 

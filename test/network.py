@@ -94,7 +94,7 @@ def recover_from_each_fault(tab, address):
 def blame_the_browser(tab, address):
     for lack in (
         "delete window.AudioContext",
-        "delete BaseAudioContext.prototype.audioWorklet, delete window.AudioWorklet",  # As without https.
+        "delete BaseAudioContext.prototype.audioWorklet",  # As without https.
         "window.AudioContext = function () { throw new DOMException('', 'NotSupportedError') }",
     ):
         tab.visit(address)

@@ -50,7 +50,12 @@ claim never uses Session.follow except [game.drift]
 claim never uses Session.next_round except [game.next_round]
 
 view Page() {
-  <main class="night dark" on.keydown={press(event)} on.pointerup={note_release(event)} on.pointercancel={note_release(event)}>
+  <main
+    class="night dark"
+    on.keydown={press(event)}
+    on.pointerup={note_release(event)}
+    on.pointercancel={note_release(event)}
+  >
     <Scenery/>
     if game.scene is not (:welcome | :volume) { <Bar/> }
     if game.scene != :welcome and game.listener_name is none {

@@ -25,12 +25,14 @@ test "the slider sets the volume, and a hidden tab is silent" {
   expect heard().volume == 80 and heard().hum is not none
 }
 
-test "a browser that can't make sound says so, and can be tried again" {
+test "a sound that doesn't start says why, and can be tried again" {
   tab = open_tab("/")
-  Speaker.start.answer_next(each(:unavailable, :timed_out))
+  answer: Speaker.start = each(:unavailable, :not_loaded, :timed_out)
+  why = if answer == :unavailable { "won't play the flutes" } else { "couldn't be loaded" }
+  Speaker.start.answer_next(answer)
   tab.click("My headphones are on")
   wait(10s)
-  expect tab.has_text(role(:alert), "won't play the flutes") and not tab.is_visible("Volume")
+  expect tab.has_text(role(:alert), why) and not tab.is_visible("Volume")
   tab.click("My headphones are on")
   expect tab.is_visible("Volume")
 }

@@ -23,7 +23,12 @@ pub live volume = @session.volume
 pub live has_pass = @session.has_pass()
 pub live is_held_up = @session.is_held_up()
 
-pub var has_no_sound = false
+pub table NoSound | reason: Str {
+  unavailable     | "This browser won't play the flutes. Try a recent one, at an address that begins with https."
+  not_loaded      | "The sound couldn't be loaded. Check your connection, and try again."
+}
+
+pub var no_sound: NoSound? = none
 var is_visible = true
 
 pub live roster = saving.roster
@@ -75,8 +80,13 @@ fn fresh_rng() -> Rng { random.new(Random.below(Int.max_value())) }
 pub action begin() {
   skip if running
 
-  @has_no_sound = await Speaker.start() is not :started
-  if @has_no_sound { return }
+  @no_sound = match await Speaker.start() {
+    :started => none
+    :unavailable => NoSound.unavailable
+    else => NoSound.not_loaded
+  }
+
+  if @no_sound is not none { return }
   @session.begin(@chosen)
   saving.retry()
   @last_listener.set(@session.listener)

@@ -7,16 +7,14 @@ import ./synth { Mix, Synth }
 // This is a port so that page tests can hear what the page plays.
 pub port Speaker {
   // A browser allows sound only after a click or a key press, so call this from such a handler.
-  start() within 10s -> started | unavailable
+  start() within 10s -> started | unavailable | not_loaded
   play(mix: Mix)
 }
 
 pub data WebAudio {}
 
 pub WebAudio is Speaker {
-  fn start(self) -> Speaker.start {
-    if await start_synth() { :started } else { :unavailable }
-  }
+  fn start(self) -> Speaker.start { await start_synth() }
 
   fn play(self, mix: Mix) { request(mix) }
 }
@@ -30,14 +28,30 @@ var requested = Mix {}
 
 fn request(mix: Mix) { @requested = mix }
 
-fn start_synth() -> Bool {
-  if not window.supports("AudioContext") { return false }
-  if @context is none { @context = AudioContext(sample_rate: sample_rate) }
+fn start_synth() -> Speaker.start {
+  if not window.supports("AudioContext") { return :unavailable }
+
+  // A context never asks again for a script that it couldn't load, so each try needs a new one.
+  if @status != :playing {
+    if @context.take() is some(failed) { close(failed) }
+    audio = AudioContext(sample_rate: sample_rate) catch _ { return :unavailable }
+    @context = audio
+
+    // A page has no audio thread at an address without https.
+    if not audio.supports("audioWorklet") { return :unavailable }
+  }
+
   wake()
   @status = :loading
   @starts += 1
   await until @status != :loading
-  @status == :playing
+  if @status == :playing { :started } else { :not_loaded }
+}
+
+action close(audio: AudioContext) {
+  overlap if running
+
+  await audio.close()
 }
 
 action wake() {

@@ -48,9 +48,5 @@ view BeginButton() {
 }
 
 view NoSound() {
-  if game.has_no_sound {
-    <p role="alert">
-      "This browser won't play the flutes. Try a recent one, at an address that begins with https."
-    </p>
-  }
+  if game.no_sound is some(why) { <p role="alert">{why.reason}</p> }
 }
