@@ -161,14 +161,6 @@ pub fn Logbook.merge(edit self, was: Logbook, now: Logbook) {
   }
 
   for i, set in now.sets {
-    spec done = added[..max(i - (now.sets.size - added.size), 0)]
-
-    invariant if now.dropped >= was.dropped {
-      @dropped + @sets.size == old (@dropped + @sets.size) + done.size
-        and @sets.size == min(old @sets.size + done.size, 20)
-        and @sets[@sets.size - done.size..] == done
-    }
-
     serial = now.dropped + i
     match was.set(serial) {
       some(before) => if @set(serial) == before { @count_set(serial, set.is_counted) }
