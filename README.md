@@ -48,7 +48,7 @@ A logbook from before there were listeners becomes Me's, with the same best. Its
 
 ## The rules, and how they're kept
 
-One gap is shared by all of these rules. The proofs cover the game's steps, such as answering a hum or filing a set. It's only tested that each control takes the right step for the right listener, and that the result is what's drawn, played and saved. [REVIEWS.md](REVIEWS.md) has what the reviews found.
+One gap is shared by all of these rules. The proofs cover the game's steps, such as answering a hum or filing a set. It's only tested that each control takes the right step for the right listener, and that the result is what's drawn, played and saved. [REVIEWS.md](REVIEWS.md) has what the reviews found. One of its bugs is still open: a listener who's removed while the sound is slow to load can go on to play, under nobody.
 
 **A headphone check comes before any scoring.**
 - Proved: There's no menu, Practice, flight or crosswind without a pass. A new check or a change of listener takes the pass away.
@@ -87,8 +87,8 @@ One gap is shared by all of these rules. The proofs cover the game's steps, such
 - Only tested: Each set is filed just once, a new listener is never mistaken for a removed one, and the page says when the listener has been removed.
 
 **A set that a logbook lists is saved, or the listener has been told that it isn't.**
-- Proved: When a tab's waiting sets are merged into a logbook, each is added once, in order, and the best is never lowered. Merging brings back nobody who was removed elsewhere, and removes only someone whom that tab removed and no other has changed.
-- Only tested: Each change that can't be saved brings the warning, and is merged into the right logbook at the next save. Another tab's ticks and names are kept.
+- Proved: When a tab's waiting sets are merged into a logbook, each is added once, in order, and its saved best is never lowered. Merging brings back nobody who was removed elsewhere, and removes only someone whom that tab removed and no other has changed.
+- Only tested: Each change that can't be saved brings the warning, and is merged into the right logbook at the next save. Waiting ticks, names, listeners and best flights are kept, and so are another tab's ticks and names.
 
 **A combined chart comes from just that listener's ticked sets.**
 - Proved: The sets that a logbook counts are exactly its ticked ones, and a tick changes no other listener's record.
@@ -146,7 +146,7 @@ Someone who points at random, evenly along the horizon, is still sometimes given
 | Both clues | 11.2% | 3.0% | about 0.001% |
 
 ### What's saved
-A set is saved as soon as it has its last answer. Between its first answer and its last, the Menu button asks before leaving it, and so does the browser before a reload, where it allows that. It's proved that a set with any answers counts as either ready to save or worth asking about. The saving and the asking are only tested.
+A set is saved as soon as it has its last answer, if there's room. Between its first answer and its last, the Menu button asks before leaving it, and so does the browser before a reload, where it allows that. It's proved that a set with any answers counts as either ready to save or worth asking about. The saving and the asking are only tested.
 
 There are 1 to 30 listeners, whose names have 1 to 24 characters and differ, ignoring case. A logbook's best is from 0 to 800, and it has at most 20 sets. Each is whole: eight answers for each flute, with each conflict both ways round and the same for both flutes. That's proved of whatever the page makes, and checked at run time of whatever it reads. It's also proved that whatever keeps these rules reads back as it was written.
 
@@ -168,7 +168,7 @@ Where a waiting change clashes with one that another tab has saved, the saved on
 - If it has filled the 30 places, a new listener and their sets go on waiting, with the warning, until someone is removed. Everything else is saved. Meanwhile this tab lists its own listener in place of one of the other's.
 
 ### Where the proofs stop
-The steps of play are methods of `Session`, whose claims cover any that's added later. The steps that change a listener's record are methods of `Roster`. A few claims in app.stet and game.stet cover the whole page, and rest on Stet's experimental model of one. They say that the speaker plays only what a session asked for, and that each kind of answer has one way in. They also say which steps may save, but not what those steps write, or that the browser keeps it.
+The steps of play are methods of `Session`, whose claims cover any that's added later. The steps that change a listener's record are methods of `Roster`. Which changes are waiting to be saved, and so are given to its merge, is only tested. A few claims in app.stet and game.stet cover the whole page, and rest on Stet's experimental model of one. They say that the speaker plays only what a session asked for, and that each kind of answer has one way in. They also say which steps may save, but not what those steps write, or that the browser keeps it.
 
 Page tests play by ear, from what's sent to the speaker, and read back the figures and drawings. At 390×760, 760×390 and 1280×760, they check that the clues' labels, the summary's scores and the lanterns' labels are whole and clear, that 30 long names and 20 sets are too, and that the ground steers a drift but never answers. At the two tall sizes, they check that the newest set is in sight with each of the 16 pairs of findings. The synth's tests measure the delay and the level in its samples, for every conflict on every flute and note.
 
@@ -176,7 +176,7 @@ test/listen.py records Chromium's real output at full volume. It passes the head
 
 test/network.py starts the sound after a dropped connection, a refusal, a wrong page and a stall, and in browsers that can't play it.
 
-test/forced_colors.py plays through the screens with Chromium's emulation of forced colors, dark and light. In pictures of them, each kind of drawing has to stand out by 3 to 1, and those that are shown together have to differ in color. test/contrast.py holds the warning and Stet's own notices to 4.5 to 1.
+test/forced_colors.py plays through the screens with Chromium's emulation of forced colors, dark and light. In pictures of them, each kind of drawing has to stand out by 3 to 1, and the two trails, the two clues, and a chart's dots and kite have to differ in color. test/contrast.py holds the warning and Stet's own notices to 4.5 to 1.
 
 ## What it can't know
 
