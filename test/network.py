@@ -47,13 +47,17 @@ def expect_alerts(tab, *alerts):
     tab.wait_for(f"{shown} == JSON.stringify({json.dumps(alerts)})")
 
 
-def play_after_an_outage(tab, address):
-    tab.visit(address)
+def add_bo(tab):
     tab.click("Add")
     tab.wait_for("document.activeElement.matches('dialog input')")
     tab.call("Input.insertText", text="Bo")
     tab.click("Save")
     settle()
+
+
+def play_after_an_outage(tab, address):
+    tab.visit(address)
+    add_bo(tab)
     ask_for_a_crosswind(tab)
     Network.fault = "dropped"
     tab.click(BEGIN)
@@ -103,6 +107,26 @@ def blame_the_browser(tab, address):
         expect_alerts(tab, WONT_PLAY)
 
 
+def open_a_logbook_as_a_slow_sound_loads(tab, address):
+    """The logbook overrules the sound, which then waits for another press."""
+    tab.run("localStorage.clear()")
+    tab.visit(address)
+    add_bo(tab)
+    saved = tab.run("({ ...localStorage })")
+    Network.delay = 3
+    tab.click(BEGIN)
+    time.sleep(1)
+    tab.click("See my logbook")
+    time.sleep(9)
+    Network.delay = 0
+    tab.text_matching("Logbook for Bo")
+    assert tab.run("loudest") == 0 and tab.run("({ ...localStorage })") == saved
+    tab.click("Back")
+    tab.click(BEGIN)
+    expect_the_hum(tab)
+    assert 0.01 < min(peaks(listen(tab))) and tab.run("loudest") < 0.05
+
+
 def tap_again_as_a_slow_sound_starts(tab, address):
     """The slider appears under a finger that's down, or just before it comes down."""
     tab.call("Emulation.setDeviceMetricsOverride", width=760, height=390, deviceScaleFactor=1, mobile=True)
@@ -133,6 +157,7 @@ def main():
         recover_from_each_fault(tab, address)
         play_after_an_outage(tab, address)
         blame_the_browser(tab, address)
+        open_a_logbook_as_a_slow_sound_loads(tab, address)
         tap_again_as_a_slow_sound_starts(tab, address)
 
 

@@ -1,7 +1,7 @@
 import random
 import test_tabs { BrowserTab, css, open_blank_tab, open_tab, role, wait }
 import ./clues { Clues }
-import ./player { Ears, at_menu, choose, heard, heard_clues, horizon, pass_check }
+import ./player { Ears, at_check, at_menu, choose, heard, heard_clues, horizon, pass_check }
 
 with test_tabs, Speaker = Ears {}
 
@@ -71,6 +71,20 @@ test "changing the listener silences the page and takes the pass away, but keeps
   expect tab.is_visible("Headphone check: hum 1 of 8") and heard().volume == 30
   pass_check(tab)
   expect tab.is_visible("Crosswind")
+}
+
+test "an arrow key neither answers nor steers while Ctrl, Alt or Meta is held" {
+  tab = at_check()
+  key = "{each("ctrl", "alt", "meta")}+right"
+  wait(600ms)
+  tab.press(key)
+  expect tab.is_visible("Headphone check: hum 1 of 8")
+  pass_check(tab)
+  choose(tab, "Practice")
+  tab.press(key)
+  expect tab.attribute(horizon, "aria-valuenow") == "0"
+  tab.press("shift+right")
+  expect tab.attribute(horizon, "aria-valuetext") == "1° right"
 }
 
 // A set that came round again could be answered from memory.

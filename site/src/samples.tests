@@ -86,6 +86,12 @@ pub fn saved_roster(names: [Text], samples: [Sample]) -> Text {
   saved_listeners(names.map(name => (name, sets)))
 }
 
+// Ana has three saved sets, and Bo has one.
+pub fn saved_ana_and_bo() -> Text {
+  set = saved_set(Sample.t.answers(), "2027-01-04T20:15:07Z")
+  saved_listeners([("Ana", [set, set, set]), ("Bo", [set])])
+}
+
 // Each listener's name and saved sets. The first has the first listener's id.
 pub fn saved_listeners(records: [(Text, List<Text>)]) -> Text {
   listeners = List.filled_by(records.size, i => {

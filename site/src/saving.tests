@@ -5,19 +5,18 @@ import ./player {
   Ears, add_listener, choose, go_to_menu, open_set, pick, play, reload, steer, tick,
 }
 import ./samples {
-  Sample, a_saved_chart, answered, saved_listeners, saved_logbook, saved_roster, saved_set,
+  Sample, a_saved_chart, answered, saved_ana_and_bo, saved_listeners, saved_logbook, saved_roster,
+  saved_set,
 }
-import ./screens/who { opened_with, remove, removed, rename }
+import ./screens/who { chosen, opened_with, remove, removed, rename }
 import ./speaker { Speaker }
 
 with test_tabs, Speaker = Ears {}
 
 const warning = "Your changes couldn't be saved on this device."
 
-// Ana has three saved sets, and Bo has one.
 fn with_full_storage() -> BrowserTab {
-  set = saved_set(Sample.t.answers(), "2027-01-04T20:15:07Z")
-  tab = opened_with("listeners", saved_listeners([("Ana", [set, set, set]), ("Bo", [set])]))
+  tab = opened_with("listeners", saved_ana_and_bo())
   tab.set_storage_full(true)
   tab
 }
@@ -112,6 +111,34 @@ test "putting the headphones on saves what's waiting, and brings no warning if i
   tab.set_storage_full(not has_room)
   go_to_menu(tab)
   expect not tab.is_visible(warning) and in_storage(tab).size == if has_room { 3 } else { 2 }
+}
+
+test "a best flight that had to wait is saved once the headphones are on again" {
+  set_time_limit(120s)
+  tab = opened_with("listeners", saved_ana_and_bo())
+  tab.set_frame_rate(5)
+  add_listener(tab, "Cy")
+  go_to_menu(tab)
+  tab.set_storage_full(true)
+  choose(tab, "Night flight")
+  for _ in 0..8 {
+    wait(600ms)
+    tab.press("enter")
+    wait(8s)
+    tab.press("enter")
+  }
+
+  best = "Your best is {tab.texts(css("h2"))[0].replace(" points", "")}"
+  expect tab.is_visible(warning)
+  tab.set_storage_full(false)
+  for label in ["Menu", "Change listener", "My headphones are on"] { choose(tab, label) }
+  expect not tab.is_visible(warning)
+  reload(tab)
+  expect chosen(tab) == "Cy"
+  go_to_menu(tab)
+  expect tab.is_visible(best)
+  choose(tab, "Change listener")
+  expect logbooks(tab) == ["Ana xxx", "Bo x", "Cy"]
 }
 
 test "a waiting set's chart stays its own when another tab saves a set for the same listener" {

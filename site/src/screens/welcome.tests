@@ -6,6 +6,7 @@ import ../player {
 }
 import ../samples { Sample, saved_listeners, saved_set }
 import ../speaker { Speaker }
+import ../synth { Mix }
 import ./logbook { earlier_logbook, expect_chart }
 import ./who { chosen, opened_with, remove, removed }
 
@@ -29,10 +30,12 @@ fn all_that_is_saved(tab: BrowserTab) -> List<(Text, Text?)> {
   tab.stored_keys(:local).sorted().map(key => (key, tab.stored(:local, key)))
 }
 
-fn has_sounded() -> Bool {
-  Speaker.start.calls.size > 0
-    or Speaker.play.calls.any(call => call.args.mix.hum is not none or call.args.mix.has_wind)
+// Each mix so far that had a hum or the wind in it.
+fn sounds() -> List<Mix> {
+  Speaker.play.calls.map(call => call.args.mix).filter(mix => mix.hum is not none or mix.has_wind)
 }
+
+fn has_sounded() -> Bool { Speaker.start.calls.size > 0 or not sounds().is_empty() }
 
 fn top_left(tab: BrowserTab) -> Text { tab.texts(css(".bar button")).join("") }
 
@@ -54,6 +57,16 @@ test "the chosen listener's logbook opens at once, with no sound, and reading it
   expect not has_sounded() and all_that_is_saved(tab) == saved
   choose(tab, "My headphones are on")
   expect has_sounded() and tab.is_visible("Find a gentle volume")
+}
+
+test "a volume that's set in a logbook makes no sound, and the first hum starts at it" {
+  tab = ana_and_bo()
+  choose(tab, "See my logbook")
+  tab.type("Volume", "20")
+  choose(tab, "Back")
+  expect not has_sounded()
+  choose(tab, "My headphones are on")
+  expect tab.value("Volume") == "20" and sounds().map(mix => Int(mix.volume)) == [20]
 }
 
 test "a set's chart and its tick work as they do from the menu" {

@@ -1,9 +1,11 @@
+import json
 import test_tabs { BrowserTab, css, open_blank_tab, open_tab, role, wait }
 import ../player {
   Ears, add_listener, choose, go_to_menu, heard_clues, kept_sets, open_set, pick, play, reload,
   steer, tick,
 }
-import ../samples { Sample, a_saved_chart, saved_logbook, saved_roster }
+import ../roster { Roster }
+import ../samples { Sample, a_saved_chart, saved_ana_and_bo, saved_logbook, saved_roster }
 import ../speaker { Speaker }
 
 with test_tabs, Speaker = Ears {}
@@ -169,6 +171,33 @@ pub fn remove(tab: BrowserTab, name: Str) {
   pick(tab, name)
   choose(tab, "Remove")
   choose(tab, "Remove listener")
+}
+
+// Each saved listener's name, and how many sets they have.
+fn saved_counts(tab: BrowserTab) -> List<(Text, Int)> {
+  saved = json.decode<Roster>(tab.stored(:local, "listeners") else "")
+  saved.listeners.values().map(it => (Text(it.name), Int(it.logbook.sets.size)))
+}
+
+test "renaming someone who has just been removed in another tab is refused" {
+  tab = opened_with("listeners", saved_ana_and_bo())
+  pick(tab, "Bo")
+  choose(tab, "Rename")
+  remove(open_tab("/"), "Bo")
+  tab.type("Name", "Rob")
+  tab.click("Save")
+  expect_refusal(tab, "That listener was removed in another tab.")
+  expect chosen(tab) == "Ana" and saved_counts(tab) == [("Ana", 3)]
+}
+
+test "removing someone is refused if another tab has just left them the only listener" {
+  tab = opened_with("listeners", saved_ana_and_bo())
+  pick(tab, "Bo")
+  choose(tab, "Remove")
+  remove(open_tab("/"), "Ana")
+  choose(tab, "Remove listener")
+  expect tab.texts(role(:alert)) == ["The only listener can't be removed."]
+  expect chosen(tab) == "Bo" and saved_counts(tab) == [("Bo", 1)]
 }
 
 test "two listeners in two tabs each get just their own set" {
