@@ -41,7 +41,7 @@ claim never uses Roster.count_set except [game.count_set]
 claim never uses Roster.file_flight except [game.save]
 claim never uses Roster.file_crosswind except [game.save]
 claim before Roster.remove(_, _) { dialog.confirm returned true }
-claim never uses Roster.leave_out except [saving.retry, saving.catch_up]
+claim never uses Roster.remove_unless_only except [saving.retry, saving.show_other_tabs_changes]
 
 // Each kind of answer has one way in, which waits for the page to settle.
 claim never uses Session.answer_check except [game.answer_check]

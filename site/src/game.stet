@@ -40,12 +40,12 @@ live last_listener = storage.slot("last-listener", first_listener, shows_notice:
 var wanted = @last_listener.value
 pub live chosen = @roster.nearest_to(@wanted)
 
-live other_tabs = storage.watch(saving.roster_key, on.outside_change: catch_up())
+live other_tabs = storage.watch(saving.roster_key, on.outside_change: hear_other_tab())
 
 // A set that's waiting to be saved goes after any from another tab, and its open chart follows it.
-fn catch_up() {
+fn hear_other_tab() {
   open = if @scene is :saved_chart(serial) { @logbook.set(serial) } else { none }
-  saving.catch_up()
+  saving.show_other_tabs_changes()
   if open is some(set) and @logbook.sets.find(set) is some(at) {
     @session.show_saved_chart(@logbook.dropped + at)
   }

@@ -142,28 +142,29 @@ pub fn Logbook.count_set(edit self, serial: Size, is_counted: Bool) {
   if edit @sets.get(serial - @dropped) is some(set) { set.is_counted = is_counted }
 }
 
-// One tab has turned `was` into `now`, while others have turned it into this logbook. This makes
-// that tab's changes here too. Its new sets go last, so that no saved set's serial changes.
-pub fn Logbook.merge(edit self, was: Logbook, now: Logbook) {
+// This is the saved logbook, and takes the changes by which a waiting tab turned `base` into
+// `shown`. That tab's new sets go last, so that no saved set's serial changes.
+pub fn Logbook.merge(edit self, base: Logbook, shown: Logbook) {
   claim if old @best_points is some(best) { @best_points is some(kept) and kept >= best }
 
   // Each of that tab's new sets is added once, and they end the list in the order that they were
   // played.
-  spec added = now.sets[(was.dropped + was.sets.size - now.dropped).clamp(0, now.sets.size)..]
-  claim if now.dropped >= was.dropped {
+  spec added =
+    shown.sets[(base.dropped + base.sets.size - shown.dropped).clamp(0, shown.sets.size)..]
+  claim if shown.dropped >= base.dropped {
     @dropped + @sets.size == old (@dropped + @sets.size) + added.size
       and @sets.size == min(old @sets.size + added.size, 20)
       and @sets[@sets.size - added.size..] == added
   }
 
-  if now.best_points is some(best) and now.best_points != was.best_points {
+  if shown.best_points is some(best) and shown.best_points != base.best_points {
     @best_points = max(best, @best_points else 0)
   }
 
-  for i, set in now.sets {
-    serial = now.dropped + i
-    match was.set(serial) {
-      some(before) => if @set(serial) == before { @count_set(serial, set.is_counted) }
+  for i, set in shown.sets {
+    serial = shown.dropped + i
+    match base.set(serial) {
+      some(in_base) => if @set(serial) == in_base { @count_set(serial, set.is_counted) }
       none => @keep(set)
     }
   }

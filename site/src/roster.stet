@@ -1,10 +1,13 @@
-// Everyone who shares this browser, each with a name and a logbook.
+// Everyone who shares this browser, each with a name and a logbook, and the steps that they take.
+// Merging two tabs' rosters is in waiting.stet.
 import json { Json }
 import unicode
 import ./crosswind { Crosswind }
 import ./flight { Flight }
 import ./listener { ListenerId, Name, first_listener, longest_name }
 import ./logbook { Logbook }
+
+part waiting
 
 const max_listeners = 30
 
@@ -171,88 +174,6 @@ pub fn Roster.count_set(edit self, id: ListenerId, serial: Size, is_counted: Boo
   claim changes_only(id, old self, self) and @listeners.has(id) == old @listeners.has(id)
 
   if edit @listeners.get(id) is some(it) { it.logbook.count_set(serial, is_counted) }
-}
-
-// One tab has turned `was` into `now`, while others have turned it into this roster. This gives
-// both sets of changes, and where they clash this roster's stand. A new listener needs a free
-// place.
-pub fn Roster.merged(self, was: Listeners, now: Listeners) -> Roster {
-  // Nobody goes unless that tab removed them, and no other has changed them.
-  claim every id, listener in @listeners {
-    result.listeners.has(id) or (was.get(id) == listener and not now.has(id))
-  }
-
-  // Nobody who was removed elsewhere comes back.
-  claim every id, _ in was { @listeners.has(id) or not result.listeners.has(id) }
-
-  var merged = copy self
-
-  // One change can be in another's way at first, as when two listeners have swapped names.
-  for _ in 0..2 {
-    for id, before in was {
-      if not now.has(id) and @listeners.get(id) == before { merged.leave_out(id) }
-    }
-
-    for id, listener in now {
-      if was.get(id) is some(before) {
-        if @name_of(id) == before.name { merged.name_nearly(id, listener.name) }
-      } else {
-        merged.admit(id, listener)
-      }
-    }
-  }
-
-  for id, listener in now {
-    if was.get(id) is some(before) and edit merged.listeners.get(id) is some(it) {
-      it.logbook.merge(before.logbook, listener.logbook)
-    }
-  }
-
-  merged
-}
-
-// Nothing happens if there's no place for them.
-pub fn Roster.admit(edit self, id: ListenerId, listener: Listener) {
-  claim changes_only(id, old self, self)
-  claim if old @listeners.has(id) or old @listeners.size < 30 {
-    @listeners.get(id) is some(admitted) and admitted.logbook == listener.logbook
-  } else {
-    identical(self, old self)
-  }
-
-  if @is_full() and not @listeners.has(id) { return }
-  @listeners[id] = Listener { ..listener, name: @free_name(id, listener.name) }
-}
-
-// The only listener stays.
-pub fn Roster.leave_out(edit self, id: ListenerId) {
-  claim changes_only(id, old self, self)
-  claim not @listeners.has(id) or identical(self, old self)
-
-  if @listeners.size > 1 { @listeners.retain((other, _) => other != id) }
-}
-
-fn Roster.name_nearly(edit self, id: ListenerId, wanted: Name) {
-  claim changes_only(id, old self, self) and @listeners.has(id) == old @listeners.has(id)
-
-  if @name_of(id) == wanted { return }
-  name = @free_name(id, wanted)
-  if edit @listeners.get(id) is some(listener) { listener.name = name }
-}
-
-// A name that's taken gets a number, as in "Cy (2)".
-fn Roster.free_name(self, id: ListenerId, wanted: Name) -> Name {
-  claim may_be_named(self, id, result)
-
-  var typed: Text = wanted, number = 1
-  loop {
-    return @name_for(id, typed) catch _ {
-      number += 1
-      ending = " ({number})"
-      typed = "{unicode.first_graphemes(wanted, longest_name - ending.size)}{ending}"
-      continue
-    }
-  }
 }
 
 // Someone who has been removed has an empty one.
