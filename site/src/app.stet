@@ -3,6 +3,7 @@ import widgets/dialog
 import ./art/scenery { Scenery }
 import ./game
 import ./headphones { Ear }
+import ./presses
 import ./roster { Roster }
 import ./saving
 import ./screens/chart { ChartScreen }
@@ -13,7 +14,7 @@ import ./screens/flight_summary { FlightSummary }
 import ./screens/logbook { LogbookScreen, SavedChart }
 import ./screens/menu { Menu }
 import ./screens/practice { PracticeScreen }
-import ./screens/volume { VolumeScreen, VolumeSlider, note_release }
+import ./screens/volume { VolumeScreen, VolumeSlider }
 import ./screens/welcome { HeadphonesScreen, Welcome }
 import ./session { Session }
 import ./speaker { Speaker, WebAudio }
@@ -53,8 +54,8 @@ view Page() {
   <main
     class="night dark"
     on.keydown={press(event)}
-    on.pointerup={note_release(event)}
-    on.pointercancel={note_release(event)}
+    on.pointerup={presses.note_release(event)}
+    on.pointercancel={presses.note_release(event)}
   >
     <Scenery/>
     if game.scene is not (:welcome | :volume) { <Bar/> }

@@ -9,6 +9,7 @@ import ./headphones { Heard }
 import ./kite { tick_milliseconds }
 import ./listener { ListenerId, first_listener }
 import ./practice { Practice }
+import ./presses
 import ./roster { Refusal }
 import ./saving
 import ./session { Session }
@@ -67,14 +68,6 @@ task watch_visibility {
   }
 }
 
-// Answers are ignored for a moment after each step, so that a double click can't answer a hum that
-// hasn't been heard yet.
-pub action settle() {
-  restart if running
-
-  await sleep(500ms)
-}
-
 fn fresh_rng() -> Rng { random.new(Random.below(Int.max_value())) }
 
 pub action begin() {
@@ -90,14 +83,14 @@ pub action begin() {
   @session.begin(@chosen)
   saving.retry()
   @last_listener.set(@session.listener)
-  settle()
+  presses.settle()
 }
 
 // This and `go_back` overrule a press of "My headphones are on" whose speaker is still starting.
 pub fn open_logbook() {
   begin.stop()
   @session.open_logbook(@chosen)
-  settle()
+  presses.settle()
 }
 
 pub fn go_back() {
@@ -138,20 +131,20 @@ pub fn remove_listener(id: ListenerId) {
 pub fn set_volume(percent: Volume) { @session.set_volume(percent) }
 
 pub fn start_check() {
-  if settle.running { return }
+  if presses.settle.running { return }
   var rng = fresh_rng()
   @session.start_check(edit rng)
-  settle()
+  presses.settle()
 }
 
 pub fn answer_check(heard: Heard) {
   // Once the page has settled, one press is one answer, and it's the one that was given.
-  claim Session.answer_check.calls.size == if old settle.running { 0 } else { 1 }
+  claim Session.answer_check.calls.size == if old presses.settle.running { 0 } else { 1 }
   claim before Session.answer_check(_, given, _) { given == heard }
 
-  if settle.running { return }
+  if presses.settle.running { return }
   var rng = fresh_rng()
-  if @session.answer_check(heard, edit rng) { settle() }
+  if @session.answer_check(heard, edit rng) { presses.settle() }
 }
 
 pub fn aim_at(bearing: Bearing) { @session.aim_at(bearing) }
@@ -161,27 +154,27 @@ pub fn turn(degrees: i8) { aim_at(turned(@aim, degrees)) }
 pub fn practice(chosen: Practice) { @session.practice(chosen) }
 
 pub fn start_flight() {
-  if settle.running { return }
+  if presses.settle.running { return }
   var rng = fresh_rng()
   @session.start_flight(edit rng)
-  settle()
+  presses.settle()
 }
 
 pub fn start_crosswind() {
-  if settle.running { return }
+  if presses.settle.running { return }
   var rng = fresh_rng()
   @session.start_crosswind(edit rng)
-  settle()
+  presses.settle()
 }
 
 pub fn point() {
-  claim Session.point.calls.size == if old settle.running { 0 } else { 1 }
+  claim Session.point.calls.size == if old presses.settle.running { 0 } else { 1 }
 
-  if not settle.running and @session.point() { settle() }
+  if not presses.settle.running and @session.point() { presses.settle() }
 }
 
 pub fn next_round() {
-  if not settle.running and @session.next_round() { settle() }
+  if not presses.settle.running and @session.next_round() { presses.settle() }
 }
 
 // This runs once for each set, whichever step completes it.
@@ -200,7 +193,7 @@ pub fn show_logbook() {
   // Coming back from a set's chart keeps the listener's place in the list.
   if @scene is :saved_chart(serial) { Window.focus("set-{serial}") }
   @session.show_logbook()
-  settle()
+  presses.settle()
 }
 
 pub fn show_saved_chart(serial: Size) {
@@ -208,7 +201,7 @@ pub fn show_saved_chart(serial: Size) {
 
   // The list may have been scrolled, and the chart says whose it is at its top.
   Window.scroll("html", 0, 0)
-  settle()
+  presses.settle()
 }
 
 pub fn count_set(serial: Size, is_counted: Bool) {
@@ -218,7 +211,10 @@ pub fn count_set(serial: Size, is_counted: Bool) {
 
 // The drift goes by frames and not by a timer, so it waits while the tab is hidden.
 task drift {
-  run while @scene.is_drifting() and not @is_held_up and not settle.running and not leave.running
+  run while @scene.is_drifting()
+    and not @is_held_up
+    and not presses.settle.running
+    and not leave.running
 
   tick = F64(tick_milliseconds)
   var last_frame = await Window.next_frame(), owed = 0.0
@@ -255,5 +251,5 @@ pub action leave() {
   if is_sure { @session.go_to_menu() } else { Window.focus("horizon") }
 
   // Staying settles too, since the question's buttons lie over the sky.
-  settle()
+  presses.settle()
 }

@@ -2,6 +2,7 @@ import icons { Icon }
 import ../art/listener { Listener }
 import ../game
 import ../headphones { Check, Heard, hum_count }
+import ../presses
 
 pub view CheckScreen(check: Check) {
   match check.verdict() {
@@ -38,7 +39,7 @@ view Question(answered: Int) {
 }
 
 view Choice(heard: Heard, children: view(), ...button) {
-  <button aria-disabled={game.settle.running} on.click={game.answer_check(heard)} ...>
+  <button aria-disabled={presses.settle.running} on.click={game.answer_check(heard)} ...>
     children()
   </button>
 }
