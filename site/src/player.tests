@@ -1,7 +1,8 @@
 // A player for page tests, who knows only what the page shows and what it plays.
-import test_tabs { BrowserTab, css, open_tab, role, wait }
+import test_tabs { BrowserTab, css, open_blank_tab, open_tab, role, wait }
 import ./clues { Clues }
 import ./flute { Flute }
+import ./lean { Trust }
 import ./samples { Sample }
 import ./speaker { Speaker }
 import ./synth { Mix }
@@ -29,6 +30,13 @@ pub fn humming_ear() -> Str {
 pub fn choose(tab: BrowserTab, label: Str) {
   wait(600ms)
   tab.click(label)
+}
+
+pub fn opened_with(key: Str, saved: Str) -> BrowserTab {
+  tab = open_blank_tab()
+  tab.store(:local, key, saved)
+  tab.visit("/")
+  tab
 }
 
 pub fn at_check() -> BrowserTab {
@@ -77,14 +85,6 @@ pub fn steer(tab: BrowserTab, bearing: Int) {
   if degrees % 2 == 1 { tab.press("shift+{key}") }
 }
 
-// The bearing at which something is drawn, worked back from a style such as "left: 25%".
-pub fn drawn_at(tab: BrowserTab, selector: Str) -> Int {
-  style = tab.attribute(css(selector), "style") else panic("{selector} has no style")
-  (_, some(rest)) = style.cut_text("left:") else panic("{selector} has no left")
-  percent = rest.cut('%').0.trim().to_float() else panic("{selector}'s left isn't a percentage")
-  ((percent - 50.0) * 1.96).round().to_int_clamped(-999, 999)
-}
-
 // Answers all sixteen kites of a crosswind.
 pub fn play_crosswind(tab: BrowserTab, listener: fn(Flute, Clues) -> Int) {
   for round in 1..=16 {
@@ -121,18 +121,73 @@ pub fn play(tab: BrowserTab, sample: Sample) {
   choose(tab, "Menu")
 }
 
-// How far across its track a chart's mark is drawn, as a percentage.
-pub fn left_of(tab: BrowserTab, selector: Str) -> Int {
-  style = tab.attribute(css(selector), "style") else panic("{selector} has no style")
-  style.cut(':').1?.cut('%').0.trim().to_int() else panic("{selector}'s style begins otherwise")
+fn percent_in(text: Str) -> F64 {
+  text.trim().to_float() else panic("{text} isn't a percentage")
 }
 
-pub fn dots(tab: BrowserTab, flute: Str) -> List<Int> {
+// How far across something is drawn, from a style such as "left: 25%".
+pub fn left_of(tab: BrowserTab, selector: Str) -> F64 {
+  style = tab.attribute(css(selector), "style") else panic("{selector} has no style")
+  (_, some(rest)) = style.cut_text("left:") else panic("{selector} has no left")
+  percent_in(rest.cut('%').0)
+}
+
+// The sky is 196° across.
+fn bearing_at(percent: F64) -> Int { ((percent - 50.0) * 1.96).round().to_int_clamped(-999, 999) }
+
+pub fn drawn_at(tab: BrowserTab, selector: Str) -> Int { bearing_at(left_of(tab, selector)) }
+
+// Each bearing on a line in the sky, from the bottom up.
+pub fn drawn_through(tab: BrowserTab, selector: Str) -> List<Int> {
+  points = tab.attribute(css(selector), "points") else panic("{selector} has no points")
+  points.split(' ').list().map(point => bearing_at(percent_in(point.cut(',').0)))
+}
+
+pub fn dots(tab: BrowserTab, flute: Str) -> List<F64> {
   count = tab.count(css(".flute.{flute} i"))
   List.filled_by(count, i => left_of(tab, ".flute.{flute} i:nth-of-type({i + 1})")).sorted()
 }
 
-// These three start at the welcome screen.
+table combined_headline(low: Trust?) -> Str {
+  none            => "There's no clear lean for low flutes, and you trust loudness for high ones."
+  some(:timing)   => "You trust timing for low flutes, and loudness for high ones."
+  some(:both)     => "You trust both clues about equally for low flutes, and loudness for high ones."
+  some(:loudness) => "You trust loudness for low and high flutes alike."
+}
+
+// Reads the combined chart back, in which high flutes are always at loudness.
+pub fn expect_chart(tab: BrowserTab, from: Str, timing: Int, low: Trust?) {
+  var lines: List<Text> = [
+    "Combined chart, from {from}",
+    combined_headline(low),
+    "High flutes 100% loudness, 0% timing",
+    "Low flutes {100 - timing}% loudness, {timing}% timing",
+  ]
+  if low is none { lines.push("Unsettled: no clear lean") }
+  expect tab.texts(css("figure :is(h3, p)")) == lines
+  expect left_of(tab, ".flute.low .average") == F64(timing)
+  expect tab.has_text(css("figcaption"), "another set may help") == (low is none)
+}
+
+pub const removed =
+  "This listener was removed in another tab, so any set played here is filed under nobody."
+
+// The rest start at the welcome screen.
+pub fn chosen(tab: BrowserTab) -> Text { tab.texts(css("#who")).join("") }
+
+pub fn listed(tab: BrowserTab) -> List<Text> {
+  choose(tab, css("#who"))
+  names = tab.texts(role(:option))
+  tab.press("escape")
+  names
+}
+
+pub fn rename(tab: BrowserTab, name: Str) {
+  choose(tab, "Rename")
+  tab.type("Name", name)
+  tab.click("Save")
+}
+
 pub fn add_listener(tab: BrowserTab, name: Str) {
   choose(tab, "Add")
   tab.type("Name", name)
@@ -142,6 +197,12 @@ pub fn add_listener(tab: BrowserTab, name: Str) {
 pub fn pick(tab: BrowserTab, name: Str) {
   choose(tab, css("#who"))
   choose(tab, role(:option, name))
+}
+
+pub fn remove(tab: BrowserTab, name: Str) {
+  pick(tab, name)
+  choose(tab, "Remove")
+  choose(tab, "Remove listener")
 }
 
 pub fn go_to_menu(tab: BrowserTab) {

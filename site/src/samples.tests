@@ -46,20 +46,6 @@ pub fn Sample.pointed(self, flute: Flute, clues: Clues) -> Int {
 
 pub fn Sample.answers(self) -> List<Answer> { answered((flute, clues) => @pointed(flute, clues)) }
 
-// A whole crosswind as the first release saved it, by a listener who pointed at timing for low
-// flutes and at loudness for high ones.
-pub fn a_saved_chart() -> List<Text> {
-  var answers = List<Text>()
-  for (left, right) in [(-30, 30), (-45, 45), (-30, 60), (-60, 30)] {
-    for (timing, loudness) in [(left, right), (right, left)] {
-      answers.push(saved_answer("low", timing, loudness, timing))
-      answers.push(saved_answer("high", timing, loudness, loudness))
-    }
-  }
-
-  answers
-}
-
 pub fn saved_answer(flute: Str, timing: Int, loudness: Int, pointed: Int) -> Text {
   json.fill(
     `{"flute":?,"clues":{"timing":?,"loudness":?},"pointed":?}`,
@@ -70,14 +56,22 @@ pub fn saved_answer(flute: Str, timing: Int, loudness: Int, pointed: Int) -> Tex
   )
 }
 
+fn saved_answers(answers: [Answer]) -> List<Text> {
+  answers.map(it => saved_answer(it.flute.name, it.clues.timing, it.clues.loudness, it.pointed))
+}
+
+// Set T, as the first release saved it.
+pub fn a_saved_chart() -> List<Text> { saved_answers(Sample.t.answers()) }
+
 pub fn saved_logbook(best_points: Int, chart: [Text]) -> Text {
   "\{\"best_points\":{best_points},\"chart\":[{chart.join(",")}]}"
 }
 
+// Set A, which begins with a low flute whose timing is 30° left and whose loudness is 30° right.
+pub fn earlier_logbook() -> Text { saved_logbook(612, saved_answers(Sample.a.answers())) }
+
 pub fn saved_set(answers: [Answer], finished: Str) -> Text {
-  saved =
-    answers.map(it => saved_answer(it.flute.name, it.clues.timing, it.clues.loudness, it.pointed))
-  "\{\"answers\":[{saved.join(",")}],\"finished\":\"{finished}\"}"
+  "\{\"answers\":[{saved_answers(answers).join(",")}],\"finished\":\"{finished}\"}"
 }
 
 // Listeners with these names, each of whom has these sets.

@@ -2,13 +2,13 @@
 import random { Rng }
 import test_tabs { BrowserTab, css, open_tab, role, wait }
 import ./player {
-  Ears, add_listener, choose, go_to_menu, open_set, pick, play, reload, steer, tick,
+  Ears, add_listener, choose, chosen, go_to_menu, listed, open_set, opened_with, pick, play, reload,
+  remove, removed, rename, steer, tick,
 }
 import ./samples {
-  Sample, a_saved_chart, answered, saved_ana_and_bo, saved_listeners, saved_logbook, saved_roster,
+  a_saved_chart, answered, saved_ana_and_bo, saved_listeners, saved_logbook, saved_roster,
   saved_set,
 }
-import ./screens/who { chosen, opened_with, remove, removed, rename }
 import ./speaker { Speaker }
 
 with test_tabs, Speaker = Ears {}
@@ -36,10 +36,7 @@ fn play_and_dismiss(tab: BrowserTab, name: Str) {
 
 // Each listener's ticks, oldest first, as in "Bo -x" for an unticked set and a ticked one.
 fn logbooks(tab: BrowserTab) -> List<Text> {
-  choose(tab, css("#who"))
-  names = tab.texts(role(:option))
-  tab.press("escape")
-  names.map(name => {
+  listed(tab).map(name => {
     pick(tab, name)
     choose(tab, "See my logbook")
     count = tab.count(role(:checkbox))

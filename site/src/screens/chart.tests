@@ -1,7 +1,7 @@
 import test_tabs { BrowserTab, css, wait }
 import ../clues { Clues }
 import ../player {
-  Ears, at_menu, choose, dots, heard, left_of, kept_sets, open_newest_set, pass_check,
+  Ears, at_menu, choose, dots, heard, kept_sets, left_of, open_newest_set, pass_check,
   play_crosswind, reload_to_check,
 }
 import ../samples { a_saved_chart, saved_answer, saved_logbook, saved_roster }

@@ -1,5 +1,7 @@
 import test_tabs { BrowserTab, css, open_blank_tab, role, wait }
-import ../player { Ears, at_menu, choose, drawn_at, heard, heard_clues, horizon, steer }
+import ../player {
+  Ears, at_menu, choose, drawn_at, drawn_through, heard, heard_clues, horizon, steer,
+}
 import ../speaker { Speaker }
 
 with test_tabs, Speaker = Ears {}
@@ -17,15 +19,6 @@ fn headline(tab: BrowserTab) -> Text { tab.texts(css("h2")).join("") }
 const finding = "Where is it humming?"
 const drifting = "It's drifting. Stay with it!"
 
-// Each bearing on a line in the sky, from the bottom up.
-fn line(tab: BrowserTab, selector: Str) -> List<Int> {
-  points = tab.attribute(css(selector), "points") else panic("{selector} has no points")
-  points.split(' ').list().map(point => {
-    percent = point.cut(',').0.to_float() else panic("a point is two numbers")
-    ((percent - 50.0) * 1.96).round().to_int_clamped(-999, 999)
-  })
-}
-
 test "a kite stays dark until it's been followed, and then its lanterns show what was heard" {
   tab = at_flight()
   start = heard_clues().timing
@@ -37,11 +30,12 @@ test "a kite stays dark until it's been followed, and then its lanterns show wha
   expect headline(tab) == drifting and tab.count(css(".kite, .lantern, .flown")) == 0
   wait(1s)
 
-  flown = line(tab, ".flown")
+  flown = drawn_through(tab, ".flown")
   expect flown.size == 141 and flown[0] == start and flown[140] == heard_clues().timing
   expect drawn_at(tab, ".lantern.first") == start and drawn_at(tab, ".revealed") == flown[140]
   expect drawn_at(tab, ":nth-child(8 of .lantern)") == flown[70]
-  expect line(tab, ".pointed") == [20] + List.filled(140, -10) and drawn_at(tab, ".found") == 20
+  expect drawn_through(tab, ".pointed") == [20] + List.filled(140, -10)
+    and drawn_at(tab, ".found") == 20
 
   found = (20 - start).abs()
   followed =
@@ -72,14 +66,14 @@ test "the drift waits while the tab is hidden, or the question about leaving is 
   tab = at_flight()
   tab.press("enter")
   wait(2s)
-  ticks = line(tab, ".pointed").size
+  ticks = drawn_through(tab, ".pointed").size
   tab.hide()
   wait(20s)
   tab.show()
   tab.click("Menu")
   wait(20s)
   tab.click("Stay")
-  expect headline(tab) == drifting and line(tab, ".pointed").size <= ticks + 4
+  expect headline(tab) == drifting and drawn_through(tab, ".pointed").size <= ticks + 4
   wait(7s)
   expect tab.is_visible("Next kite")
 }
@@ -157,7 +151,7 @@ test "a whole flight is even on both sides, and its summary adds up what was pla
     wait(8s)
 
     found = (start - 10).abs()
-    followed = (line(tab, ".flown")[1..].sum(bearing => (bearing - 10).abs()) + 70) / 140
+    followed = (drawn_through(tab, ".flown")[1..].sum(bearing => (bearing - 10).abs()) + 70) / 140
     kites.push((start, max(50 - found, 0) + max(50 - followed, 0)))
     edit tally = tallies.get_or_insert(flute.name, Tally {})
     tally.kites += 1
@@ -199,10 +193,10 @@ test "a drift waits while the volume is 0, and staying on the sound still earns 
   // The kite sets off once the page has settled.
   wait(500ms)
   stay_on_the_sound(tab, 3000)
-  (hum, trail) = (heard().hum, line(tab, ".pointed"))
+  (hum, trail) = (heard().hum, drawn_through(tab, ".pointed"))
   tab.type("Volume", "0")
   wait(10s)
-  expect line(tab, ".pointed").size == trail.size
+  expect drawn_through(tab, ".pointed").size == trail.size
   expect tab.texts(role(:alert)) == ["The sound is off. Turn it up to go on."]
   tab.type("Volume", "50")
   expect heard().hum == hum
@@ -210,7 +204,8 @@ test "a drift waits while the volume is 0, and staying on the sound still earns 
   stay_on_the_sound(tab, 3900)
   expect headline(tab) == drifting
   stay_on_the_sound(tab, 200)
-  expect headline(tab) == "100 points" and line(tab, ".pointed") == line(tab, ".flown")
+  expect headline(tab) == "100 points"
+    and drawn_through(tab, ".pointed") == drawn_through(tab, ".flown")
 }
 
 fn stay_on_the_sound(tab: BrowserTab, milliseconds: Int) {
@@ -230,7 +225,7 @@ test "the mouse steers a drift from just under the horizon, where a click answer
   tab.point_at(css(".ground"), 901.0, 4.0)
   expect drawn_at(tab, ".beam") == 40
   wait(7s)
-  expect line(tab, ".pointed")[140] == 40
+  expect drawn_through(tab, ".pointed")[140] == 40
 
   tab.click("Next kite")
   wait(600ms)

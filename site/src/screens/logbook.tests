@@ -1,11 +1,10 @@
 import clock { FakeClock }
 import test_tabs { BrowserTab, css, open_blank_tab, role, wait }
 import ../player {
-  Ears, at_menu, choose, dots, heard, heard_clues, left_of, steer, open_set, pass_check, play,
-  play_crosswind, reload_to_check, tick,
+  Ears, at_menu, choose, dots, expect_chart, heard, heard_clues, open_set, pass_check, play,
+  play_crosswind, reload_to_check, steer, tick,
 }
-import ../lean { Trust }
-import ../samples { Sample, a_saved_chart, saved_answer, saved_logbook, saved_roster }
+import ../samples { Sample, a_saved_chart, earlier_logbook, saved_logbook, saved_roster }
 import ../speaker { Speaker }
 
 with test_tabs, Speaker = Ears {}
@@ -57,27 +56,6 @@ test "a crosswind's chart leads on to the logbook, where its tick starts on and 
   pass_check(tab)
   choose(tab, "See my logbook")
   expect tab.is_checked(tick(1)) and not tab.is_checked(tick(2))
-}
-
-table headline(low: Trust?) -> Str {
-  none            => "There's no clear lean for low flutes, and you trust loudness for high ones."
-  some(:timing)   => "You trust timing for low flutes, and loudness for high ones."
-  some(:both)     => "You trust both clues about equally for low flutes, and loudness for high ones."
-  some(:loudness) => "You trust loudness for low and high flutes alike."
-}
-
-// Reads the combined chart back, in which high flutes are always at loudness.
-pub fn expect_chart(tab: BrowserTab, from: Str, timing: Int, low: Trust?) {
-  var lines: List<Text> = [
-    "Combined chart, from {from}",
-    headline(low),
-    "High flutes 100% loudness, 0% timing",
-    "Low flutes {100 - timing}% loudness, {timing}% timing",
-  ]
-  if low is none { lines.push("Unsettled: no clear lean") }
-  expect tab.texts(css("figure :is(h3, p)")) == lines
-  expect left_of(tab, ".flute.low .average") == timing
-  expect tab.has_text(css("figcaption"), "another set may help") == (low is none)
 }
 
 // Plays these sets, starting from any screen that has a Menu button, and opens the logbook.
@@ -171,15 +149,6 @@ test "a 21st whole set drops the oldest, and fifteen answers change nothing" {
   tab.click(tick(20))
   expect not tab.is_checked(tick(20)) and tab.is_checked(tick(19))
   expect_chart(tab, "19 sets", 100, :timing)
-}
-
-// Set A, which begins with a low flute whose timing is 30° left and whose loudness is 30° right.
-pub fn earlier_logbook() -> Text {
-  chart = Sample.a.answers().map(it => {
-    saved_answer(it.flute.name, it.clues.timing, it.clues.loudness, it.pointed)
-  })
-
-  saved_logbook(612, chart)
 }
 
 test "a logbook of the first releases keeps its best, and its chart becomes one set, just once" {

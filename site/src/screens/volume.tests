@@ -1,10 +1,11 @@
 // The volume changes only when the listener means to change it.
 import random { Rng }
 import test_tabs { BoundingBox, BrowserTab, css, open_blank_tab, open_tab, role, wait }
-import ../player { Ears, at_check, at_menu, choose, drawn_at, heard, horizon, pass_check, reload }
+import ../player {
+  Ears, at_check, at_menu, choose, drawn_at, heard, horizon, opened_with, pass_check, reload,
+}
 import ../samples { saved_roster }
 import ../speaker { Speaker }
-import ./who { opened_with }
 
 with test_tabs, Speaker = Ears {}
 

@@ -1,14 +1,12 @@
 // Opening a logbook straight from the welcome screen.
-import test_tabs { BrowserTab, css, open_blank_tab, open_tab, role, wait }
+import test_tabs { BrowserTab, css, open_blank_tab, open_tab, role }
 import ../player {
-  Ears, add_listener, choose, go_to_menu, kept_sets, open_set, pass_check, pick, play_crosswind,
-  reload, tick,
+  Ears, add_listener, choose, chosen, expect_chart, go_to_menu, kept_sets, open_set, opened_with,
+  pass_check, pick, play_crosswind, reload, remove, removed, tick,
 }
-import ../samples { Sample, saved_listeners, saved_set }
+import ../samples { Sample, earlier_logbook, saved_listeners, saved_set }
 import ../speaker { Speaker }
 import ../synth { Mix }
-import ./logbook { earlier_logbook, expect_chart }
-import ./who { chosen, opened_with, remove, removed }
 
 with test_tabs, Speaker = Ears {}
 

@@ -1,8 +1,8 @@
 import json
-import test_tabs { BrowserTab, css, open_blank_tab, open_tab, role, wait }
+import test_tabs { BrowserTab, css, open_tab, role, wait }
 import ../player {
-  Ears, add_listener, choose, go_to_menu, heard_clues, kept_sets, open_set, pick, play, reload,
-  steer, tick,
+  Ears, add_listener, choose, chosen, go_to_menu, heard_clues, kept_sets, listed, open_set,
+  opened_with, pick, play, reload, remove, removed, rename, steer, tick,
 }
 import ../roster { Roster }
 import ../samples { Sample, a_saved_chart, saved_ana_and_bo, saved_logbook, saved_roster }
@@ -10,31 +10,9 @@ import ../speaker { Speaker }
 
 with test_tabs, Speaker = Ears {}
 
-pub fn chosen(tab: BrowserTab) -> Text { tab.texts(css("#who")).join("") }
-
-fn listed(tab: BrowserTab) -> List<Text> {
-  choose(tab, css("#who"))
-  names = tab.texts(role(:option))
-  tab.press("escape")
-  names
-}
-
-pub fn rename(tab: BrowserTab, name: Str) {
-  choose(tab, "Rename")
-  tab.type("Name", name)
-  tab.click("Save")
-}
-
 fn expect_refusal(tab: BrowserTab, why: Str) {
   expect tab.texts(role(:alert)) == [why]
   tab.click("Cancel")
-}
-
-pub fn opened_with(key: Str, saved: Str) -> BrowserTab {
-  tab = open_blank_tab()
-  tab.store(:local, key, saved)
-  tab.visit("/")
-  tab
 }
 
 test "at first there's just Me, who can't be removed" {
@@ -138,9 +116,6 @@ test "listeners can be added, renamed, chosen and removed by keyboard" {
   expect tab.is_focused(css("#who"))
 }
 
-pub const removed =
-  "This listener was removed in another tab, so any set played here is filed under nobody."
-
 // Answers this many of a crosswind's kites, each at its timing clue.
 fn answer_kites(tab: BrowserTab, count: Int) {
   // The tabs share one speaker, so this has it play this tab's hum again.
@@ -165,12 +140,6 @@ fn change_to(tab: BrowserTab, name: Str) {
   choose(tab, "Change listener")
   pick(tab, name)
   go_to_menu(tab)
-}
-
-pub fn remove(tab: BrowserTab, name: Str) {
-  pick(tab, name)
-  choose(tab, "Remove")
-  choose(tab, "Remove listener")
 }
 
 // Each saved listener's name, and how many sets they have.
