@@ -1,7 +1,10 @@
 import random
-import test_tabs { BrowserTab, css, open_blank_tab, open_tab, role, wait }
+import test_tabs { BrowserTab, css, open_tab, role, wait }
 import ./clues { Clues }
-import ./player { Ears, at_check, at_menu, choose, heard, heard_clues, horizon, pass_check }
+import ./player {
+  Ears, at_check, at_menu, choose, go_to_check, go_to_menu, heard, heard_clues, horizon, open_page,
+  pass_check,
+}
 
 with test_tabs, Speaker = Ears {}
 
@@ -66,8 +69,7 @@ test "changing the listener silences the page and takes the pass away, but keeps
   tab.type("Volume", "30")
   choose(tab, "Change listener")
   expect heard().hum is none and not heard().has_wind
-  choose(tab, "My headphones are on")
-  choose(tab, "That's comfortable")
+  go_to_check(tab)
   expect tab.is_visible("Headphone check: hum 1 of 8") and heard().volume == 30
   pass_check(tab)
   expect tab.is_visible("Crosswind")
@@ -104,14 +106,9 @@ test "starting a set again gives other kites" {
 // The sky mustn't move under a finger, so it has to keep its place from a question to its answer.
 test "on a phone, either way up, a round fits the screen and the horizon stays put" {
   (width, height) = each((360, 640), (740, 360))
-  tab = open_blank_tab()
-  tab.add_touch_screen()
-  tab.resize(width, height)
-  tab.visit("/")
+  tab = open_page(size: (width, height), has_touch: true)
   tab.set_frame_rate(10)
-  tab.click("My headphones are on")
-  choose(tab, "That's comfortable")
-  pass_check(tab)
+  go_to_menu(tab)
   expect not tab.overflows_horizontally(css("html"))
   choose(tab, each("Night flight", "Crosswind"))
   sky = tab.bounding_box(horizon)

@@ -32,22 +32,24 @@ pub fn choose(tab: BrowserTab, label: Str) {
   tab.click(label)
 }
 
-pub fn opened_with(key: Str, saved: Str) -> BrowserTab {
+// Opens the page on a device like this. The first three are text that it has saved already.
+pub fn open_page(
+  listeners: Str? = none,
+  logbook: Str? = none,
+  last_listener: Str? = none,
+  size: (Int, Int)? = none,
+  has_touch: Bool = false,
+  time_zone: Str? = none,
+) -> BrowserTab {
   tab = open_blank_tab()
-  tab.store(:local, key, saved)
+  if listeners is some(text) { tab.store(:local, "listeners", text) }
+  if logbook is some(text) { tab.store(:local, "logbook", text) }
+  if last_listener is some(text) { tab.store(:local, "last-listener", text) }
+  if has_touch { tab.add_touch_screen() }
+  if size is some((width, height)) { tab.resize(width, height) }
+  if time_zone is some(zone) { tab.set_time_zone(zone) }
   tab.visit("/")
   tab
-}
-
-pub fn at_check() -> BrowserTab {
-  tab = open_tab("/")
-  tab.click("My headphones are on")
-  choose(tab, "That's comfortable")
-  tab
-}
-
-pub fn pass_check(tab: BrowserTab) {
-  for _ in 0..8 { choose(tab, humming_ear()) }
 }
 
 // The page mutes itself as it goes out of sight, and a test's speaker can't be reached from a page
@@ -58,16 +60,36 @@ pub fn reload(tab: BrowserTab) {
   tab.show()
 }
 
-pub fn reload_to_check(tab: BrowserTab) {
-  reload(tab)
-  tab.click("My headphones are on")
+// This and `go_to_menu` start wherever the page asks for headphones.
+pub fn go_to_check(tab: BrowserTab) {
+  choose(tab, "My headphones are on")
   choose(tab, "That's comfortable")
 }
 
-pub fn at_menu() -> BrowserTab {
-  tab = at_check()
+pub fn pass_check(tab: BrowserTab) {
+  for _ in 0..8 { choose(tab, humming_ear()) }
+}
+
+pub fn go_to_menu(tab: BrowserTab) {
+  go_to_check(tab)
   pass_check(tab)
+}
+
+pub fn at_check() -> BrowserTab {
+  tab = open_tab("/")
+  go_to_check(tab)
   tab
+}
+
+pub fn at_menu() -> BrowserTab {
+  tab = open_tab("/")
+  go_to_menu(tab)
+  tab
+}
+
+pub fn reload_to_menu(tab: BrowserTab) {
+  reload(tab)
+  go_to_menu(tab)
 }
 
 pub fn heard_clues() -> Clues {
@@ -203,10 +225,4 @@ pub fn remove(tab: BrowserTab, name: Str) {
   pick(tab, name)
   choose(tab, "Remove")
   choose(tab, "Remove listener")
-}
-
-pub fn go_to_menu(tab: BrowserTab) {
-  choose(tab, "My headphones are on")
-  choose(tab, "That's comfortable")
-  pass_check(tab)
 }

@@ -2,7 +2,7 @@
 import random { Rng }
 import test_tabs { BrowserTab, css, open_tab, role, wait }
 import ./player {
-  Ears, add_listener, choose, chosen, go_to_menu, listed, open_set, opened_with, pick, play, reload,
+  Ears, add_listener, choose, chosen, go_to_menu, listed, open_page, open_set, pick, play, reload,
   remove, removed, rename, steer, tick,
 }
 import ./samples {
@@ -16,7 +16,7 @@ with test_tabs, Speaker = Ears {}
 const warning = "Your changes couldn't be saved on this device."
 
 fn with_full_storage() -> BrowserTab {
-  tab = opened_with("listeners", saved_ana_and_bo())
+  tab = open_page(listeners: saved_ana_and_bo())
   tab.set_storage_full(true)
   tab
 }
@@ -112,7 +112,7 @@ test "putting the headphones on saves what's waiting, and brings no warning if i
 
 test "a best flight that had to wait is saved once the headphones are on again" {
   set_time_limit(120s)
-  tab = opened_with("listeners", saved_ana_and_bo())
+  tab = open_page(listeners: saved_ana_and_bo())
   tab.set_frame_rate(5)
   add_listener(tab, "Cy")
   go_to_menu(tab)
@@ -166,7 +166,7 @@ test "a tick stays with its waiting set in a tab that slept through another's sa
 }
 
 test "the earlier logbook goes when its listener's removal is saved, and not before" {
-  tab = opened_with("logbook", saved_logbook(612, a_saved_chart()))
+  tab = open_page(logbook: saved_logbook(612, a_saved_chart()))
   tab.set_storage_full(true)
   add_listener(tab, "Bo")
   remove(tab, "Me")
@@ -189,7 +189,7 @@ test "text that's damaged while a change is waiting is set aside" {
 
 test "a new listener whose place is taken in another tab lasts, warned of, until one is free" {
   set_time_limit(120s)
-  first = opened_with("listeners", saved_roster(List.filled_by(29, i => "Pupil {i}"), []))
+  first = open_page(listeners: saved_roster(List.filled_by(29, i => "Pupil {i}"), []))
   first.set_storage_full(true)
   add_listener(first, "Cy")
   play_and_dismiss(first, "Cy")
@@ -298,7 +298,7 @@ test "each change is saved or warned of, waits for room, and undoes nothing from
   set_time_limit(10m)
   var rng = random.new(each(0..8))
   set = saved_set(answered((_, _) => 0), "2027-01-04T20:15:07Z")
-  first = opened_with("listeners", saved_listeners([("Ana", [set]), ("Bo", [set])]))
+  first = open_page(listeners: saved_listeners([("Ana", [set]), ("Bo", [set])]))
   second = open_tab("/")
   var saved: List<Record> = [
     Record { id: 0, name: "Ana", sets: [(0, true)] },

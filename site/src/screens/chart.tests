@@ -1,8 +1,8 @@
 import test_tabs { BrowserTab, css, wait }
 import ../clues { Clues }
 import ../player {
-  Ears, at_menu, choose, dots, heard, kept_sets, left_of, open_newest_set, pass_check,
-  play_crosswind, reload_to_check,
+  Ears, at_menu, choose, dots, go_to_check, heard, kept_sets, left_of, open_newest_set,
+  play_crosswind, reload, reload_to_menu,
 }
 import ../samples { a_saved_chart, saved_answer, saved_logbook, saved_roster }
 import ../speaker { Speaker }
@@ -48,8 +48,7 @@ test "the last chart outlasts a reload and an abandoned set, and leaves the best
   choose(tab, "Measure again")
   wait(600ms)
   tab.press("enter")
-  reload_to_check(tab)
-  pass_check(tab)
+  reload_to_menu(tab)
   expect tab.is_visible("Your best is 512 of 800")
   open_newest_set(tab)
   expect tab.texts(css("h2"))
@@ -115,8 +114,7 @@ test "a saved logbook that breaks a rule is set aside, and not shown" {
   tab = at_menu()
   tab.store(:local, "logbook", text)
   expect tab.is_visible("Eight kites, scored") and kept_sets(tab) == 0
-  reload_to_check(tab)
-  pass_check(tab)
+  reload_to_menu(tab)
   expect tab.is_visible("Eight kites, scored") and kept_sets(tab) == 0
 }
 
@@ -144,8 +142,7 @@ test "a crosswind outlasts a reload at its last lanterns" {
     tab.press("enter")
   }
 
-  reload_to_check(tab)
-  pass_check(tab)
+  reload_to_menu(tab)
   expect kept_sets(tab) == 1
 }
 
@@ -154,7 +151,8 @@ test "the browser asks before a reload throws an answer away" {
   choose(tab, "Crosswind")
   wait(600ms)
   tab.press("enter")
-  reload_to_check(tab)
+  reload(tab)
+  go_to_check(tab)
   expect tab.browser_messages() == ["Leave site?"]
 }
 
@@ -188,8 +186,7 @@ test "one pair that goes the other way leaves its flute with no clear lean, also
   expect left_of(tab, ".flute.low.unsettled .average") == 75
 
   shown = tab.texts(css("figure"))
-  reload_to_check(tab)
-  pass_check(tab)
+  reload_to_menu(tab)
   open_newest_set(tab)
   expect tab.texts(css("figure")) == ["Me · Mar 1, 2027, 9:00 AM {shown[0]}"]
 }

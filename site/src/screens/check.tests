@@ -1,5 +1,5 @@
 import test_tabs { css, role, wait }
-import ../player { Ears, at_check, choose, heard, humming_ear, pass_check, reload_to_check }
+import ../player { Ears, at_check, choose, go_to_check, heard, humming_ear, pass_check, reload }
 import ../speaker { Speaker }
 
 with test_tabs, Speaker = Ears {}
@@ -73,7 +73,8 @@ test "the arrow keys don't answer while they're setting the volume" {
 test "a pass doesn't outlast a reload" {
   tab = at_check()
   pass_check(tab)
-  reload_to_check(tab)
+  reload(tab)
+  go_to_check(tab)
   expect tab.is_visible("Which ear is humming?")
 }
 

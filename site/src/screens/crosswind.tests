@@ -1,6 +1,8 @@
-import test_tabs { BrowserTab, css, open_blank_tab, role, wait }
+import test_tabs { BrowserTab, css, role, wait }
 import ../bearing { Bearing, describe }
-import ../player { Ears, at_menu, choose, drawn_at, heard, heard_clues, horizon, steer }
+import ../player {
+  Ears, at_menu, choose, drawn_at, go_to_menu, heard, heard_clues, horizon, open_page, steer,
+}
 import ../speaker { Speaker }
 
 with test_tabs, Speaker = Ears {}
@@ -112,12 +114,8 @@ test "a double click on Stay doesn't answer the kite behind it" {
 
 test "a kite waits while the volume is 0, and the set still ends with sixteen answers" {
   set_time_limit(120s)
-  tab = open_blank_tab()
-  tab.add_touch_screen()
-  tab.visit("/")
-  tab.click("My headphones are on")
-  choose(tab, "That's comfortable")
-  player.pass_check(tab)
+  tab = open_page(has_touch: true)
+  go_to_menu(tab)
   choose(tab, "Crosswind")
   for round in 1..=16 {
     wait(600ms)

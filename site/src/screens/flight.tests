@@ -1,6 +1,7 @@
-import test_tabs { BrowserTab, css, open_blank_tab, role, wait }
+import test_tabs { BrowserTab, css, role, wait }
 import ../player {
-  Ears, at_menu, choose, drawn_at, drawn_through, heard, heard_clues, horizon, steer,
+  Ears, at_menu, choose, drawn_at, drawn_through, go_to_menu, heard, heard_clues, horizon,
+  open_page, steer,
 }
 import ../speaker { Speaker }
 
@@ -114,12 +115,8 @@ test "a mouse answers by clicking the sky" {
 }
 
 test "a finger slides the beam, and answers by the button" {
-  tab = open_blank_tab()
-  tab.add_touch_screen()
-  tab.visit("/")
-  tab.click("My headphones are on")
-  choose(tab, "That's comfortable")
-  player.pass_check(tab)
+  tab = open_page(has_touch: true)
+  go_to_menu(tab)
   choose(tab, "Night flight")
   wait(600ms)
   tab.finger_down(horizon, 900.0, 200.0)

@@ -1,7 +1,9 @@
 // Words in the sky have to be whole, and clear of what's drawn there. So do names and the logbook.
-import test_tabs { BoundingBox, BrowserTab, css, open_blank_tab, role, wait }
+import test_tabs { BoundingBox, BrowserTab, css, role, wait }
 import ../flute { Flute }
-import ../player { Ears, at_menu, choose, go_to_menu, heard_clues, horizon, open_set, steer, tick }
+import ../player {
+  Ears, at_menu, choose, go_to_menu, heard_clues, horizon, open_page, open_set, steer, tick,
+}
 import ../samples { Sample, answered, saved_listeners, saved_roster, saved_set }
 import ../speaker { Speaker }
 
@@ -143,12 +145,8 @@ test "a kite's lanterns mark the start and the end as time, and say which trail 
 
 // Opens the page for listeners whose names are as wide as Latin letters get.
 fn crowded(width: Int, height: Int, listeners: Int, sets: [Sample]) -> BrowserTab {
-  tab = open_blank_tab()
-  tab.resize(width, height)
   names = List.filled_by(listeners, i => "W".repeat(22) + i.zero_pad(2))
-  tab.store(:local, "listeners", saved_roster(names, sets))
-  tab.visit("/")
-  tab
+  open_page(listeners: saved_roster(names, sets), size: (width, height))
 }
 
 // Each match is inside the frame, holds all of its words and touches no other.
@@ -256,10 +254,7 @@ test "the newest set is in sight without scrolling, and stays put, whatever the 
   set_time_limit(120s)
   (width, height) = each((390, 760), (1280, 760))
   window = BoundingBox { x: 0.0, y: 0.0, width: F64(width), height: F64(height) }
-  tab = open_blank_tab()
-  tab.resize(width, height)
-  tab.store(:local, "listeners", saved_roster(["Ana"], [:a, :t, :t]))
-  tab.visit("/")
+  tab = open_page(listeners: saved_roster(["Ana"], [:a, :t, :t]), size: (width, height))
   choose(tab, "See my logbook")
   wait(2s)
   newest = tab.bounding_box(css("tbody tr:first-child"))
@@ -278,12 +273,8 @@ test "the newest set is in sight without scrolling, and stays put, whatever the 
 
 // The list lies where the welcome screen's button was.
 test "a double click on See my logbook opens the logbook, and presses nothing in it" {
-  (width, height) = each(sizes)
-  tab = open_blank_tab()
-  tab.resize(width, height)
   saved = saved_roster(["Ana"], [:a, :t, :t])
-  tab.store(:local, "listeners", saved)
-  tab.visit("/")
+  tab = open_page(listeners: saved, size: each(sizes))
   button = tab.bounding_box("See my logbook")
   tab.point_at("See my logbook", button.width - 8.0, button.height / 2.0)
   for _ in 0..2 {

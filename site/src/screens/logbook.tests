@@ -1,8 +1,8 @@
 import clock { FakeClock }
-import test_tabs { BrowserTab, css, open_blank_tab, role, wait }
+import test_tabs { BrowserTab, css, role, wait }
 import ../player {
-  Ears, at_menu, choose, dots, expect_chart, heard, heard_clues, open_set, pass_check, play,
-  play_crosswind, reload_to_check, steer, tick,
+  Ears, at_menu, choose, dots, expect_chart, go_to_menu, heard, heard_clues, open_page, open_set,
+  play, play_crosswind, reload_to_menu, steer, tick,
 }
 import ../samples { Sample, a_saved_chart, earlier_logbook, saved_logbook, saved_roster }
 import ../speaker { Speaker }
@@ -13,13 +13,8 @@ fn column(tab: BrowserTab, number: Int) -> List<Text> { tab.texts(css("td:nth-ch
 
 // Opens the menu in a browser that's ten hours behind UTC, and has a logbook of the first releases.
 fn upgraded_in_honolulu(saved: Str) -> BrowserTab {
-  tab = open_blank_tab()
-  tab.set_time_zone("Pacific/Honolulu")
-  tab.store(:local, "logbook", saved)
-  tab.visit("/")
-  tab.click("My headphones are on")
-  choose(tab, "That's comfortable")
-  pass_check(tab)
+  tab = open_page(logbook: saved, time_zone: "Pacific/Honolulu")
+  go_to_menu(tab)
   tab
 }
 
@@ -52,8 +47,7 @@ test "a crosswind's chart leads on to the logbook, where its tick starts on and 
   expect tab.is_checked(tick(1)) and tab.is_checked(tick(2))
   expect tab.name_of(tick(2)) == "Count this set"
   tab.click(tick(2))
-  reload_to_check(tab)
-  pass_check(tab)
+  reload_to_menu(tab)
   choose(tab, "See my logbook")
   expect tab.is_checked(tick(1)) and not tab.is_checked(tick(2))
 }
@@ -66,8 +60,7 @@ fn add_sets(tab: BrowserTab, samples: [Sample]) {
 }
 
 fn reload_to_logbook(tab: BrowserTab) {
-  reload_to_check(tab)
-  pass_check(tab)
+  reload_to_menu(tab)
   choose(tab, "See my logbook")
 }
 

@@ -1,8 +1,8 @@
 // The volume changes only when the listener means to change it.
 import random { Rng }
-import test_tabs { BoundingBox, BrowserTab, css, open_blank_tab, open_tab, role, wait }
+import test_tabs { BoundingBox, BrowserTab, css, open_tab, role, wait }
 import ../player {
-  Ears, at_check, at_menu, choose, drawn_at, heard, horizon, opened_with, pass_check, reload,
+  Ears, at_check, at_menu, choose, drawn_at, heard, horizon, open_page, pass_check, reload,
 }
 import ../samples { saved_roster }
 import ../speaker { Speaker }
@@ -134,7 +134,7 @@ fn focused(tab: BrowserTab) -> Text? {
 test "on every screen, a mouse or a finger sets the volume and leaves the keys where they were" {
   set_time_limit(10m)
   gesture = each(Gesture.all)
-  tab = opened_with("listeners", saved_roster(["Ana"], [:t]))
+  tab = open_page(listeners: saved_roster(["Ana"], [:t]))
   tour(tab, () => {
     before = focused(tab)
     for (volume, is_after_tab) in [(39, false), (60, true)] {
@@ -186,12 +186,9 @@ fn ask_for_headphones(tab: BrowserTab, is_from_logbook: Bool) {
 
 test "a double tap on \"My headphones are on\" leaves the volume at 50" {
   set_time_limit(10m)
-  (width, height) = each((760, 390), (844, 390), (667, 375))
+  size = each((760, 390), (844, 390), (667, 375))
   is_from_logbook = each(false, true)
-  tab = open_blank_tab()
-  tab.add_touch_screen()
-  tab.resize(width, height)
-  tab.visit("/")
+  tab = open_page(size: size, has_touch: true)
   tab.set_frame_rate(5)
   ask_for_headphones(tab, is_from_logbook)
   for point in points_of(tab.bounding_box(begin)) {
@@ -234,7 +231,7 @@ test "at any size, a double click or tap on a button never changes the volume" {
   set_time_limit(10m)
   (seed, tallest) = each((0, 270), (1, 270), (2, 270), (3, 700))
   var rng = random.new(seed), hits = 0
-  tab = opened_with("listeners", saved_roster(["Ana"], [:t]))
+  tab = open_page(listeners: saved_roster(["Ana"], [:t]))
   tab.set_frame_rate(5)
   for _ in 0..6 {
     tab.resize(320 + rng.below(900), 240 + rng.below(tallest))

@@ -1,8 +1,8 @@
 // Opening a logbook straight from the welcome screen.
-import test_tabs { BrowserTab, css, open_blank_tab, open_tab, role }
+import test_tabs { BrowserTab, css, open_tab, role }
 import ../player {
-  Ears, add_listener, choose, chosen, expect_chart, go_to_menu, kept_sets, open_set, opened_with,
-  pass_check, pick, play_crosswind, reload, remove, removed, tick,
+  Ears, add_listener, choose, chosen, expect_chart, go_to_check, go_to_menu, kept_sets, open_page,
+  open_set, pass_check, pick, play_crosswind, reload, remove, removed, tick,
 }
 import ../samples { Sample, earlier_logbook, saved_listeners, saved_set }
 import ../speaker { Speaker }
@@ -16,12 +16,9 @@ fn set_on(day: Int, sample: Sample) -> Text {
 
 // Ana has A, T and T, and was the last listener. Bo has L.
 fn ana_and_bo() -> BrowserTab {
-  tab = open_blank_tab()
   ana: List<Text> = [set_on(4, :a), set_on(5, :t), set_on(6, :t)]
-  tab.store(:local, "listeners", saved_listeners([("Ana", ana), ("Bo", [set_on(7, :l)])]))
-  tab.store(:local, "last-listener", `"me"`)
-  tab.visit("/")
-  tab
+  listeners = saved_listeners([("Ana", ana), ("Bo", [set_on(7, :l)])])
+  open_page(listeners: listeners, last_listener: `"me"`)
 }
 
 fn all_that_is_saved(tab: BrowserTab) -> List<(Text, Text?)> {
@@ -159,7 +156,7 @@ test "a new listener's logbook has no sets, and no download" {
 }
 
 test "a logbook from before there were listeners opens as Me's, and isn't rewritten" {
-  tab = opened_with("logbook", earlier_logbook())
+  tab = open_page(logbook: earlier_logbook())
   choose(tab, "See my logbook")
   expect tab.texts(css("h2")) == ["Logbook for Me"] and tab.texts(css("td button")) == ["Earlier"]
   open_set(tab, 1)
@@ -170,7 +167,7 @@ test "a logbook from before there were listeners opens as Me's, and isn't rewrit
 }
 
 test "looking leaves damaged text as it is" {
-  tab = opened_with("listeners", "\{")
+  tab = open_page(listeners: "\{")
   choose(tab, "See my logbook")
   expect tab.texts(css("h2")) == ["Logbook for Me"] and tab.count(css("tr")) == 0
   choose(tab, "Back")
@@ -196,11 +193,6 @@ fn ask_for_a_crosswind(tab: BrowserTab, name: Str, button: Str = "Play a crosswi
   if button == "Measure again" { open_set(tab, 1) }
   choose(tab, button)
   expect tab.texts(css("h2")) == ["Put on your headphones"] and not has_sounded()
-}
-
-fn go_to_check(tab: BrowserTab) {
-  choose(tab, "My headphones are on")
-  choose(tab, "That's comfortable")
 }
 
 test "a crosswind waits for the check, however often it's failed, and is filed in that logbook" {

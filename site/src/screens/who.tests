@@ -1,8 +1,8 @@
 import json
 import test_tabs { BrowserTab, css, open_tab, role, wait }
 import ../player {
-  Ears, add_listener, choose, chosen, go_to_menu, heard_clues, kept_sets, listed, open_set,
-  opened_with, pick, play, reload, remove, removed, rename, steer, tick,
+  Ears, add_listener, choose, chosen, go_to_menu, heard_clues, kept_sets, listed, open_page,
+  open_set, pick, play, reload, remove, removed, rename, steer, tick,
 }
 import ../roster { Roster }
 import ../samples { Sample, a_saved_chart, saved_ana_and_bo, saved_logbook, saved_roster }
@@ -27,7 +27,7 @@ test "at first there's just Me, who can't be removed" {
 
 test "a new listener has to pass the check and starts empty, and a renamed one keeps their record" {
   set_time_limit(120s)
-  tab = opened_with("logbook", saved_logbook(612, a_saved_chart()))
+  tab = open_page(logbook: saved_logbook(612, a_saved_chart()))
   rename(tab, "Ana")
   go_to_menu(tab)
   for _ in 0..2 { play(tab, :t) }
@@ -59,7 +59,7 @@ test "a new listener has to pass the check and starts empty, and a renamed one k
 }
 
 test "the last listener is already chosen, after a change of listener and after a reload" {
-  tab = opened_with("listeners", saved_roster(["Ana", "Bo", "Cy"], []))
+  tab = open_page(listeners: saved_roster(["Ana", "Bo", "Cy"], []))
   pick(tab, "Bo")
   go_to_menu(tab)
   choose(tab, "Change listener")
@@ -69,7 +69,7 @@ test "the last listener is already chosen, after a change of listener and after 
 }
 
 test "removing asks first, and leaves nothing of that listener's record" {
-  tab = opened_with("logbook", saved_logbook(612, a_saved_chart()))
+  tab = open_page(logbook: saved_logbook(612, a_saved_chart()))
   rename(tab, "Ana")
   add_listener(tab, "Bo")
   pick(tab, "Ana")
@@ -87,7 +87,7 @@ test "removing asks first, and leaves nothing of that listener's record" {
 }
 
 test "a 31st listener is refused" {
-  tab = opened_with("listeners", saved_roster(List.filled_by(29, i => "Pupil {i}"), []))
+  tab = open_page(listeners: saved_roster(List.filled_by(29, i => "Pupil {i}"), []))
   add_listener(tab, "Bo")
   choose(tab, "Add")
   expect tab.texts(role(:alert)) == ["There can be at most 30 listeners. Remove one first."]
@@ -149,7 +149,7 @@ fn saved_counts(tab: BrowserTab) -> List<(Text, Int)> {
 }
 
 test "renaming someone who has just been removed in another tab is refused" {
-  tab = opened_with("listeners", saved_ana_and_bo())
+  tab = open_page(listeners: saved_ana_and_bo())
   pick(tab, "Bo")
   choose(tab, "Rename")
   remove(open_tab("/"), "Bo")
@@ -160,7 +160,7 @@ test "renaming someone who has just been removed in another tab is refused" {
 }
 
 test "removing someone is refused if another tab has just left them the only listener" {
-  tab = opened_with("listeners", saved_ana_and_bo())
+  tab = open_page(listeners: saved_ana_and_bo())
   pick(tab, "Bo")
   choose(tab, "Remove")
   remove(open_tab("/"), "Ana")
@@ -171,7 +171,7 @@ test "removing someone is refused if another tab has just left them the only lis
 
 test "two listeners in two tabs each get just their own set" {
   set_time_limit(120s)
-  first = opened_with("listeners", saved_roster(["Ana", "Bo"], []))
+  first = open_page(listeners: saved_roster(["Ana", "Bo"], []))
   go_to_menu(first)
   choose(first, "Crosswind")
   answer_kites(first, 8)
@@ -202,7 +202,7 @@ test "two listeners in two tabs each get just their own set" {
 
 test "a listener who's removed in another tab is told so, and nobody gets their set" {
   set_time_limit(120s)
-  first = opened_with("listeners", saved_roster(["Ana", "Bo"], []))
+  first = open_page(listeners: saved_roster(["Ana", "Bo"], []))
   name = each("Ana", "Bo")
   pick(first, name)
   go_to_menu(first)
@@ -227,7 +227,7 @@ test "a listener who's removed in another tab is told so, and nobody gets their 
 
 test "a tab that slept through its listener's removal doesn't bring them back" {
   set_time_limit(120s)
-  tab = opened_with("listeners", saved_roster(["Ana", "Bo"], []))
+  tab = open_page(listeners: saved_roster(["Ana", "Bo"], []))
   pick(tab, "Bo")
   go_to_menu(tab)
   choose(tab, "Crosswind")
@@ -244,7 +244,7 @@ test "a tab that slept through its listener's removal doesn't bring them back" {
 
 test "a best flight and a tick change only the record of the listener who's playing" {
   set_time_limit(120s)
-  first = opened_with("listeners", saved_roster(["Ana", "Bo"], [:t]))
+  first = open_page(listeners: saved_roster(["Ana", "Bo"], [:t]))
   first.set_frame_rate(5)
   pick(first, "Bo")
   go_to_menu(first)
@@ -271,7 +271,7 @@ test "a best flight and a tick change only the record of the listener who's play
 test "an open chart stays that set's while another tab adds sets and drops the oldest" {
   set_time_limit(120s)
   samples = [Sample.l, Sample.a] + List.filled(18, Sample.t)
-  (first, second) = (opened_with("listeners", saved_roster(["Ana"], samples)), open_tab("/"))
+  (first, second) = (open_page(listeners: saved_roster(["Ana"], samples)), open_tab("/"))
   for tab in [first, second] { go_to_menu(tab) }
   choose(first, "See my logbook")
   open_set(first, 19)
@@ -283,7 +283,7 @@ test "an open chart stays that set's while another tab adds sets and drops the o
 
 test "while the storage is full, the page says so, and a new listener lasts for the visit" {
   set_time_limit(120s)
-  tab = opened_with("listeners", saved_roster(["Ana"], [:t]))
+  tab = open_page(listeners: saved_roster(["Ana"], [:t]))
   tab.set_storage_full(true)
   add_listener(tab, "Bo")
   expect tab.is_visible("Your changes couldn't be saved on this device.")
