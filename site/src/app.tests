@@ -2,8 +2,8 @@ import random
 import test_tabs { BrowserTab, css, open_tab, role, wait }
 import ./clues { Clues }
 import ./player {
-  Ears, at_check, at_menu, choose, go_to_check, go_to_menu, heard, heard_clues, horizon, open_page,
-  pass_check,
+  Ears, at_check, at_menu, choose, go_to_check, go_to_menu, heard, heard_clues, horizon,
+  let_page_settle, open_page, pass_check, press_key,
 }
 
 with test_tabs, Speaker = Ears {}
@@ -45,13 +45,12 @@ test "at volume 0, the menu, Practice and going on from lanterns work, with no w
   tab = at_menu()
   tab.set_frame_rate(5)
   choose(tab, each("Night flight", "Crosswind"))
-  wait(600ms)
-  tab.press("enter")
+  press_key(tab, "enter")
   wait(8s)
   tab.type("Volume", "0")
   expect not tab.is_visible(sound_is_off)
   tab.click("Next kite")
-  wait(600ms)
+  let_page_settle()
   tab.press_in(horizon, "enter")
   expect tab.has_text(css(".progress"), "Kite 2 of") and tab.count(css(".pointed")) == 0
   expect tab.is_visible(sound_is_off)
@@ -78,8 +77,7 @@ test "changing the listener silences the page and takes the pass away, but keeps
 test "an arrow key neither answers nor steers while Ctrl, Alt or Meta is held" {
   tab = at_check()
   key = "{each("ctrl", "alt", "meta")}+right"
-  wait(600ms)
-  tab.press(key)
+  press_key(tab, key)
   expect tab.is_visible("Headphone check: hum 1 of 8")
   pass_check(tab)
   choose(tab, "Practice")
@@ -131,7 +129,7 @@ test "no order of keys and buttons breaks a set, or shows a score in a crosswind
     move = Move.all[rng.below(Move.all.size)]
     match move {
       :left | :right | :enter => tab.press(move.name)
-      :pause => wait(600ms)
+      :pause => let_page_settle()
       :long_pause => wait(8s)
       :menu => click_if_there(tab, if tab.is_visible("Leave") { "Leave" } else { "Menu" })
       :practice => click_if_there(tab, "Practice")

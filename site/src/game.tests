@@ -1,7 +1,7 @@
 import json
 import test_tabs { BrowserTab, wait }
 import ./logbook { Logbook }
-import ./player { Ears, at_menu, choose }
+import ./player { Ears, a_moment, at_menu, choose, press_key }
 import ./roster { Roster }
 
 with test_tabs, Speaker = Ears {}
@@ -23,14 +23,13 @@ fn is_asked_on_leaving(tab: BrowserTab, exit: Exit) -> Bool {
 // Enter answers a kite and then goes on from it, so each kite takes two presses.
 test "wherever a set is left, its answers have been saved or the player is asked first" {
   set_time_limit(120s)
-  (set, kites, pause) = each(("Night flight", 8, 8s), ("Crosswind", 16, 600ms))
+  (set, kites, pause) = each(("Night flight", 8, 8s), ("Crosswind", 16, a_moment))
   presses = each(0, 1, 2, 2 * kites - 2, 2 * kites - 1, 2 * kites)
   tab = at_menu()
   tab.set_frame_rate(5)
   choose(tab, set)
   for press in 0..presses {
-    wait(600ms)
-    tab.press("enter")
+    press_key(tab, "enter")
     if press % 2 == 0 { wait(pause) }
   }
 

@@ -26,9 +26,19 @@ pub fn humming_ear() -> Str {
   }
 }
 
-// Clicks after listening for a moment, as a person would.
+// This is a little longer than the page takes to settle after a step, as presses.stet explains.
+pub const a_moment = 600ms
+
+pub fn let_page_settle() { wait(a_moment) }
+
+// These two press a key or click after listening for a moment, as a person would.
+pub fn press_key(tab: BrowserTab, key: Str) {
+  let_page_settle()
+  tab.press(key)
+}
+
 pub fn choose(tab: BrowserTab, label: Str) {
-  wait(600ms)
+  let_page_settle()
   tab.click(label)
 }
 
@@ -107,10 +117,26 @@ pub fn steer(tab: BrowserTab, bearing: Int) {
   if degrees % 2 == 1 { tab.press("shift+{key}") }
 }
 
+// Flies a night flight from the menu, without moving the beam.
+pub fn fly_to_summary(tab: BrowserTab) {
+  tab.set_frame_rate(5)
+  choose(tab, "Night flight")
+  for _ in 0..8 {
+    press_key(tab, "enter")
+    wait(8s)
+    tab.press("enter")
+  }
+}
+
+// What the menu should say once the flight whose summary is open has become the best.
+pub fn total_as_best(tab: BrowserTab) -> Text {
+  "Your best is {tab.texts(css("h2"))[0].replace(" points", "")}"
+}
+
 // Answers all sixteen kites of a crosswind.
 pub fn play_crosswind(tab: BrowserTab, listener: fn(Flute, Clues) -> Int) {
   for round in 1..=16 {
-    wait(600ms)
+    let_page_settle()
     hum = heard().hum else panic("no kite is humming")
     steer(tab, listener(hum.flute, heard_clues()))
     tab.press("enter")

@@ -1,9 +1,9 @@
 // What becomes of changes that can't be saved.
 import random { Rng }
-import test_tabs { BrowserTab, css, open_tab, role, wait }
+import test_tabs { BrowserTab, css, open_tab, role }
 import ./player {
-  Ears, add_listener, choose, chosen, go_to_menu, listed, open_page, open_set, pick, play, reload,
-  remove, removed, rename, steer, tick,
+  Ears, add_listener, choose, chosen, fly_to_summary, go_to_menu, listed, open_page, open_set, pick,
+  play, press_key, reload, remove, removed, rename, steer, tick, total_as_best,
 }
 import ./samples {
   a_saved_chart, answered, saved_ana_and_bo, saved_listeners, saved_logbook, saved_roster,
@@ -113,19 +113,11 @@ test "putting the headphones on saves what's waiting, and brings no warning if i
 test "a best flight that had to wait is saved once the headphones are on again" {
   set_time_limit(120s)
   tab = open_page(listeners: saved_ana_and_bo())
-  tab.set_frame_rate(5)
   add_listener(tab, "Cy")
   go_to_menu(tab)
   tab.set_storage_full(true)
-  choose(tab, "Night flight")
-  for _ in 0..8 {
-    wait(600ms)
-    tab.press("enter")
-    wait(8s)
-    tab.press("enter")
-  }
-
-  best = "Your best is {tab.texts(css("h2"))[0].replace(" points", "")}"
+  fly_to_summary(tab)
+  best = total_as_best(tab)
   expect tab.is_visible(warning)
   tab.set_storage_full(false)
   for label in ["Menu", "Change listener", "My headphones are on"] { choose(tab, label) }
@@ -266,10 +258,7 @@ fn change_something(tab: BrowserTab, records: [Record], step: Int, edit rng: Rng
       go_to_menu(tab)
       choose(tab, "Crosswind")
       steer(tab, step)
-      for _ in 0..32 {
-        wait(600ms)
-        tab.press("enter")
-      }
+      for _ in 0..32 { press_key(tab, "enter") }
 
       for label in ["Menu", "Change listener"] { choose(tab, label) }
       :play(step)

@@ -1,8 +1,8 @@
 import test_tabs { BrowserTab, css, wait }
 import ../clues { Clues }
 import ../player {
-  Ears, at_menu, choose, dots, go_to_check, heard, kept_sets, left_of, open_newest_set,
-  play_crosswind, reload, reload_to_menu,
+  Ears, at_menu, choose, dots, go_to_check, heard, kept_sets, left_of, let_page_settle,
+  open_newest_set, play_crosswind, press_key, reload, reload_to_menu, total_as_best,
 }
 import ../samples { a_saved_chart, saved_answer, saved_logbook, saved_roster }
 import ../speaker { Speaker }
@@ -46,8 +46,7 @@ test "the last chart outlasts a reload and an abandoned set, and leaves the best
   choose(tab, "Crosswind")
   play_crosswind(tab, (_, _) => 0)
   choose(tab, "Measure again")
-  wait(600ms)
-  tab.press("enter")
+  press_key(tab, "enter")
   reload_to_menu(tab)
   expect tab.is_visible("Your best is 512 of 800")
   open_newest_set(tab)
@@ -76,7 +75,7 @@ test "two tabs that play at the same time keep each other's results" {
   choose(flying, "Night flight")
   choose(measuring, "Crosswind")
   for round in 1..=8 {
-    wait(600ms)
+    let_page_settle()
     flying.press("enter")
     for _ in 0..4 {
       wait(2s)
@@ -86,7 +85,7 @@ test "two tabs that play at the same time keep each other's results" {
     flying.click(if round < 8 { "Next kite" } else { "Light them all" })
   }
 
-  best = "Your best is {flying.texts(css("h2"))[0].replace(" points", "")}"
+  best = total_as_best(flying)
   for tab in [flying, measuring] {
     choose(tab, "Menu")
     expect tab.is_visible(best) and kept_sets(tab) == 1
@@ -137,10 +136,7 @@ test "a crosswind outlasts a reload at its last lanterns" {
   set_time_limit(120s)
   tab = at_menu()
   choose(tab, "Crosswind")
-  while not tab.is_visible("See my chart") {
-    wait(600ms)
-    tab.press("enter")
-  }
+  while not tab.is_visible("See my chart") { press_key(tab, "enter") }
 
   reload_to_menu(tab)
   expect kept_sets(tab) == 1
@@ -149,8 +145,7 @@ test "a crosswind outlasts a reload at its last lanterns" {
 test "the browser asks before a reload throws an answer away" {
   tab = at_menu()
   choose(tab, "Crosswind")
-  wait(600ms)
-  tab.press("enter")
+  press_key(tab, "enter")
   reload(tab)
   go_to_check(tab)
   expect tab.browser_messages() == ["Leave site?"]

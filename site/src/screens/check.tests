@@ -1,5 +1,8 @@
-import test_tabs { css, role, wait }
-import ../player { Ears, at_check, choose, go_to_check, heard, humming_ear, pass_check, reload }
+import test_tabs { css, role }
+import ../player {
+  Ears, at_check, choose, go_to_check, heard, humming_ear, let_page_settle, pass_check, press_key,
+  reload,
+}
 import ../speaker { Speaker }
 
 with test_tabs, Speaker = Ears {}
@@ -25,8 +28,7 @@ test "the check plays three hums in each ear and two in both with no wind, and n
     expect tab.texts(role(:status)) == ["Headphone check: hum {i + 1} of 8"]
     expect tab.count(css(".lit")) == i and not heard().has_wind
     ears.push(humming_ear())
-    wait(600ms)
-    tab.press(key_for(humming_ear()))
+    press_key(tab, key_for(humming_ear()))
   }
 
   expect ears.sorted().join(" ") == "Both Both Left Left Left Right Right Right"
@@ -54,18 +56,18 @@ test "one answer throughout doesn't pass" {
 
 test "a double click or a held key answers just one hum" {
   tab = at_check()
-  wait(600ms)
+  let_page_settle()
   tab.double_click("Left")
-  wait(600ms)
+  let_page_settle()
   tab.key_down("right")
-  wait(600ms)
+  let_page_settle()
   tab.key_repeat("right")
   expect tab.texts(role(:status)) == ["Headphone check: hum 3 of 8"]
 }
 
 test "the arrow keys don't answer while they're setting the volume" {
   tab = at_check()
-  wait(600ms)
+  let_page_settle()
   tab.press_in("Volume", "left")
   expect tab.texts(role(:status)) == ["Headphone check: hum 1 of 8"]
 }

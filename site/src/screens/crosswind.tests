@@ -1,7 +1,8 @@
 import test_tabs { BrowserTab, css, role, wait }
 import ../bearing { Bearing, describe }
 import ../player {
-  Ears, at_menu, choose, drawn_at, go_to_menu, heard, heard_clues, horizon, open_page, steer,
+  Ears, at_menu, choose, drawn_at, go_to_menu, heard, heard_clues, horizon, let_page_settle,
+  open_page, press_key, steer,
 }
 import ../speaker { Speaker }
 
@@ -10,7 +11,7 @@ with test_tabs, Speaker = Ears {}
 fn at_crosswind() -> BrowserTab {
   tab = at_menu()
   choose(tab, "Crosswind")
-  wait(600ms)
+  let_page_settle()
   tab
 }
 
@@ -43,9 +44,8 @@ test "no later round passes judgment either, whichever clue the player follows" 
     clues = heard_clues()
     clue = if round % 2 == 0 { clues.timing } else { clues.loudness }
     answer_round(tab, round, clue)
-    wait(600ms)
-    tab.press("enter")
-    wait(600ms)
+    press_key(tab, "enter")
+    let_page_settle()
   }
 }
 
@@ -56,8 +56,7 @@ test "a double press neither skips the lanterns nor changes the answer" {
   tab.press("enter")
   tab.press("left")
   expect tab.texts(css("h2")) == ["You heard it 10° right"]
-  wait(600ms)
-  tab.press("enter")
+  press_key(tab, "enter")
   tab.press("enter")
   expect tab.texts(css("h2")) == ["Where does it seem to be?"]
 }
@@ -83,7 +82,7 @@ test "after staying, the keys go back to the kite" {
     key => tab.press_in("Stay", key)
   }
 
-  wait(600ms)
+  let_page_settle()
   expect tab.is_focused(horizon)
   tab.press("enter")
   expect tab.texts(css("h2"))
@@ -118,7 +117,7 @@ test "a kite waits while the volume is 0, and the set still ends with sixteen an
   go_to_menu(tab)
   choose(tab, "Crosswind")
   for round in 1..=16 {
-    wait(600ms)
+    let_page_settle()
     if round == 5 {
       hum = heard().hum
       tab.type("Volume", "0")

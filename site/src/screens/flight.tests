@@ -1,7 +1,7 @@
 import test_tabs { BrowserTab, css, role, wait }
 import ../player {
   Ears, at_menu, choose, drawn_at, drawn_through, go_to_menu, heard, heard_clues, horizon,
-  open_page, steer,
+  let_page_settle, open_page, press_key, steer,
 }
 import ../speaker { Speaker }
 
@@ -11,7 +11,7 @@ fn at_flight() -> BrowserTab {
   tab = at_menu()
   tab.set_frame_rate(10)
   choose(tab, "Night flight")
-  wait(600ms)
+  let_page_settle()
   tab
 }
 
@@ -83,8 +83,7 @@ test "leaving midway asks first, and the next flight starts afresh" {
   tab = at_flight()
   tab.click("Menu")
   choose(tab, "Night flight")
-  wait(600ms)
-  tab.press("enter")
+  press_key(tab, "enter")
   tab.click("Menu")
   tab.click("Leave")
   expect heard().hum is none and tab.is_visible("Eight kites, scored")
@@ -118,7 +117,7 @@ test "a finger slides the beam, and answers by the button" {
   tab = open_page(has_touch: true)
   go_to_menu(tab)
   choose(tab, "Night flight")
-  wait(600ms)
+  let_page_settle()
   tab.finger_down(horizon, 900.0, 200.0)
   tab.finger_move(horizon, 320.0, 200.0)
   tab.finger_up()
@@ -155,7 +154,7 @@ test "a whole flight is even on both sides, and its summary adds up what was pla
     tally.finding += found
     tally.following += followed
     tab.click(if round < 8 { "Next kite" } else { "Light them all" })
-    wait(600ms)
+    let_page_settle()
   }
 
   expect kites.count(kite => kite.0 < 0) == 4 and kites.count(kite => kite.0 > 0) == 4
@@ -225,7 +224,7 @@ test "the mouse steers a drift from just under the horizon, where a click answer
   expect drawn_through(tab, ".pointed")[140] == 40
 
   tab.click("Next kite")
-  wait(600ms)
+  let_page_settle()
   tab.point_at(css(".ground"), 901.0, 4.0)
   tab.pointer_down()
   tab.pointer_up()

@@ -1,6 +1,6 @@
 import random
 import test_tabs { BrowserTab, css, wait }
-import ../player { Ears, at_menu, choose, horizon, steer }
+import ../player { Ears, a_moment, at_menu, choose, horizon, let_page_settle, steer }
 import ../speaker { Speaker }
 
 with test_tabs, Speaker = Ears {}
@@ -22,7 +22,7 @@ test "the mouse answers a kite when it's pressed in the sky, and at no other tim
   for _ in 0..40 {
     if tab.count(css(".choices")) == 1 { choose(tab, set) }
 
-    wait(if tab.has_text(css("main"), "drifting") { 4s } else { 600ms })
+    wait(if tab.has_text(css("main"), "drifting") { 4s } else { a_moment })
     is_asking = tab.count(css("dialog[open]")) == 1
     labels = tab.texts(css(if is_asking { "dialog button" } else { "button" }))
     button = css("button", text: labels[rng.below(labels.size)])
@@ -79,7 +79,7 @@ test "all over the ground, the mouse does nothing until a drift, and then steers
   tab = at_menu()
   tab.resize(width, height)
   choose(tab, "Night flight")
-  wait(600ms)
+  let_page_settle()
   sweep_ground(tab, _ => {
     tab.pointer_down()
     tab.pointer_up()

@@ -2,23 +2,13 @@
 import test_tabs { BoundingBox, BrowserTab, css, role, wait }
 import ../flute { Flute }
 import ../player {
-  Ears, at_menu, choose, go_to_menu, heard_clues, horizon, open_page, open_set, steer, tick,
+  Ears, at_menu, choose, fly_to_summary, go_to_menu, heard_clues, horizon, let_page_settle,
+  open_page, open_set, press_key, steer, tick,
 }
 import ../samples { Sample, answered, saved_listeners, saved_roster, saved_set }
 import ../speaker { Speaker }
 
 with test_tabs, Speaker = Ears {}
-
-fn fly_to_summary(tab: BrowserTab) {
-  tab.set_frame_rate(5)
-  choose(tab, "Night flight")
-  for _ in 0..8 {
-    wait(600ms)
-    tab.press("enter")
-    wait(8s)
-    tab.press("enter")
-  }
-}
 
 test "on an upright phone, Practice's labels are whole at 90°" {
   tab = at_menu()
@@ -79,7 +69,7 @@ test "Practice's labels can be read right across the sky, in each mode and at ea
 test "a crosswind's labels can be read at each size, with the answer at either clue" {
   tab = at_menu()
   choose(tab, "Crosswind")
-  wait(600ms)
+  let_page_settle()
   clues = heard_clues()
   steer(tab, if each(true, false) { clues.timing } else { clues.loudness })
   tab.press("enter")
@@ -119,7 +109,7 @@ test "a kite's lanterns mark the start and the end as time, and say which trail 
   tab.set_frame_rate(5)
   choose(tab, "Night flight")
   loop {
-    wait(600ms)
+    let_page_settle()
     steer(tab, aim)
     tab.press("enter")
     wait(1s)
@@ -212,8 +202,7 @@ test "the notice of a removal leaves a round whole, and the horizon where it was
   tab = crowded(width, height, 1, [])
   go_to_menu(tab)
   choose(tab, "Crosswind")
-  wait(600ms)
-  tab.press("enter")
+  press_key(tab, "enter")
   ground = tab.bounding_box(css(".ground"))
   tab.store(:local, "listeners", saved_roster(["Bo"], []).replace(`"me"`, `"bo"`))
   expect tab.bounding_box(css(".ground")) == ground

@@ -1,8 +1,8 @@
 import clock { FakeClock }
 import test_tabs { BrowserTab, css, role, wait }
 import ../player {
-  Ears, at_menu, choose, dots, expect_chart, go_to_menu, heard, heard_clues, open_page, open_set,
-  play, play_crosswind, reload_to_menu, steer, tick,
+  Ears, a_moment, at_menu, choose, dots, expect_chart, go_to_menu, heard, heard_clues, open_page,
+  open_set, play, play_crosswind, press_key, reload_to_menu, steer, tick,
 }
 import ../samples { Sample, a_saved_chart, earlier_logbook, saved_logbook, saved_roster }
 import ../speaker { Speaker }
@@ -126,10 +126,7 @@ test "a 21st whole set drops the oldest, and fifteen answers change nothing" {
 
   before = tab.screen()
   choose(tab, "Play a crosswind")
-  for _ in 0..2 * 15 {
-    wait(600ms)
-    tab.press("enter")
-  }
+  for _ in 0..2 * 15 { press_key(tab, "enter") }
 
   choose(tab, "Menu")
   tab.click("Leave")
@@ -168,7 +165,7 @@ test "the download has every answer of every kept set, in the order played"
   choose(tab, "Crosswind")
   var played = List<Text>()
   for kite in 1..=16 {
-    wait(if kite < 16 { 600ms } else { Moment.from_ms(finish_ms + 700) - Clock.now() })
+    wait(if kite < 16 { a_moment } else { Moment.from_ms(finish_ms + 700) - Clock.now() })
     (flute, clues) = ((heard().hum else panic("a kite is humming")).flute, heard_clues())
     (pointed, lean) = if flute == :low { (clues.timing, 100) } else { (clues.loudness, 0) }
     played.push(

@@ -1,8 +1,9 @@
 import json
-import test_tabs { BrowserTab, css, open_tab, role, wait }
+import test_tabs { BrowserTab, css, open_tab, role }
 import ../player {
-  Ears, add_listener, choose, chosen, go_to_menu, heard_clues, kept_sets, listed, open_page,
-  open_set, pick, play, reload, remove, removed, rename, steer, tick,
+  Ears, add_listener, choose, chosen, fly_to_summary, go_to_menu, heard_clues, kept_sets,
+  let_page_settle, listed, open_page, open_set, pick, play, press_key, reload, remove, removed,
+  rename, steer, tick, total_as_best,
 }
 import ../roster { Roster }
 import ../samples { Sample, a_saved_chart, saved_ana_and_bo, saved_logbook, saved_roster }
@@ -95,10 +96,7 @@ test "a 31st listener is refused" {
 }
 
 fn press_all(tab: BrowserTab, keys: [Str]) {
-  for key in keys {
-    wait(600ms)
-    tab.press(key)
-  }
+  for key in keys { press_key(tab, key) }
 }
 
 test "listeners can be added, renamed, chosen and removed by keyboard" {
@@ -122,7 +120,7 @@ fn answer_kites(tab: BrowserTab, count: Int) {
   tab.hide()
   tab.show()
   for _ in 0..count {
-    wait(600ms)
+    let_page_settle()
     steer(tab, heard_clues().timing)
     press_all(tab, ["enter", "enter"])
   }
@@ -245,21 +243,14 @@ test "a tab that slept through its listener's removal doesn't bring them back" {
 test "a best flight and a tick change only the record of the listener who's playing" {
   set_time_limit(120s)
   first = open_page(listeners: saved_roster(["Ana", "Bo"], [:t]))
-  first.set_frame_rate(5)
   pick(first, "Bo")
   go_to_menu(first)
   second = open_tab("/")
   pick(second, "Ana")
   go_to_menu(second)
 
-  choose(first, "Night flight")
-  for _ in 0..8 {
-    press_all(first, ["enter"])
-    wait(8s)
-    first.press("enter")
-  }
-
-  best = "Your best is {first.texts(css("h2"))[0].replace(" points", "")}"
+  fly_to_summary(first)
+  best = total_as_best(first)
   choose(first, "Menu")
   expect first.is_visible(best) and second.is_visible("Eight kites, scored")
   for tab in [first, second] { choose(tab, "See my logbook") }
