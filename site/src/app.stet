@@ -18,6 +18,7 @@ import ./screens/volume { VolumeScreen, VolumeSlider }
 import ./screens/welcome { HeadphonesScreen, Welcome }
 import ./session { Session }
 import ./speaker { Speaker, WebAudio }
+import ./who
 
 with Speaker = WebAudio {}
 
@@ -29,9 +30,9 @@ claim never uses Storage.set except [
   game.save,
   game.count_set,
   game.begin,
-  game.add_listener,
-  game.rename_listener,
-  game.remove_listener,
+  who.add,
+  who.rename,
+  who.remove,
 ]
 
 // Only "My headphones are on" starts the speaker, and only a tick changes which sets count.

@@ -1,5 +1,6 @@
 import json
 import test_tabs { BrowserTab, wait }
+import ./listener { first_listener }
 import ./logbook { Logbook }
 import ./player { Ears, a_moment, at_menu, choose, press_key }
 import ./roster { Roster }

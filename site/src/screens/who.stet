@@ -2,19 +2,20 @@
 import icons { Icon }
 import widgets/dialog
 import widgets/menus
-import ../game
 import ../listener { ListenerId }
 import ../roster { Refusal }
+import ../saving
+import ../who
 
 type Naming = add | rename(ListenerId)
 
 pub view Who() {
   var naming: Naming? = none
   var refusal: Refusal? = none
-  live chosen_name = game.roster.name_of(game.chosen) else panic("someone is always chosen")
+  live chosen_name = saving.roster.name_of(who.chosen) else panic("someone is always chosen")
 
   fn name(next: Naming) {
-    @refusal = if next == :add and game.roster.is_full() { Refusal.full } else { none }
+    @refusal = if next == :add and saving.roster.is_full() { Refusal.full } else { none }
     if @refusal is none { @naming = next }
   }
 
@@ -22,7 +23,7 @@ pub view Who() {
     skip if running
 
     @refusal = none
-    await game.remove_listener(game.chosen) catch why { @refusal = why }
+    await who.remove(who.chosen) catch why { @refusal = why }
   }
 
   <div class="who" role="group" aria-labelledby="who-asks">
@@ -32,13 +33,13 @@ pub view Who() {
         <bdi class="name">{@chosen_name}</bdi>
         <Icon name={icons.chevron_down}/>
       }
-      for id, listener in game.roster.listeners {
+      for id, listener in saving.roster.listeners {
         <menus.Option
           class="option"
-          selected={id == game.chosen}
+          selected={id == who.chosen}
           on.click={
             @refusal = none
-            game.choose_listener(id)
+            who.choose(id)
           }
         >
           <bdi class="name">{listener.name}</bdi>
@@ -47,7 +48,7 @@ pub view Who() {
     </menus.Select>
     <div class="changes">
       <button on.click={name(:add)}>"Add"</button>
-      <button on.click={name(:rename(game.chosen))}>"Rename"</button>
+      <button on.click={name(:rename(who.chosen))}>"Rename"</button>
       <button on.click={remove()}>"Remove"</button>
     </div>
   </div>
@@ -56,14 +57,14 @@ pub view Who() {
 }
 
 view NameDialog(naming: Naming, on.close) {
-  var typed = if naming is :rename(id) { game.roster.name_of(id) else "" } else { "" }
+  var typed = if naming is :rename(id) { saving.roster.name_of(id) else "" } else { "" }
   var refusal: Refusal? = none
   live title = if naming == :add { "Add a listener" } else { "Rename this listener" }
 
   fn save() {
     match naming {
-      :add => game.add_listener(@typed)
-      :rename(id) => game.rename_listener(id, @typed)
+      :add => who.add(@typed)
+      :rename(id) => who.rename(id, @typed)
     }
 
     on.close()
