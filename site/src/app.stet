@@ -99,7 +99,7 @@ view Bar() {
     } else if game.has_pass {
       <button class="ghost" on.click={game.leave()}><Icon name={icons.chevron_left}/>"Menu"</button>
     } else {
-      <button class="ghost" on.click={game.go_back()}>
+      <button class="ghost" on.click={game.return_to_welcome("see-logbook")}>
         <Icon name={icons.chevron_left}/>"Back"
       </button>
     }

@@ -26,16 +26,24 @@ pub live is_held_up = @session.is_held_up()
 pub live logbook = saving.roster.logbook_of(@session.listener)
 pub live listener_name = saving.roster.name_of(@session.listener)
 
-fn fresh_rng() -> Rng { random.new(Random.below(Int.max_value())) }
-
 pub fn set_volume(percent: Volume) { @session.set_volume(percent) }
 
-pub fn start_check() {
+pub fn practice(chosen: Practice) { @session.practice(chosen) }
+
+pub fn start_check() { start_shuffled(Session.start_check) }
+
+pub fn start_flight() { start_shuffled(Session.start_flight) }
+
+pub fn start_crosswind() { start_shuffled(Session.start_crosswind) }
+
+fn start_shuffled(start: pure fn(edit Session, edit Rng)) {
   if presses.settle.running { return }
   var rng = fresh_rng()
-  @session.start_check(edit rng)
+  start(edit @session, edit rng)
   presses.settle()
 }
+
+fn fresh_rng() -> Rng { random.new(Random.below(Int.max_value())) }
 
 pub fn answer_check(heard: Heard) {
   // Once the page has settled, one press is one answer, and it's the one that was given.
@@ -50,22 +58,6 @@ pub fn answer_check(heard: Heard) {
 pub fn aim_at(bearing: Bearing) { @session.aim_at(bearing) }
 
 pub fn turn(degrees: i8) { aim_at(turned(@aim, degrees)) }
-
-pub fn practice(chosen: Practice) { @session.practice(chosen) }
-
-pub fn start_flight() {
-  if presses.settle.running { return }
-  var rng = fresh_rng()
-  @session.start_flight(edit rng)
-  presses.settle()
-}
-
-pub fn start_crosswind() {
-  if presses.settle.running { return }
-  var rng = fresh_rng()
-  @session.start_crosswind(edit rng)
-  presses.settle()
-}
 
 pub fn point() {
   claim Session.point.calls.size == if old presses.settle.running { 0 } else { 1 }

@@ -82,6 +82,7 @@ pub fn Session.new() -> Session {
   Session {}
 }
 
+// This is for other files, which can't see the pass.
 pub fn Session.has_pass(self) -> Bool { @pass is not none }
 
 // Nothing else changes, so turning it down and up again carries on with the same hum.
@@ -201,18 +202,27 @@ pub fn Session.answer_check(edit self, heard: Heard, edit rng: Rng) -> Bool {
   true
 }
 
-// Without a pass, these two only move about a logbook that's already open.
-pub fn Session.show_logbook(edit self) {
-  claim @scene == if @has_pass() or old @scene.is_in_logbook() { :logbook } else { old @scene }
+// Without a pass, the listener can only move about a logbook that's already open.
+spec fn may_see_logbook(session: Session) -> Bool {
+  session.pass is not none or session.scene.is_in_logbook()
+}
 
-  if @has_pass() or @scene.is_in_logbook() { @enter(:logbook) }
+pub fn Session.show_logbook(edit self) {
+  claim @scene == if may_see_logbook(old self) { :logbook } else { old @scene }
+
+  @move_in_logbook(:logbook)
 }
 
 pub fn Session.show_saved_chart(edit self, serial: Size) {
-  claim @scene
-    == if @has_pass() or old @scene.is_in_logbook() { :saved_chart(serial) } else { old @scene }
+  claim @scene == if may_see_logbook(old self) { :saved_chart(serial) } else { old @scene }
 
-  if @has_pass() or @scene.is_in_logbook() { @enter(:saved_chart(serial)) }
+  @move_in_logbook(:saved_chart(serial))
+}
+
+fn Session.move_in_logbook(edit self, take next: Scene) {
+  proved require next.is_in_logbook()
+
+  if @pass is not none or @scene.is_in_logbook() { @enter(next) }
 }
 
 // Each of the next three steps does nothing without a pass.

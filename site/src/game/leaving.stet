@@ -1,15 +1,11 @@
 // The ways out: to the welcome screen, to the menu, and off the page.
 part of game
 
-pub fn go_back() {
+// "Back" and "Change listener" differ only in which control then gets the focus.
+pub fn return_to_welcome(id_to_focus: Str) {
   begin.stop()
   @session.change_listener()
-  Window.focus("see-logbook")
-}
-
-pub fn change_listener() {
-  @session.change_listener()
-  Window.focus("who")
+  Window.focus(id_to_focus)
 }
 
 const leave_question = "Leave this set?"

@@ -13,7 +13,7 @@ task save {
   }
 }
 
-// This and `go_back` overrule a press of "My headphones are on" whose speaker is still starting.
+// This is the way in from the welcome screen, and `show_logbook` from anywhere else.
 pub fn open_logbook() {
   begin.stop()
   @session.open_logbook(who.chosen)

@@ -9,6 +9,7 @@ pub table NoSound | reason: Str {
 pub var no_sound: NoSound? = none
 var is_visible = true
 
+// The speaker may be slow to start. A step that leaves the screen meanwhile stops this.
 pub action begin() {
   skip if running
 

@@ -44,7 +44,7 @@ pub view Menu() {
     <div class="buttons">
       <button on.click={game.show_logbook()}>"See my logbook"</button>
       <button on.click={game.start_check()}>"Check again"</button>
-      <button on.click={game.change_listener()}>"Change listener"</button>
+      <button on.click={game.return_to_welcome("who")}>"Change listener"</button>
     </div>
   </section>
 }
