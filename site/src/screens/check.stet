@@ -1,5 +1,5 @@
 import icons { Icon }
-import ../art/listener { Listener }
+import ../art/listener_figure { ListenerFigure }
 import ../game
 import ../headphones { Check, Heard, hum_count }
 import ../presses
@@ -26,7 +26,7 @@ view Question(answered: Int) {
       }
     </div>
     <p role="status">"Headphone check: hum {answered + 1} of {hum_count}"</p>
-    <Listener aim={none}/>
+    <ListenerFigure aim={none}/>
   </section>
   <section class="ground">
     <div class="buttons">
@@ -48,7 +48,7 @@ view Retry(title: Str, children: view()) {
   <section class="sky centered">
     <h2 role="alert">{title}</h2>
     <p>children()</p>
-    <Listener aim={none}/>
+    <ListenerFigure aim={none}/>
   </section>
   <section class="ground">
     <button class="primary" autofocus on.click={game.start_check()}>"Check again"</button>

@@ -1,5 +1,5 @@
 // The end of a flight: every kite lit where it began, tied to where the player looked for it.
-import ../art/listener { Listener }
+import ../art/listener_figure { ListenerFigure }
 import ../art/lit_kite { LitKite }
 import ../art/sky_map { across }
 import ../flight { Flight, top_score }
@@ -14,7 +14,7 @@ pub view FlightSummary(flight: Flight) {
 
   <section class="sky" role="img" aria-label="Each kite where it began, tied to where you pointed">
     <Ruler/>
-    <Listener aim={none}/>
+    <ListenerFigure aim={none}/>
     for i, attempt in @attempts key i {
       <Found attempt={attempt} height={86.0 - 19.0 * F64(i % 4)} order={i}/>
     }

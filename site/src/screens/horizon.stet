@@ -1,5 +1,5 @@
 // The sky as a control: a beam that's pointed along the horizon by mouse, finger or arrow keys.
-import ../art/listener { Listener }
+import ../art/listener_figure { ListenerFigure }
 import ../art/sky_map { across, bearing_under }
 import ../bearing { Bearing, describe }
 import ../game
@@ -40,7 +40,7 @@ pub view Horizon(children: view()) {
   >
     <Ruler/>
     if game.can_aim { <div class="beam" style.left="{across(game.aim)}%"></div> }
-    <Listener aim={game.aim}/>
+    <ListenerFigure aim={game.aim}/>
     children()
   </section>
 }

@@ -1,4 +1,4 @@
-import ../art/listener { Listener }
+import ../art/listener_figure { ListenerFigure }
 import ../art/lit_kite { LitKite }
 import ../flight { top_score }
 import ../game
@@ -34,7 +34,7 @@ pub view Menu() {
         "Timing says one side, and loudness the other. Which do you trust?"
       </Choice>
     </div>
-    <Listener aim={none}/>
+    <ListenerFigure aim={none}/>
   </section>
   <section class="ground">
     if game.listener_name is some(name) {

@@ -1,7 +1,7 @@
 import browser
 import icons { Icon }
 import page
-import ../art/listener { Listener }
+import ../art/listener_figure { ListenerFigure }
 import ../game
 import ../presses { button_presses, slider_presses, wait_for_release }
 
@@ -15,7 +15,7 @@ pub view VolumeScreen() {
       "won't help you to find it. The page keeps under a fixed ceiling, but your device's own "
       "volume is up to you."
     </p>
-    <Listener aim={none}/>
+    <ListenerFigure aim={none}/>
   </section>
   <section class="ground">
     <VolumeSlider/>

@@ -1,5 +1,5 @@
 import icons { Icon }
-import ../art/listener { Listener }
+import ../art/listener_figure { ListenerFigure }
 import ../art/lit_kite { LitKite }
 import ../game
 import ./who { Who }
@@ -13,7 +13,7 @@ pub view Welcome() {
     <p>
       "Flute kites carry pipes that hum in the wind. Tonight they fly unseen above the rice fields."
     </p>
-    <Listener aim={-60}/>
+    <ListenerFigure aim={-60}/>
   </section>
   <section class="ground">
     <p>
@@ -24,7 +24,7 @@ pub view Welcome() {
       <BeginButton/>
       <button id="see-logbook" on.click={game.open_logbook()}>"See my logbook"</button>
     </div>
-    <NoSound/>
+    <NoSoundAlert/>
   </section>
 }
 
@@ -33,11 +33,11 @@ pub view HeadphonesScreen() {
   <section class="sky centered">
     <h2>"Put on your headphones"</h2>
     <p>"You'll set the volume and take the headphone check, and then your crosswind begins."</p>
-    <Listener aim={none}/>
+    <ListenerFigure aim={none}/>
   </section>
   <section class="ground">
     <BeginButton/>
-    <NoSound/>
+    <NoSoundAlert/>
   </section>
 }
 
@@ -47,6 +47,6 @@ view BeginButton() {
   </button>
 }
 
-view NoSound() {
+view NoSoundAlert() {
   if game.no_sound is some(why) { <p role="alert">{why.reason}</p> }
 }

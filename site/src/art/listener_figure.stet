@@ -1,7 +1,7 @@
 // The player, who stands on the dike in a palm-leaf hat and headphones, and points.
 import ../bearing { Bearing }
 
-pub view Listener(aim: Bearing?) {
+pub view ListenerFigure(aim: Bearing?) {
   <svg class="listener" viewBox="-40 -92 80 92" aria-hidden="true">
     if aim is some(bearing) {
       <g class="arm" style.rotate="{bearing * 5 / 6}deg">
