@@ -94,6 +94,7 @@ pub fn average_lean(answers: [Answer], flute: Flute) -> Lean? {
   (all.sum(lean => Int(lean)) + all.size / 2) / all.size
 }
 
+// A finding: which clue the listener trusts for one flute.
 pub table Trust | phrase: Str {
   loudness      | "loudness"
   both          | "both clues about equally"
@@ -162,30 +163,6 @@ pub table bears_out(found: Trust, total: Int) -> Bool {
   :both     | 60..=140  => true
   :timing   | 111..=200 => true
   _         | _         => false
-}
-
-// The chart's finding in a sentence, or none if either flute has no answers.
-pub fn finding(answers: [Answer]) -> Text? {
-  if Flute.all.any(flute => average_lean(answers, flute) is none) { return none }
-  in_words(clear_trust(answers, :low), clear_trust(answers, :high))
-}
-
-// Each flute's finding is none if it has no clear lean.
-pub fn in_words(low: Trust?, high: Trust?) -> Text {
-  if low is none and high is none {
-    return "There's no clear lean for either low or high flutes."
-  }
-
-  opening = if low is some(found) { "You trust {found.phrase}" } else { "There's no clear lean" }
-  if low == high { return "{opening} for low and high flutes alike." }
-
-  ending = match high {
-    none => "there's no clear lean"
-    some(found) if low is none => "you trust {found.phrase}"
-    some(found) => "{found.phrase}"
-  }
-
-  "{opening} for low flutes, and {ending} for high ones."
 }
 
 // The chart mustn't find a trust that isn't there. Someone who points at one spot throughout is

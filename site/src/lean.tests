@@ -1,3 +1,7 @@
+import ./chart { Chart }
+
+fn headline(answers: [Answer]) -> Text { Chart.of_set(answers).headline() }
+
 fn answer(flute: Flute, timing: Bearing, loudness: Bearing, pointed: Bearing) -> Answer {
   Answer { flute, clues: Clues { timing, loudness }, pointed }
 }
@@ -18,17 +22,17 @@ test "each flute is averaged by itself" {
   answers = [answer(:low, 50, -50, 40), answer(:high, 50, -50, -30), answer(:low, -50, 50, -25)]
   expect leans(answers, :low) == [90, 75]
   expect average_lean(answers, :low) == some(83) and average_lean(answers, :high) == some(20)
-  expect finding(answers) == "You trust timing for low flutes, and loudness for high ones."
+  expect headline(answers) == "You trust timing for low flutes, and loudness for high ones."
 }
 
 test "a slight lean either way counts as trusting both" {
   expect [39, 40, 60, 61].map(lean => trust(lean)) == [:loudness, :both, :both, :timing]
-  expect finding([answer(:low, 50, -50, 10), answer(:high, 50, -50, -10)])
+  expect headline([answer(:low, 50, -50, 10), answer(:high, 50, -50, -10)])
     == "You trust both clues about equally for low and high flutes alike."
 }
 
-expect finding([]) is none
-expect finding([answer(:low, 50, -50, 10)]) is none
+expect headline([]) == "There aren't enough answers for a chart."
+expect headline([answer(:low, 50, -50, 10)]) == "There aren't enough answers for a chart."
 
 // A low flute's answers with these leans, two to a pair. Clues 100° apart make each degree 1%.
 fn pairs_leaning(pairs: [(Int, Int)]) -> List<Answer> {

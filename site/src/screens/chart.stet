@@ -1,15 +1,12 @@
 // Which clue the listener trusts: a row for each flute, and a dot for each answer or each set.
 import ../art/lit_kite { LitKite }
-import ../combined { combined_average, combined_trust, set_averages }
-import ../flute { Flute }
+import ../chart { Chart, Row }
 import ../game
-import ../lean { Answer, Lean, average_lean, clear_trust, finding, in_words, leans }
+import ../lean { Answer }
 
 // `finished` is for a set that was opened from the logbook's list, and is as it's listed there.
 pub view ChartScreen(answers: [Answer], finished: Text? = none) {
-  live unsettled = Flute.all.filter(flute => {
-    not answers.is_empty() and clear_trust(answers, flute) is none
-  })
+  live chart = Chart.of_set(answers)
 
   <section class="sky centered">
     <figure>
@@ -17,27 +14,16 @@ pub view ChartScreen(answers: [Answer], finished: Text? = none) {
         <p id="whose" class="source"><bdi class="name">{name}</bdi> " · " <time>{when}</time></p>
       }
       <h2 tabindex="-1" autofocus aria-describedby={if finished is not none { "whose" }}>
-        {finding(answers) else "There aren't enough answers for a chart."}
+        {@chart.headline()}
       </h2>
-      for flute in [Flute.high, Flute.low] {
-        if average_lean(answers, flute) is some(average) {
-          <Row
-            flute={flute}
-            dot="answer"
-            leans={leans(answers, flute)}
-            average={average}
-            is_unsettled={@unsettled.has(flute)}
-          />
-        }
-      }
-      <Axis/>
+      <Plot chart={@chart} dot="answer"/>
       <figcaption>
         "Each dot is where you pointed, between the two clues. The kite is their average."
       </figcaption>
     </figure>
   </section>
   <section class="ground">
-    if not @unsettled.is_empty() {
+    if @chart.has_unsettled_row() {
       <p class="reassurance">
         "It's common to find no clear lean, since eight kites for each flute are few to go on. "
         "Another set may help."
@@ -56,34 +42,24 @@ pub view ChartScreen(answers: [Answer], finished: Text? = none) {
 }
 
 pub view CombinedChart(sets: [List<Answer>]) {
-  live low = combined_trust(sets, :low)
-  live high = combined_trust(sets, :high)
+  live chart = Chart.of_sets(sets)
 
   <figure class="compact">
     <p class="source">"Combined chart, from {sets.size.with_noun("set", "sets")}"</p>
-    <h3>{in_words(@low, @high)}</h3>
-    for (flute, found) in [(Flute.high, @high), (Flute.low, @low)] key flute {
-      if combined_average(sets, flute) is some(average) {
-        <Row
-          flute={flute}
-          dot="set"
-          leans={set_averages(sets, flute)}
-          average={average}
-          is_unsettled={found is none}
-        />
-      }
-    }
-    <Axis/>
+    <h3>{@chart.headline()}</h3>
+    <Plot chart={@chart} dot="set"/>
     <figcaption>
       "Each dot is one set's average. The kite is the average of all their answers."
-      if @low is none or @high is none {
+      if @chart.has_unsettled_row() {
         " It's common to find no clear lean, and another set may help."
       }
     </figcaption>
   </figure>
 }
 
-view Axis() {
+// `dot` is what each dot stands for.
+view Plot(chart: Chart, dot: Str) {
+  for row in chart.rows { <FluteRow row={row} dot={dot}/> }
   <div class="axis" aria-hidden="true">
     <b class="loudness">"← Loudness"</b>
     <span>"Both"</span>
@@ -91,23 +67,23 @@ view Axis() {
   </div>
 }
 
-view Row(flute: Flute, dot: Str, leans: [Lean], average: Lean, is_unsettled: Bool) {
-  <div class="flute {flute.name}" class.unsettled={is_unsettled}>
+view FluteRow(row: Row, dot: Str) {
+  <div class="flute {row.flute.name}" class.unsettled={row.finding is none}>
     <p>
-      <b>"{flute.label}s"</b>
-      <span>" {100 - average}% loudness, {average}% timing"</span>
+      <b>"{row.flute.label}s"</b>
+      <span>" {100 - row.average}% loudness, {row.average}% timing"</span>
     </p>
     <div
       class="track"
       role="img"
-      aria-label="Each {dot}'s lean toward timing: {leans.map(lean => "{lean}%").join(", ")}"
+      aria-label="Each {dot}'s lean toward timing: {row.dots.map(lean => "{lean}%").join(", ")}"
     >
-      <div class="average" style.left="{average}%"><LitKite flute={flute}/></div>
+      <div class="average" style.left="{row.average}%"><LitKite flute={row.flute}/></div>
       // Each dot has a height of its own, so that equal answers don't hide each other.
-      for i, lean in leans key i {
-        <i style.left="{lean}%" style.top="{14 + 72 * i / max(leans.size - 1, 1)}%"></i>
+      for i, lean in row.dots key i {
+        <i style.left="{lean}%" style.top="{14 + 72 * i / max(row.dots.size - 1, 1)}%"></i>
       }
     </div>
-    if is_unsettled { <p class="mark">"Unsettled: no clear lean"</p> }
+    if row.finding is none { <p class="mark">"Unsettled: no clear lean"</p> }
   </div>
 }
