@@ -99,7 +99,7 @@ pub fn combined_trust(sets: [List<Answer>], flute: Flute) -> Trust? {
   found
 }
 
-// The mean is of the pair that `one` is in. Its bounds are multiplied up, so that it isn't rounded.
+// The mean is of the pair that `one` is in.
 fn does_mean_bear_out(answers: [Answer], one: Answer, found: Trust) -> Bool {
   claim result == is_mean_in_range(answers, one, found)
 
@@ -107,12 +107,7 @@ fn does_mean_bear_out(answers: [Answer], one: Answer, found: Trust) -> Bool {
     one.pairs_with(other) or (other.flute == one.flute and other.clues == one.clues)
   })
 
-  total = pair.sum(answer => Int(answer.lean()))
-  match found {
-    :loudness => total < 45 * pair.size
-    :both => 30 * pair.size <= total <= 70 * pair.size
-    :timing => total > 55 * pair.size
-  }
+  bears_out(found, pair.map(answer => answer.lean()))
 }
 
 fn even_pairs(set: [Answer], flute: Flute) -> Int {
@@ -121,7 +116,9 @@ fn even_pairs(set: [Answer], flute: Flute) -> Int {
   set.count(one => {
     one.flute == flute
       and one.clues.timing < 0
-      and set.all(other => not one.pairs_with(other) or bears_out(:both, one.lean() + other.lean()))
+      and set.all(
+        other => not one.pairs_with(other) or bears_out(:both, [one.lean(), other.lean()])
+      )
   })
 }
 

@@ -143,7 +143,7 @@ pub fn clear_trust(answers: [Answer], flute: Flute) -> Trust? {
   is_clear = answers.all(one => {
     one.flute != flute
       or answers.all(
-        other => not one.pairs_with(other) or bears_out(found, one.lean() + other.lean())
+        other => not one.pairs_with(other) or bears_out(found, [one.lean(), other.lean()])
       )
   })
 
@@ -157,12 +157,15 @@ pub fn Answer.pairs_with(self, other: Answer) -> Bool {
     and @clues.loudness == other.clues.timing
 }
 
-// `total` is twice the pair's lean.
-pub table bears_out(found: Trust, total: Int) -> Bool {
-  :loudness | 0..=89    => true
-  :both     | 60..=140  => true
-  :timing   | 111..=200 => true
-  _         | _         => false
+// Whether the mean of a pair's leans, from one set or from several, bears a finding out. The bounds
+// are multiplied up, so that the mean isn't rounded.
+pub fn bears_out(found: Trust, pair: [Lean]) -> Bool {
+  total = pair.sum(lean => Int(lean))
+  match found {
+    :loudness => total < 45 * pair.size
+    :both => 30 * pair.size <= total <= 70 * pair.size
+    :timing => total > 55 * pair.size
+  }
 }
 
 // The chart mustn't find a trust that isn't there. Someone who points at one spot throughout is
