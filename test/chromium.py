@@ -7,13 +7,13 @@ import json
 import os
 import re
 import shutil
-import struct
 import subprocess
 import sys
 import tempfile
 import threading
 import time
-import zlib
+
+from pictures import pixels
 
 BUTTON = """
 window.button = label =>
@@ -98,37 +98,17 @@ class Chromium:
         self.wait_for(f"""(slider => slider && (slider.value = {percent},
             slider.dispatchEvent(new Event("input", {{ bubbles: true }}))))(document.querySelector("input"))""")
 
+    def set_theme(self, theme, forces_colors=False):
+        """With forced colors, motion is reduced too, so that two pictures can be compared."""
+        features = {"prefers-color-scheme": theme}
+        if forces_colors:
+            features |= {"forced-colors": "active", "prefers-reduced-motion": "reduce"}
+        self.call("Emulation.setEmulatedMedia", features=[{"name": k, "value": v} for k, v in features.items()])
+
     def picture(self, x, y, width, height, scale=1):
         """What that part of the page looks like, as rows of (red, green, blue)."""
         clip = {"x": x, "y": y, "width": width, "height": height, "scale": scale}
         return pixels(base64.b64decode(self.call("Page.captureScreenshot", clip=clip)["data"]))
-
-
-def pixels(png):
-    width, height, _, kind = struct.unpack(">IIBB", png[16:26])
-    step, at, packed = {2: 3, 6: 4}[kind], 8, b""
-    while at < len(png):
-        size, name = struct.unpack(">I4s", png[at:at + 8])
-        if name == b"IDAT":
-            packed += png[at + 8:at + 8 + size]
-        at += size + 12
-
-    # Each byte is stored as its difference from a guess, and a row's first byte says which guess.
-    data, rows, above = iter(zlib.decompress(packed)), [], [0] * step * (width + 1)
-    for _ in range(height):
-        method, row = next(data), [0] * step
-        for i in range(step * width):
-            left, up, corner = row[i], above[i + step], above[i]
-            guess = (0, left, up, (left + up) // 2)[method] if method < 4 else min(
-                left, up, corner, key=lambda it: abs(left + up - corner - it))
-            row.append((next(data) + guess) % 256)
-        rows.append([tuple(row[i:i + 3]) for i in range(step, len(row), step)])
-        above = row
-    return rows
-
-
-def settle():
-    time.sleep(0.8)  # The page ignores an answer that comes straight after the last step.
 
 
 class QuietHandler(http.server.SimpleHTTPRequestHandler):
@@ -138,6 +118,19 @@ class QuietHandler(http.server.SimpleHTTPRequestHandler):
     def handle(self):
         with contextlib.suppress(ConnectionError):  # The page may have stopped waiting.
             super().handle()
+
+
+class SlowHandler(QuietHandler):
+    """Answers after `delay` seconds. Nothing is cached, so each visit fetches the sound again."""
+    delay = 0
+
+    def send_head(self):
+        time.sleep(self.delay)
+        return super().send_head()
+
+    def end_headers(self):
+        self.send_header("Cache-Control", "no-store")
+        super().end_headers()
 
 
 def serve(handler=QuietHandler):

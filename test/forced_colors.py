@@ -5,8 +5,9 @@ import itertools
 import math
 
 from chromium import open_tab, serve
-from contrast import contrast
-from listen import MICROPHONES, pass_the_check_by_ear
+from microphones import MICROPHONES
+from pictures import contrast
+from player import BEGIN, pass_the_check_by_ear
 
 THEMES = {"dark": (0, 0, 0), "light": (255, 255, 255)}
 
@@ -35,11 +36,6 @@ DRAWINGS = """Object.keys(window.drawings = Object.groupBy(
   it => [it.parentNode, it].map(part => [part.tagName, ...part.classList].join(".")).join(" ")))"""
 
 
-def set_theme(tab, theme):
-    features = {"forced-colors": "active", "prefers-color-scheme": theme, "prefers-reduced-motion": "reduce"}
-    tab.call("Emulation.setEmulatedMedia", features=[{"name": k, "value": v} for k, v in features.items()])
-
-
 def box_of(tab, element):
     return tab.wait_for(f"""(box => box && [box.x + scrollX - 2, box.y + scrollY - 2, box.width + 4, box.height + 4]
         .map(Math.round))({element}?.getBoundingClientRect())""")
@@ -66,7 +62,7 @@ def matches(selector):
 def expect_apart(tab, *selectors):
     """Each of these can be seen, and in a color of its own."""
     for theme in THEMES:
-        set_theme(tab, theme)
+        tab.set_theme(theme, forces_colors=True)
         colors = [color_of(tab, matches(selector)) for selector in selectors]
         assert all(math.dist(*pair) > 80 for pair in itertools.combinations(colors, 2)), (selectors, colors)
 
@@ -74,7 +70,7 @@ def expect_apart(tab, *selectors):
 def expect_every_drawing(tab):
     kinds = tab.wait_for(DRAWINGS)
     for theme in THEMES:
-        set_theme(tab, theme)
+        tab.set_theme(theme, forces_colors=True)
         for kind in kinds:
             color_of(tab, f"drawings['{kind}']")
 
@@ -83,7 +79,7 @@ def expect_edges(tab, selector, percents):
     """Lines stand out from the background at these places across the element's top."""
     x, y, width, _ = box_of(tab, f"{matches(selector)}[0]")
     for theme, background in THEMES.items():
-        set_theme(tab, theme)
+        tab.set_theme(theme, forces_colors=True)
         for percent in percents:
             rows = tab.picture(x + round((width - 4) * percent / 100) - 1, y + 10, 7, 8)
             assert any(contrast(color, background) >= 3 for row in rows for color in row), (selector, percent)
@@ -145,7 +141,7 @@ def main():
         tab.call("Emulation.setDeviceMetricsOverride", width=700, height=760, deviceScaleFactor=1, mobile=False)
         tab.visit(serve())
         expect_every_drawing(tab)
-        tab.click("My headphones are on")
+        tab.click(BEGIN)
         tab.set_volume(100)
         go_on(tab, "That's comfortable", "hum 1 of 8")
         expect_every_drawing(tab)

@@ -8,7 +8,9 @@ that the page names, and that nothing after the synth takes it over the ceiling.
 import cmath
 import math
 
-from chromium import open_tab, serve, settle
+from chromium import open_tab, serve
+from microphones import MICROPHONES, listen, peaks
+from player import BEGIN, pass_the_check_by_ear, settle
 
 CEILING = 0.25
 SAMPLE_RATE = 48_000
@@ -18,40 +20,6 @@ NOTES = (196.0, 220.0, 261.6)
 # microseconds and decibels a measurement may be off. The wind blurs the low one's, so it's measured
 # at its octave, where the errors' standard deviation is at most about a sixth of these.
 FLUTES = {"Low flute": (1, 2, 30, 0.8), "High flute": (8, 8, 3, 0.1)}
-
-# Adds up all that's connected to the output, and records both ears in step, in blocks of about a
-# third of a second. `loudest` covers the whole visit.
-MICROPHONES = """
-const connect = AudioNode.prototype.connect;
-let recorder;
-window.blocks = [];
-window.loudest = 0;
-AudioNode.prototype.connect = function (target, ...rest) {
-  if (target instanceof AudioDestinationNode) {
-    if (!recorder) {
-      recorder = this.context.createScriptProcessor(16384, 2, 2);
-      recorder.onaudioprocess = ({ inputBuffer }) => {
-        const ears = [0, 1].map(channel => [...inputBuffer.getChannelData(channel)]);
-        blocks = [...blocks.slice(-7), ears];
-        loudest = Math.max(loudest, ...ears.map(ear => Math.max(...ear.map(Math.abs))));
-      };
-      connect.call(recorder, target);
-    }
-    connect.call(this, recorder);
-  }
-  return connect.call(this, target, ...rest);
-};
-"""
-
-
-def listen(tab, count=1):
-    """Gives `count` blocks of (left, right), once the last change has had time to fade in."""
-    tab.run("blocks = []")
-    return tab.wait_for(f"blocks.length >= {3 + count} && blocks.slice(-{count})")
-
-
-def peaks(blocks):
-    return [max(abs(sample) for block in blocks for sample in block[ear]) for ear in (0, 1)]
 
 
 def component(samples, hertz):
@@ -95,20 +63,6 @@ def turn_it_right_up(tab):
     assert min(peaks(listen(tab, 2))) > 0.07
 
 
-def name_each_hum(tab):
-    for number in range(1, 9):
-        tab.text_matching(f"hum {number} of 8")
-        left, right = peaks(listen(tab))
-        assert (min(left, right) == 0 or left == right) and max(left, right) > 0.05, (left, right)
-        tab.click("Both" if left == right else "Left" if left > right else "Right")
-
-
-def pass_the_check_by_ear(tab):
-    name_each_hum(tab)
-    tab.text_matching("Your headphones passed")
-    assert min(peaks(listen(tab))) > 0.002, "the wind should blow in both ears"
-
-
 def practice(tab):
     tab.click("Practice")
 
@@ -128,7 +82,7 @@ def practice(tab):
 def change_the_listener(tab):
     """This starts the synth again, and the first one mustn't go on playing beside it."""
     tab.click("Change listener")
-    tab.click("My headphones are on")
+    tab.click(BEGIN)
     turn_it_right_up(tab)
     tab.click("That's comfortable")
     pass_the_check_by_ear(tab)
@@ -164,7 +118,7 @@ def main():
     with open_tab() as tab:
         tab.run_on_each_page(MICROPHONES)
         tab.visit(serve())
-        tab.click("My headphones are on")
+        tab.click(BEGIN)
         turn_it_right_up(tab)
         tab.click("That's comfortable")
         pass_the_check_by_ear(tab)
@@ -178,5 +132,4 @@ def main():
         assert loudest < CEILING
 
 
-if __name__ == "__main__":
-    main()
+main()

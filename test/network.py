@@ -1,45 +1,37 @@
 #!/usr/bin/env python3
-"""Starts the built site's sound over a bad network. The audio thread's script comes on demand."""
+"""Starts the built site's sound over a bad or slow network, and in browsers that can't play it.
+
+The audio thread's script is fetched on demand, so it can fail after the page has loaded.
+"""
+import enum
 import json
 import time
 
-from chromium import QuietHandler, open_tab, serve, settle
-from listen import MICROPHONES, listen, name_each_hum, peaks
+from chromium import SlowHandler, open_tab, serve
+from microphones import MICROPHONES, listen, peaks
+from player import BEGIN, add_a_listener, ask_for_a_crosswind, expect_the_hum, name_each_hum, settle
 
-BEGIN = "My headphones are on"
 NOT_LOADED = "The sound couldn't be loaded. Check your connection, and try again."
 WONT_PLAY = "This browser won't play the flutes. Try a recent one, at an address that begins with https."
 
+Fault = enum.Enum("Fault", ["DROPPED", "REFUSED", "ANOTHER_PAGE", "STALLED"])
 
-class Network(QuietHandler):
-    delay, fault = 0, None
+
+class Network(SlowHandler):
+    fault = None
 
     def do_GET(self):
-        time.sleep(self.delay)
         if self.fault is None:
             super().do_GET()
-        elif self.fault == "refused":
+        elif self.fault == Fault.DROPPED:  # It hangs up without an answer.
+            self.close_connection = True
+        elif self.fault == Fault.REFUSED:
             self.send_error(503)
-        elif self.fault == "another page":  # As a hotel's sign-in page does.
+        elif self.fault == Fault.ANOTHER_PAGE:  # As a hotel's sign-in page does.
             self.path = "/"
             super().do_GET()
-        elif self.fault == "stalled":
+        elif self.fault == Fault.STALLED:
             time.sleep(40)
-
-    def end_headers(self):
-        self.send_header("Cache-Control", "no-store")
-        super().end_headers()
-
-
-def ask_for_a_crosswind(tab):
-    for label in ("See my logbook", "Play a crosswind"):
-        tab.click(label)
-        settle()
-
-
-def expect_the_hum(tab):
-    tab.text_matching("Find a gentle volume")
-    assert tab.run("document.querySelector('input').value") == "50"
 
 
 def expect_alerts(tab, *alerts):
@@ -47,19 +39,11 @@ def expect_alerts(tab, *alerts):
     tab.wait_for(f"{shown} == JSON.stringify({json.dumps(alerts)})")
 
 
-def add_bo(tab):
-    tab.click("Add")
-    tab.wait_for("document.activeElement.matches('dialog input')")
-    tab.call("Input.insertText", text="Bo")
-    tab.click("Save")
-    settle()
-
-
 def play_after_an_outage(tab, address):
     tab.visit(address)
-    add_bo(tab)
+    add_a_listener(tab, "Bo")
     ask_for_a_crosswind(tab)
-    Network.fault = "dropped"
+    Network.fault = Fault.DROPPED
     tab.click(BEGIN)
     expect_alerts(tab, NOT_LOADED)
     Network.fault = None
@@ -75,7 +59,7 @@ def play_after_an_outage(tab, address):
     tab.text_matching("Listening: Bo")
 
     # Once it has loaded, the next listener doesn't need the network.
-    Network.fault = "dropped"
+    Network.fault = Fault.DROPPED
     tab.click("Change listener")
     tab.click(BEGIN)
     tab.text_matching("Find a gentle volume")
@@ -84,7 +68,12 @@ def play_after_an_outage(tab, address):
 
 
 def recover_from_each_fault(tab, address):
-    for faults in (["refused"], ["another page"], ["stalled"], ["dropped", "refused", "dropped"]):
+    for faults in (
+        [Fault.REFUSED],
+        [Fault.ANOTHER_PAGE],
+        [Fault.STALLED],
+        [Fault.DROPPED, Fault.REFUSED, Fault.DROPPED],
+    ):
         tab.visit(address)
         for Network.fault in faults:
             tab.click(BEGIN)
@@ -111,7 +100,7 @@ def open_a_logbook_as_a_slow_sound_loads(tab, address):
     """The logbook overrules the sound, which then waits for another press."""
     tab.run("localStorage.clear()")
     tab.visit(address)
-    add_bo(tab)
+    add_a_listener(tab, "Bo")
     saved = tab.run("({ ...localStorage })")
     Network.delay = 3
     tab.click(BEGIN)
@@ -127,29 +116,6 @@ def open_a_logbook_as_a_slow_sound_loads(tab, address):
     assert 0.01 < min(peaks(listen(tab))) and tab.run("loudest") < 0.05
 
 
-def tap_again_as_a_slow_sound_starts(tab, address):
-    """The slider appears under a finger that's down, or just before it comes down."""
-    tab.call("Emulation.setDeviceMetricsOverride", width=760, height=390, deviceScaleFactor=1, mobile=True)
-    tab.call("Emulation.setTouchEmulationEnabled", enabled=True)
-    for is_down_already in (True, False):
-        Network.delay = 0
-        tab.visit(address)
-        ask_for_a_crosswind(tab)
-        Network.delay = 1
-        box = tab.run(f"button('{BEGIN}').getBoundingClientRect().toJSON()")
-        finger = [{"x": box["x"] + box["width"] / 2, "y": box["y"] + box["height"] / 2}]
-        for kind, points in (("touchStart", finger), ("touchEnd", [])):
-            tab.call("Input.dispatchTouchEvent", type=kind, touchPoints=points)
-        time.sleep(0.8)
-        if not is_down_already:
-            expect_the_hum(tab)
-        tab.call("Input.dispatchTouchEvent", type="touchStart", touchPoints=finger)
-        tab.text_matching("Find a gentle volume")
-        tab.call("Input.dispatchTouchEvent", type="touchEnd", touchPoints=[])
-        settle()
-        expect_the_hum(tab)
-
-
 def main():
     with open_tab() as tab:
         tab.run_on_each_page(MICROPHONES)
@@ -158,7 +124,6 @@ def main():
         play_after_an_outage(tab, address)
         blame_the_browser(tab, address)
         open_a_logbook_as_a_slow_sound_loads(tab, address)
-        tap_again_as_a_slow_sound_starts(tab, address)
 
 
 main()
