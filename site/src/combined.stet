@@ -107,7 +107,7 @@ fn does_mean_bear_out(answers: [Answer], one: Answer, found: Trust) -> Bool {
     one.pairs_with(other) or (other.flute == one.flute and other.clues == one.clues)
   })
 
-  bears_out(found, pair.map(answer => answer.lean()))
+  bears_out(found, pair.sum(answer => Int(answer.lean())), pair.size)
 }
 
 fn even_pairs(set: [Answer], flute: Flute) -> Int {
@@ -117,7 +117,7 @@ fn even_pairs(set: [Answer], flute: Flute) -> Int {
     one.flute == flute
       and one.clues.timing < 0
       and set.all(
-        other => not one.pairs_with(other) or bears_out(:both, [one.lean(), other.lean()])
+        other => not one.pairs_with(other) or bears_out(:both, one.lean() + other.lean(), 2)
       )
   })
 }

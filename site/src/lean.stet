@@ -143,7 +143,7 @@ pub fn clear_trust(answers: [Answer], flute: Flute) -> Trust? {
   is_clear = answers.all(one => {
     one.flute != flute
       or answers.all(
-        other => not one.pairs_with(other) or bears_out(found, [one.lean(), other.lean()])
+        other => not one.pairs_with(other) or bears_out(found, one.lean() + other.lean(), 2)
       )
   })
 
@@ -157,14 +157,13 @@ pub fn Answer.pairs_with(self, other: Answer) -> Bool {
     and @clues.loudness == other.clues.timing
 }
 
-// Whether the mean of a pair's leans, from one set or from several, bears a finding out. The bounds
-// are multiplied up, so that the mean isn't rounded.
-pub fn bears_out(found: Trust, pair: [Lean]) -> Bool {
-  total = pair.sum(lean => Int(lean))
+// Whether `count` leans that add up to `total` have a mean that bears a finding out. The bounds are
+// multiplied up, so that the mean isn't rounded.
+pub fn bears_out(found: Trust, total: Int, count: Size) -> Bool {
   match found {
-    :loudness => total < 45 * pair.size
-    :both => 30 * pair.size <= total <= 70 * pair.size
-    :timing => total > 55 * pair.size
+    :loudness => total < 45 * count
+    :both => 30 * count <= total <= 70 * count
+    :timing => total > 55 * count
   }
 }
 
