@@ -38,6 +38,22 @@ test "the chart shows each answer and each average, as worked out by hand" {
   expect tab.texts(css(".progress"))[0].starts_with("Kite 1 of 16")
 }
 
+test "README.md's first chart comes out as it's shown there" {
+  set_time_limit(120s)
+  tab = at_menu()
+  choose(tab, "Crosswind")
+  for _ in 0..2 * 16 {
+    wait(1s)
+    tab.press("enter")
+  }
+
+  expect tab.texts(css("h2, .flute p")) == [
+    "You trust both clues about equally for low and high flutes alike.",
+    "High flutes 50% loudness, 50% timing",
+    "Low flutes 50% loudness, 50% timing",
+  ]
+}
+
 test "the last chart outlasts a reload and an abandoned set, and leaves the best score alone" {
   set_time_limit(120s)
   tab = at_menu()
